@@ -1,0 +1,52 @@
+// The squares of a kitchen. A grid knows nothing about falling.
+import ./spot { RoomSize, Spot, largest_size }
+import ./square { Piece, Square }
+
+const capacity = largest_size * largest_size
+
+// Every grid is stored at the largest size, and the part that's outside the room is wall. So
+// there's nowhere for a piece to be but in the room.
+pub type Grid { pub readonly size: RoomSize, squares: List<Square> }
+  claim @squares.size == capacity
+  claim every index, square in @squares { (square == :wall) != spot_of(index).is_inside(@size) }
+
+fn spot_of(index: Int) -> Spot { Spot { x: index % largest_size, y: index / largest_size } }
+
+fn index_of(spot: Spot) -> Int { spot.y * largest_size + spot.x }
+
+pub fn Grid.new(size: RoomSize) -> Grid {
+  squares = List.filled_by(capacity, index => {
+    if spot_of(index).is_inside(size) { Square.empty } else { Square.wall }
+  })
+
+  Grid { size, squares }
+}
+
+pub fn Grid.at(self, spot: Spot) -> Square {
+  claim (result == :wall) != spot.is_inside(@size)
+
+  if spot.is_inside(@size) { @squares[index_of(spot)] } else { :wall }
+}
+
+// In how many squares the piece is.
+pub spec fn Grid.count(self, piece: Piece) -> Int { @squares.count(square => square.holds(piece)) }
+
+pub fn Grid.put(edit self, spot: Spot, square: Square) {
+  require spot.is_inside(@size) and square != :wall
+  claim @size == old @size
+  claim every other: Spot {
+    @at(other) == if other == spot { square } else { (old self).at(other) }
+  }
+
+  claim every piece: Piece {
+    @count(piece) - (old self).count(piece)
+      == Int(square.holds(piece)) - Int((old self).at(spot).holds(piece))
+  }
+
+  @squares[index_of(spot)] = square
+}
+
+// Every spot in the room, in reading order.
+pub fn Grid.spots(self) -> List<Spot> {
+  List.filled_by(capacity, spot_of).filter(spot => spot.is_inside(@size))
+}

@@ -1,0 +1,36 @@
+// Places and directions. They belong to the kitchen and turn with it, so a turn moves nothing: it
+// only changes which wall is down.
+
+pub const largest_size = 8
+
+pub type RoomSize = Int where 3 <= it <= largest_size
+
+// Before any turn, x counts from the left wall and y from the ceiling.
+pub data Spot { x: Int, y: Int }
+
+pub type Side = south | east | north | west
+
+// A turn to the right is clockwise.
+pub type Turn = left | right
+
+pub table floor_after(floor: Side, turn: Turn) -> Side {
+  :south | :right => :east
+  :east  | :right => :north
+  :north | :right => :west
+  :west  | :right => :south
+  :south | :left  => :west
+  :west  | :left  => :north
+  :north | :left  => :east
+  :east  | :left  => :south
+}
+
+pub fn Spot.toward(self, side: Side) -> Spot {
+  match side {
+    :south => Spot { x: @x, y: @y + 1 }
+    :east => Spot { x: @x + 1, y: @y }
+    :north => Spot { x: @x, y: @y - 1 }
+    :west => Spot { x: @x - 1, y: @y }
+  }
+}
+
+pub fn Spot.is_inside(self, size: RoomSize) -> Bool { 0 <= @x < size and 0 <= @y < size }

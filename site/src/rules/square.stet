@@ -1,0 +1,25 @@
+// What one square of a kitchen can hold.
+
+// Every piece has a number of its own, by which it can be followed from square to square.
+pub type Piece = cat(Int) | toast(Int) | utensil(Int)
+
+// A wall is anything outside the room, and the floor is whichever wall is at the bottom. Counters,
+// baskets and plates are screwed in place.
+pub type Square =
+  | empty
+  | wall
+  | counter
+  | loose(Piece)
+  | pair(cat: Int, toast: Int)
+  | basket(cat: Int?)
+  | plate(toast: Int?)
+
+pub fn Square.holds(self, piece: Piece) -> Bool {
+  match self {
+    :loose(own) => piece == own
+    :pair(cat, toast) => piece == :cat(cat) or piece == :toast(toast)
+    :basket(some(cat)) => piece == :cat(cat)
+    :plate(some(toast)) => piece == :toast(toast)
+    else => false
+  }
+}
