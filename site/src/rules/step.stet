@@ -1,0 +1,80 @@
+// The smallest thing that gravity does, which is to move one piece one step. Nothing else moves a
+// piece, and only this file can make an Event.
+import ./grid { Grid }
+import ./spot { Side, Spot }
+import ./square { Piece, Square }
+
+pub type Happening = fall | stick | knock | nap | serve
+
+// The piece at `from` did something to the square at `to`.
+pub type Event { pub readonly what: Happening, pub readonly from: Spot, pub readonly to: Spot }
+
+// Whether the piece is lying on something that will go on holding it up.
+pub spec fn is_held_up(piece: Piece, below: Square) -> Bool {
+  match below {
+    :empty => false
+    :loose(:cat(_)) | :plate(none) => piece is not :toast(_)
+    :basket(none) => piece is not :cat(_)
+    else => true
+  }
+}
+
+pub spec fn is_at_rest(grid: Grid, spot: Spot, floor: Side) -> Bool {
+  :loose(piece) = grid.at(spot) else return true
+  is_held_up(piece, grid.at(spot.toward(floor)))
+}
+
+// Moves the piece at the spot, if there's a loose one and it has somewhere to go.
+pub fn nudge(edit grid: Grid, spot: Spot, floor: Side) -> Event? {
+  spec before = old grid
+  claim (result is none) == is_at_rest(before, spot, floor)
+  claim if result is none { identical(grid, before) }
+  claim grid.size == before.size
+  claim every piece: Piece { grid.count(piece) == before.count(piece) }
+
+  // A pair forms only when its toast comes down on its cat, from the very next square.
+  claim every other: Spot {
+    if grid.at(other) is :pair(cat, toast) and before.at(other) != grid.at(other) {
+      result == Event { what: :stick, from: spot, to: other }
+        and other == spot.toward(floor)
+        and before.at(spot) == :loose(:toast(toast))
+        and before.at(other) == :loose(:cat(cat))
+    }
+  }
+
+  // A pair keeps its square unless a utensil falls on it through an empty one.
+  claim every other: Spot {
+    if before.at(other) is :pair(_, _) and grid.at(other) != before.at(other) {
+      result == Event { what: :knock, from: spot, to: other }
+        and other == spot.toward(floor).toward(floor)
+        and before.at(spot) is :loose(:utensil(_))
+        and before.at(spot.toward(floor)) == :empty
+    }
+  }
+
+  :loose(piece) = grid.at(spot) else return none
+  below = spot.toward(floor)
+  beyond = below.toward(floor)
+
+  // The utensil bounces back, which leaves a square for the cat to leap into. So there's always
+  // room for both halves, and the cat ends up on top, where the toast can't stick to it again.
+  if (piece, grid.at(below), grid.at(beyond)) is (:utensil(_), :empty, :pair(cat, toast)) {
+    grid.put(below, :loose(:cat(cat)))
+    grid.put(beyond, :loose(:toast(toast)))
+    return Event { what: :knock, from: spot, to: beyond }
+  }
+
+  (what, joined) = try arrival(piece, grid.at(below))
+  grid.put(spot, :empty)
+  grid.put(below, joined)
+  Event { what, from: spot, to: below }
+}
+
+// What a square becomes when a piece drops into it, or none if the piece stays on top.
+table arrival(piece: Piece, square: Square) -> (Happening, Square)? {
+  _             | :empty            => (:fall, :loose(piece))
+  :toast(toast) | :loose(:cat(cat)) => (:stick, :pair(cat, toast))
+  :cat(cat)     | :basket(none)     => (:nap, :basket(cat))
+  :toast(toast) | :plate(none)      => (:serve, :plate(toast))
+  _             | _                 => none
+}
