@@ -34,3 +34,29 @@ pub fn Spot.toward(self, side: Side) -> Spot {
 }
 
 pub fn Spot.is_inside(self, size: RoomSize) -> Bool { 0 <= @x < size and 0 <= @y < size }
+
+// A lane is a line of squares from the floor to the ceiling, which things fall along.
+pub fn Spot.lane(self, floor: Side) -> Int {
+  if floor is :south | :north { @x } else { @y }
+}
+
+// How many squares lie between the spot and the floor.
+pub fn Spot.height(self, floor: Side, size: RoomSize) -> Int {
+  match floor {
+    :south => size - 1 - @y
+    :east => size - 1 - @x
+    :north => @y
+    :west => @x
+  }
+}
+
+pub fn in_lane(lane: Int, height: Int, floor: Side, size: RoomSize) -> Spot {
+  claim result.lane(floor) == lane and result.height(floor, size) == height
+
+  match floor {
+    :south => Spot { x: lane, y: size - 1 - height }
+    :east => Spot { x: size - 1 - height, y: lane }
+    :north => Spot { x: lane, y: height }
+    :west => Spot { x: height, y: lane }
+  }
+}

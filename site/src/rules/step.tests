@@ -1,6 +1,4 @@
-import ./plan
-
-fn grid_of(text: Str) -> Grid { plan.read(text) else panic("that isn't a plan") }
+import ./helpers { grid_of }
 
 const top = Spot { x: 0, y: 0 }
 const middle = Spot { x: 0, y: 1 }

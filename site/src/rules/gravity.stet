@@ -1,0 +1,96 @@
+// Lets everything fall until nothing more can.
+import ./grid { Grid }
+import ./spot { Side, Spot, in_lane }
+import ./square { Piece }
+import ./step { Event, Happening, is_at_rest, nudge }
+
+// What happens at one moment of a fall, and how it leaves the kitchen.
+pub data Beat { events: List<Event>, after: Grid }
+
+pub spec fn is_settled(grid: Grid, floor: Side) -> Bool {
+  every spot: Spot { is_at_rest(grid, spot, floor) }
+}
+
+pub spec fn has_same_pieces(before: Grid, after: Grid) -> Bool {
+  after.size == before.size and every piece: Piece { after.count(piece) == before.count(piece) }
+}
+
+// Any pair that has gone from its square was knocked there, and any new one was stuck there.
+pub spec fn explains_pairs(events: [Event], before: Grid, after: Grid) -> Bool {
+  every spot: Spot {
+    if before.at(spot) != after.at(spot) {
+      (if before.at(spot) is :pair(_, _) { has_event(events, :knock, spot) })
+        and (if after.at(spot) is :pair(_, _) { has_event(events, :stick, spot) })
+    }
+  }
+}
+
+spec fn has_event(events: [Event], what: Happening, spot: Spot) -> Bool {
+  events.any(event => event.what == what and event.to == spot)
+}
+
+pub spec fn events_of(beats: [Beat]) -> [Event] { beats.flat_map(beat => beat.events) }
+
+pub fn settle(edit grid: Grid, floor: Side) -> List<Beat> {
+  claim is_settled(grid, floor)
+  claim has_same_pieces(old grid, grid)
+  claim explains_pairs(events_of(result), old grid, grid)
+
+  var beats = List<Beat>()
+  loop {
+    invariant has_same_pieces(old grid, grid)
+    invariant explains_pairs(events_of(beats), old grid, grid)
+
+    events = sweep(edit grid, floor)
+    if events.is_empty() { return beats }
+    beats.push(Beat { events, after: grid })
+  }
+}
+
+// Gives every piece one step.
+fn sweep(edit grid: Grid, floor: Side) -> List<Event> {
+  claim if result.is_empty() { identical(grid, old grid) and is_settled(grid, floor) }
+  claim has_same_pieces(old grid, grid)
+  claim explains_pairs(result, old grid, grid)
+
+  var events = List<Event>()
+  for lane in 0..grid.size {
+    invariant has_same_pieces(old grid, grid) and explains_pairs(events, old grid, grid)
+    invariant if events.is_empty() {
+      identical(grid, old grid)
+        and every spot: Spot { spot.lane(floor) >= lane or is_at_rest(grid, spot, floor) }
+    }
+
+    events.append(sweep_lane(edit grid, lane, floor))
+  }
+
+  events
+}
+
+// The lowest piece goes first, so that a stack falls together. After a collision the rest of the
+// lane waits a beat, so toast never catches a cat that has only paused on its way down.
+fn sweep_lane(edit grid: Grid, lane: Int, floor: Side) -> List<Event> {
+  claim if result.is_empty() {
+    identical(grid, old grid)
+      and every spot: Spot { spot.lane(floor) != lane or is_at_rest(grid, spot, floor) }
+  }
+
+  claim has_same_pieces(old grid, grid)
+  claim explains_pairs(result, old grid, grid)
+
+  var events = List<Event>()
+  for height in 0..grid.size {
+    invariant has_same_pieces(old grid, grid) and explains_pairs(events, old grid, grid)
+    invariant if events.is_empty() {
+      identical(grid, old grid) and every lower in 0..height {
+        is_at_rest(grid, in_lane(lane, lower, floor, grid.size), floor)
+      }
+    }
+
+    event = nudge(edit grid, in_lane(lane, height, floor, grid.size), floor) else continue
+    events.push(event)
+    if event.what != :fall { break }
+  }
+
+  events
+}
