@@ -29,15 +29,25 @@ spec fn has_event(events: [Event], what: Happening, spot: Spot) -> Bool {
   events.any(event => event.what == what and event.to == spot)
 }
 
+spec fn is_progress(events: [Event], before: Grid, after: Grid, floor: Side) -> Bool {
+  if events.is_empty() {
+    identical(after, before)
+  } else {
+    after.energy(floor) < before.energy(floor)
+  }
+}
+
 pub spec fn events_of(beats: [Beat]) -> [Event] { beats.flat_map(beat => beat.events) }
 
 pub fn settle(edit grid: Grid, floor: Side) -> List<Beat> {
+  claim terminates
   claim is_settled(grid, floor)
   claim has_same_pieces(old grid, grid)
   claim explains_pairs(events_of(result), old grid, grid)
 
   var beats = List<Beat>()
   loop {
+    decreases grid.energy(floor)
     invariant has_same_pieces(old grid, grid)
     invariant explains_pairs(events_of(beats), old grid, grid)
 
@@ -49,16 +59,17 @@ pub fn settle(edit grid: Grid, floor: Side) -> List<Beat> {
 
 // Gives every piece one step.
 fn sweep(edit grid: Grid, floor: Side) -> List<Event> {
-  claim if result.is_empty() { identical(grid, old grid) and is_settled(grid, floor) }
+  claim if result.is_empty() { is_settled(grid, floor) }
+  claim is_progress(result, old grid, grid, floor)
   claim has_same_pieces(old grid, grid)
   claim explains_pairs(result, old grid, grid)
 
   var events = List<Event>()
   for lane in 0..grid.size {
     invariant has_same_pieces(old grid, grid) and explains_pairs(events, old grid, grid)
+    invariant is_progress(events, old grid, grid, floor)
     invariant if events.is_empty() {
-      identical(grid, old grid)
-        and every spot: Spot { spot.lane(floor) >= lane or is_at_rest(grid, spot, floor) }
+      every spot: Spot { spot.lane(floor) >= lane or is_at_rest(grid, spot, floor) }
     }
 
     events.append(sweep_lane(edit grid, lane, floor))
@@ -71,16 +82,17 @@ fn sweep(edit grid: Grid, floor: Side) -> List<Event> {
 // lane waits a beat, so toast never catches a cat that has only paused on its way down.
 fn sweep_lane(edit grid: Grid, lane: Int, floor: Side) -> List<Event> {
   claim if result.is_empty() {
-    identical(grid, old grid)
-      and every spot: Spot { spot.lane(floor) != lane or is_at_rest(grid, spot, floor) }
+    every spot: Spot { spot.lane(floor) != lane or is_at_rest(grid, spot, floor) }
   }
 
+  claim is_progress(result, old grid, grid, floor)
   claim has_same_pieces(old grid, grid)
   claim explains_pairs(result, old grid, grid)
 
   var events = List<Event>()
   for height in 0..grid.size {
     invariant has_same_pieces(old grid, grid) and explains_pairs(events, old grid, grid)
+    invariant is_progress(events, old grid, grid, floor)
     invariant if events.is_empty() {
       identical(grid, old grid) and every lower in 0..height {
         is_at_rest(grid, in_lane(lane, lower, floor, grid.size), floor)

@@ -1,5 +1,5 @@
 // The squares of a kitchen. A grid knows nothing about falling.
-import ./spot { RoomSize, Spot, largest_size }
+import ./spot { RoomSize, Side, Spot, largest_size }
 import ./square { Piece, Square }
 
 const capacity = largest_size * largest_size
@@ -31,6 +31,12 @@ pub fn Grid.at(self, spot: Spot) -> Square {
 // In how many squares the piece is.
 pub spec fn Grid.count(self, piece: Piece) -> Int { @squares.count(square => square.holds(piece)) }
 
+pub spec fn Grid.energy(self, floor: Side) -> Int {
+  claim result >= 0
+
+  range_list(0, capacity).sum(index => @squares[index].energy(spot_of(index).height(floor, @size)))
+}
+
 pub fn Grid.put(edit self, spot: Spot, square: Square) {
   require spot.is_inside(@size) and square != :wall
   claim @size == old @size
@@ -41,6 +47,12 @@ pub fn Grid.put(edit self, spot: Spot, square: Square) {
   claim every piece: Piece {
     @count(piece) - (old self).count(piece)
       == Int(square.holds(piece)) - Int((old self).at(spot).holds(piece))
+  }
+
+  claim every floor: Side {
+    height = spot.height(floor, @size)
+    @energy(floor) - (old self).energy(floor)
+      == square.energy(height) - (old self).at(spot).energy(height)
   }
 
   @squares[index_of(spot)] = square

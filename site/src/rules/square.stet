@@ -23,3 +23,15 @@ pub fn Square.holds(self, piece: Piece) -> Bool {
     else => false
   }
 }
+
+// A score that every step of a fall lowers, which is why a fall always ends. A knock lifts the cat
+// by a square, so a pair counts for a little more than its halves, and toast for enough to pay
+// that.
+pub spec fn Square.energy(self, height: Int) -> Int {
+  match self {
+    :loose(:toast(_)) => 3 * height
+    :loose(_) => height
+    :pair(_, _) => 4 * height + 2
+    else => 0
+  }
+}

@@ -29,6 +29,7 @@ pub fn nudge(edit grid: Grid, spot: Spot, floor: Side) -> Event? {
   spec before = old grid
   claim (result is none) == is_at_rest(before, spot, floor)
   claim if result is none { identical(grid, before) }
+  claim if result is not none { grid.energy(floor) < before.energy(floor) }
   claim grid.size == before.size
   claim every piece: Piece { grid.count(piece) == before.count(piece) }
 
