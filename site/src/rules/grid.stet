@@ -60,5 +60,12 @@ pub fn Grid.put(edit self, spot: Spot, square: Square) {
 
 // Every spot in the room, in reading order.
 pub fn Grid.spots(self) -> List<Spot> {
-  List.filled_by(capacity, spot_of).filter(spot => spot.is_inside(@size))
+  claim every spot: Spot { result.has(spot) == spot.is_inside(@size) }
+
+  everywhere = List.filled_by(capacity, spot_of)
+  prove every spot: Spot {
+    if spot.is_inside(@size) { everywhere[index_of(spot)] == spot }
+  }
+
+  everywhere.filter(spot => spot.is_inside(@size))
 }

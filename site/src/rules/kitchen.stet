@@ -1,0 +1,56 @@
+// A kitchen between moves, and the one move that there is.
+import ./gravity { Beat, events_of, explains_pairs, has_same_pieces, is_settled, settle }
+import ./grid { Grid }
+import ./spot { Side, Spot, Turn, floor_after }
+import ./square { Square }
+
+pub type Verdict = playing | won | buttered
+
+pub type Kitchen { pub readonly grid: Grid, pub readonly floor: Side }
+  claim is_settled(@grid, @floor)
+  // Put more plainly, nothing loose is ever left in the air.
+  claim every spot: Spot {
+    if @grid.at(spot) is :loose(_) { @grid.at(spot.toward(@floor)) != :empty }
+  }
+
+// Anything that the grid has in the air is dropped first.
+pub fn Kitchen.new(take grid: Grid) -> Kitchen {
+  claim has_same_pieces(old grid, result.grid)
+
+  _ = settle(edit grid, :south)
+  Kitchen { grid, floor: :south }
+}
+
+// Returns the fall that follows, beat by beat.
+pub fn Kitchen.turn(edit self, turn: Turn) -> List<Beat> {
+  claim @floor == floor_after(old @floor, turn)
+  claim has_same_pieces(old @grid, @grid)
+  claim explains_pairs(events_of(result), old @grid, @grid)
+
+  @floor = floor_after(@floor, turn)
+  settle(edit @grid, @floor)
+}
+
+pub fn Kitchen.verdict(self) -> Verdict {
+  claim (result == :buttered) == any spot: Spot {
+    @grid.at(spot) is :loose(:toast(_)) and spot.height(@floor, @grid.size) == 0
+  }
+
+  claim (result == :won) == every spot: Spot {
+    @grid.at(spot) is not :loose(:cat(_)) | :loose(:toast(_)) | :pair(_, _)
+  }
+
+  spots = @grid.spots()
+  if spots.any(spot => is_buttering(@grid, spot, @floor)) { return :buttered }
+  if spots.any(spot => is_stray(@grid.at(spot))) { :playing } else { :won }
+}
+
+// Counters wipe clean. It's only the floor that mustn't be buttered.
+pub fn is_buttering(grid: Grid, spot: Spot, floor: Side) -> Bool {
+  grid.at(spot) is :loose(:toast(_)) and grid.at(spot.toward(floor)) == :wall
+}
+
+table is_stray(square: Square) -> Bool {
+  :loose(:cat(_)) or :loose(:toast(_)) or :pair(_, _) => true
+  else => false
+}
