@@ -31,6 +31,18 @@ pub fn Kitchen.turn(edit self, turn: Turn) -> List<Beat> {
   settle(edit @grid, @floor)
 }
 
+// Where these turns lead.
+pub spec fn Kitchen.after(self, turns: [Turn]) -> Kitchen {
+  last = turns.last() else return self
+  @after(turns[..turns.size - 1]).turned(last)
+}
+
+pub fn Kitchen.turned(self, turn: Turn) -> Kitchen {
+  var kitchen = self
+  _ = kitchen.turn(turn)
+  kitchen
+}
+
 pub fn Kitchen.verdict(self) -> Verdict {
   claim (result == :buttered) == any spot: Spot {
     @grid.at(spot) is :loose(:toast(_)) and spot.height(@floor, @grid.size) == 0

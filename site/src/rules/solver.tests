@@ -1,0 +1,52 @@
+import random
+import ./helpers { grid_of }
+
+fn solve_plan(text: Str) -> Answer { solve(Kitchen(grid_of(text))) }
+
+test "it finds the shortest route, and takes none that butters the floor" {
+  expect solve_plan("___ ___ B_c") == :route([:left])
+  expect solve_plan("__B ___ c__") == :route([:right, :right])
+  expect solve_plan("__P t__ X__") == :impossible
+}
+
+test "a kitchen that's already over needs no search" {
+  expect solve_plan("c__ B__ ___") == :route([])
+  expect solve_plan("___ ___ t_P") == :impossible
+}
+
+test "a pair can't be won without a utensil" {
+  expect solve_plan("_____ _u__X _X___ ctX__ PB___") == :route([:left, :right, :right, :left])
+  expect solve_plan("_____ ____X _X___ ctX__ PB___") == :impossible
+}
+
+test "it gives up, and doesn't guess, once it has seen too many positions" {
+  expect solve(Kitchen(grid_of("__B ___ c__")), limit: 2) == :too_tangled
+}
+
+// The slow way, which tries every sequence of turns and remembers nothing.
+fn can_win_within(kitchen: Kitchen, turns: Int) -> Bool {
+  if kitchen.verdict() != :playing or turns == 0 { return kitchen.verdict() == :won }
+  Turn.all.any(turn => can_win_within(kitchen.turned(turn), turns - 1))
+}
+
+test "its answer agrees with trying every sequence of up to six turns" (seed: u64) {
+  var letters = List<u8>(), dice = random.new(seed)
+  letters.extend("ctuBPXXX________")
+  dice.shuffle(edit letters)
+  start = Kitchen(grid_of(letters.chunks(4).map(row => row.utf8_lossy()).join(" ")))
+
+  answer = solve(start)
+  :route(turns) = answer else {
+    expect answer == :impossible and not can_win_within(start, 6)
+    return
+  }
+
+  expect turns.is_empty() or not can_win_within(start, min(turns.size - 1, 6))
+  var kitchen = start
+  for turn in turns {
+    expect kitchen.verdict() == :playing
+    _ = kitchen.turn(turn)
+  }
+
+  expect kitchen.verdict() == :won
+}
