@@ -1,0 +1,57 @@
+// One picture of a kitchen. It says where everything is, and leaves how it looks to the art.
+import ../rules/grid { Grid }
+import ../rules/kitchen { Kitchen, is_buttering }
+import ../rules/spot { Side, Spot }
+import ../rules/square { Square }
+
+pub data Scene {
+  grid: Grid,
+  floor: Side,
+
+  // How far the room has turned clockwise.
+  degrees: F64,
+}
+
+// `x` and `y` are measured in squares from the middle of the room, before it's turned.
+pub data Sprite { key id: Text, spot: Spot, square: Square, x: F64, y: F64, is_splattered: Bool }
+
+pub table degrees_of(floor: Side) -> F64 {
+  :south => 0.0
+  :east  => 90.0
+  :north => 180.0
+  :west  => 270.0
+}
+
+pub fn still(kitchen: Kitchen) -> Scene {
+  Scene { grid: kitchen.grid, floor: kitchen.floor, degrees: degrees_of(kitchen.floor) }
+}
+
+// A piece keeps its id and its place in the list as it moves, so its animations aren't restarted.
+pub fn Scene.sprites(self) -> List<Sprite> {
+  spots = @grid.spots().filter(spot => @grid.at(spot) != :empty)
+  spots.map(spot => @sprite_at(spot)).sorted_by(sprite => sprite.id)
+}
+
+fn Scene.sprite_at(self, spot: Spot) -> Sprite {
+  square = @grid.at(spot)
+  middle = F64(@grid.size - 1) / 2.0
+  Sprite {
+    id: id_of(square, spot),
+    spot,
+    square,
+    x: F64(spot.x) - middle,
+    y: F64(spot.y) - middle,
+    is_splattered: is_buttering(@grid, spot, @floor),
+  }
+}
+
+// In order of their ids, the fittings come first, and so are drawn behind the pieces.
+fn id_of(square: Square, spot: Spot) -> Text {
+  match square {
+    :loose(:cat(number)) => "piece-cat-{number}"
+    :loose(:toast(number)) => "piece-toast-{number}"
+    :loose(:utensil(number)) => "piece-utensil-{number}"
+    :pair(cat, _) => "pair-{cat}"
+    else => "fitting-{spot.x}-{spot.y}"
+  }
+}
