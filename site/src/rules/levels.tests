@@ -1,0 +1,20 @@
+import ./solver
+
+test "every level can be won in its par, and in no fewer turns" {
+  level = all[each(0..all.size)]
+  :route(turns) = solver.solve(level.kitchen()) else panic("{level.title} can't be won")
+  expect turns.size == level.par
+}
+
+test "every level starts just as its plan is drawn, with a home for each cat and slice" {
+  level = all[each(0..all.size)]
+  expect plan.read(level.plan) == level.kitchen().grid
+  expect count(level, 'c') == count(level, 'B') and count(level, 't') == count(level, 'P')
+}
+
+fn count(level: Level, letter: u8) -> Int { level.plan.bytes.count(other => other == letter) }
+
+test "no two levels have the same id, and each meal's levels are together" {
+  expect Set.of(all.map(level => level.id)).size == all.size
+  expect all.sorted_by(level => Int(level.meal)) == all
+}
