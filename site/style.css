@@ -10,6 +10,33 @@
   --font-sans: ui-rounded, "Nunito", "Segoe UI", system-ui, sans-serif;
   --font-heading: "Cooper Black", "Iowan Old Style", Georgia, serif;
   --background: light-dark(#fff4dc, #211a1c);
+  --card: light-dark(#fffdf7, #33292b);
+  --well: light-dark(#f8e6bf, #33292b);
+  --edge: light-dark(var(--ink), #0e0a0b);
+}
+
+/* A turning kitchen's corners reach past its box. */
+body { overflow-x: clip; }
+
+h1, h2, h3, p { margin: 0; }
+h1, h2, h3 { font-family: var(--font-heading); font-weight: 800; }
+h1 { font-size: clamp(1.6rem, 4.5vw, 2.4rem); line-height: 1.1; }
+.eyebrow { color: var(--primary-text); font-size: 0.8rem; font-weight: 700; letter-spacing: 0.06em; text-transform: uppercase; }
+.tip { margin-top: 0.5rem; font-size: 1.05rem; }
+
+/* Buttons are chunky, and sink when they're pressed. */
+:is(button, .button):where(:not(.ghost, .plain)) {
+  --face: var(--card);
+  min-height: 2.75rem;
+  border: 2px solid var(--edge);
+  background: var(--face);
+  box-shadow: 0 3px 0 var(--edge);
+  font-weight: 700;
+  touch-action: manipulation;
+
+  &.primary { --face: var(--primary); }
+  &:hover:not(:disabled) { filter: brightness(1.05); }
+  &:active:not(:disabled) { translate: 0 3px; box-shadow: none; }
 }
 
 /* Every drawing has the same dark outline, unless a shape says otherwise. */
@@ -19,9 +46,10 @@
   stroke-width: 3;
   stroke-linecap: round;
   stroke-linejoin: round;
+  display: block;
   overflow: visible;
 }
 
 @media (prefers-reduced-motion: reduce) {
-  .art * { animation: none !important; }
+  * { animation: none !important; }
 }

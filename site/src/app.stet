@@ -1,13 +1,12 @@
-import ./art/picture { Picture }
-import ./rules/kitchen { Kitchen }
-import ./rules/plan
-import ./scene/scene
+import ./rules/levels
+import ./screens/frame { Frame, NotFound }
+import ./screens/level
 
-const sample = Kitchen(plan.read("_P___ ____B X_ct_ __uX_ __X__") else panic("that isn't a plan"))
-
-view Page() {
+view Home() at "/" in Frame {
+  <title>"Cats, Toast and Gravity"</title>
   <main class="flow narrow">
-    <h1>"Cats, Toast and Gravity"</h1>
-    <Picture scene={scene.still(sample)}/>
+    for each_level in levels.all { <a href="/kitchens/{each_level.id}">{each_level.title}</a> }
   </main>
 }
+
+view Elsewhere() at else in Frame { <NotFound/> }

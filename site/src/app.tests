@@ -1,8 +1,10 @@
-import test_tabs { css, open_tab }
+import test_tabs { open_tab }
 
-test "everything in the kitchen is drawn in its square" with test_tabs {
-  tab = open_tab("/")
-  expect tab.count(css("[data-thing]")) == 8
-  expect tab.attribute(css("[data-thing=toast]"), "transform") == "translate(100.0 0.0)"
-  expect tab.attribute(css("[data-thing=plate]"), "transform") == "translate(-100.0 -200.0)"
+with test_tabs
+
+test "an address that isn't a kitchen leads back to the list" {
+  tab = open_tab(each("/kitchens/attic", "/attic"))
+  expect tab.is_visible("There's no kitchen here")
+  tab.click("See all the kitchens.")
+  expect tab.address() == "/"
 }

@@ -69,3 +69,15 @@ pub fn Grid.spots(self) -> List<Spot> {
 
   everywhere.filter(spot => spot.is_inside(@size))
 }
+
+pub data Tally { home: Int, total: Int }
+
+pub fn Grid.cats(self) -> Tally {
+  home = @squares.count(square => square is :basket(some(_)))
+  Tally { home, total: home + @squares.count(square => square is :loose(:cat(_)) | :pair(_, _)) }
+}
+
+pub fn Grid.slices(self) -> Tally {
+  home = @squares.count(square => square is :plate(some(_)))
+  Tally { home, total: home + @squares.count(square => square is :loose(:toast(_)) | :pair(_, _)) }
+}

@@ -1,0 +1,54 @@
+// One person's go at one kitchen.
+import extra/undo
+import ./gravity { Beat, has_same_pieces }
+import ./kitchen { Kitchen }
+import ./spot { Turn }
+
+// Undo only ever swaps one Run for another, so it can't break these claims either.
+pub type Run {
+  pub readonly start: Kitchen,
+  pub readonly kitchen: Kitchen,
+  pub readonly turns: List<Turn>,
+}
+  claim identical(@kitchen, @start.after(@turns))
+  claim has_same_pieces(@start.grid, @kitchen.grid)
+
+fn Run.new(take start: Kitchen) -> Run { Run { start, kitchen: start, turns: [] } }
+
+fn Run.turn(edit self, turn: Turn) -> List<Beat> {
+  @turns.push(turn)
+  @kitchen.turn(turn)
+}
+
+pub type Game { pub readonly run: Run, history: undo.History<Run> }
+
+pub fn Game.new(start: Kitchen) -> Game {
+  Game { run: Run(start), history: undo.History<Run>.new() }
+}
+
+pub fn Game.can_turn(self) -> Bool { @run.kitchen.verdict() == :playing }
+
+// Returns the fall that follows, or none if the game is over.
+pub fn Game.turn(edit self, turn: Turn) -> List<Beat>? {
+  claim (result is none) == (old @run.kitchen.verdict() != :playing)
+  claim if result is none {
+    identical(@run, old @run)
+  } else {
+    @run.turns == old @run.turns + [turn]
+  }
+
+  if not @can_turn() { return none }
+  @history.record(@run)
+  @run.turn(turn)
+}
+
+pub fn Game.can_undo(self) -> Bool { @history.can_undo() }
+
+pub fn Game.undo(edit self) { @history.undo(edit @run) }
+
+// A restart can be undone, so a slip of the finger costs nothing.
+pub fn Game.restart(edit self) {
+  if @run.turns.is_empty() { return }
+  @history.record(@run)
+  @run = Run(@run.start)
+}

@@ -1,0 +1,24 @@
+.bar {
+  display: flex;
+  align-items: center;
+  gap: 0.4rem;
+  max-width: 72rem;
+  margin-inline: auto;
+  padding: 0.7rem 1rem;
+}
+
+.logo {
+  display: flex;
+  align-items: center;
+  gap: 0.6rem;
+  margin-inline-end: auto;
+  color: inherit;
+  font: 700 1.15rem var(--font-heading);
+  text-decoration: none;
+}
+
+.logo svg { width: 2.5rem; flex: none; }
+
+@media (max-width: 560px) {
+  .logo span { position: absolute; clip-path: inset(50%); }
+}

@@ -1,0 +1,18 @@
+import test_tabs { BrowserTab, css, wait }
+
+// Plays turns such as "RLR" with the arrow keys, and waits for each to finish.
+pub fn play(tab: BrowserTab, turns: Str) {
+  for letter in turns.chars {
+    tab.press(if letter == 'R' { "right" } else { "left" })
+    wait(3s)
+  }
+}
+
+pub fn scores(tab: BrowserTab) -> List<Text> { tab.texts(css(".scoreboard dd")) }
+
+// Where a thing is drawn, in hundredths of a square from the middle of the unturned room.
+pub fn place_of(tab: BrowserTab, thing: Str) -> Text? {
+  tab.attribute(css("main .room [data-thing='{thing}']"), "transform")
+}
+
+pub fn room_transform(tab: BrowserTab) -> Text? { tab.attribute(css("main .room"), "transform") }

@@ -1,0 +1,53 @@
+// What's said around the kitchen while it's played.
+import ../rules/grid { Grid, Tally }
+
+pub view Scoreboard(grid: Grid, turns: Int, par: Int?) {
+  <dl class="scoreboard">
+    <div>
+      <dt>"Turns"</dt>
+      <dd>
+        "{turns}" if par is some(fewest) { <small>" par {fewest}"</small> }
+      </dd>
+    </div>
+    <Count label="Cats" tally={grid.cats()}/>
+    <Count label="Toast" tally={grid.slices()}/>
+  </dl>
+}
+
+view Count(label: Str, tally: Tally) {
+  if tally.total > 0 {
+    <div class.done={tally.home == tally.total}>
+      <dt>{label}</dt>
+      <dd>"{tally.home}" <small>" of {tally.total}"</small></dd>
+    </div>
+  }
+}
+
+pub view Won(turns: Int, par: Int?, children: view(), on.restart) {
+  <section class="verdict" role="alert">
+    <h2>"Spotless!"</h2>
+    <p>
+      "Done in {turns.with_noun("turn", "turns")}."
+      if par is some(fewest) {
+        if turns == fewest {
+          " Nobody could do it in fewer."
+        } else {
+          " It can be done in {fewest}."
+        }
+      }
+    </p>
+    <div class="choices">
+      <button on.click={on.restart()}>"Play again"</button>
+      children()
+    </div>
+  </section>
+}
+
+pub view Buttered(on.undo) {
+  <section class="verdict" role="alert">
+    <h2>"Butter on the floor!"</h2>
+    <div class="choices">
+      <button class="primary" autofocus on.click={on.undo()}>"Take it back"</button>
+    </div>
+  </section>
+}

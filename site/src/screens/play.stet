@@ -1,0 +1,77 @@
+// Playing one kitchen.
+import icons { Icon }
+import widgets/shortcuts
+import ../art/picture { Picture }
+import ../rules/game { Game }
+import ../rules/kitchen { Kitchen }
+import ../rules/spot { Turn }
+import ../scene/scene
+import ./panels { Buttered, Scoreboard, Won }
+
+type Command = turn(Turn) | undo | restart
+
+const commands: List<shortcuts.Command<Command>> = [
+  shortcuts.Command { id: :turn(:left), label: "Turn left", keys: "left" },
+  shortcuts.Command { id: :turn(:right), label: "Turn right", keys: "right" },
+  shortcuts.Command { id: :undo, label: "Undo", keys: "z" },
+  shortcuts.Command { id: :restart, label: "Restart", keys: "r" },
+]
+
+// `heading` introduces the kitchen, and `onward` is what to do after winning it.
+pub view Play(start: Kitchen, par: Int?, heading: view(), onward: view()) {
+  var game = Game(start)
+  var listener = shortcuts.Listener()
+
+  live shown = scene.still(@game.run.kitchen)
+  live verdict = @game.run.kitchen.verdict()
+
+  fn obey(command: Command) {
+    match command {
+      :turn(turn) => _ = @game.turn(turn)
+      :undo => @game.undo()
+      :restart => @game.restart()
+    }
+  }
+
+  // A key that's held down would spin the kitchen faster than anyone could follow.
+  fn press(event: KeyEvent) {
+    command = @listener.press(event, commands) else return
+    if not event.repeat { obey(command) }
+  }
+
+  <main class="play" on.keydown={press(event)}>
+    <header class="heading">heading()</header>
+    <div class="stage">
+      <Picture scene={@shown}/>
+      match @verdict {
+        :won => <Won turns={@game.run.turns.size} par={par} on.restart={obey(:restart)}>
+          onward()
+        </Won>
+        :buttered => <Buttered on.undo={obey(:undo)}/>
+        :playing => {}
+      }
+    </div>
+    <div class="controls">
+      <Scoreboard grid={@shown.grid} turns={@game.run.turns.size} par={par}/>
+      <div class="turns">
+        <button disabled={not @game.can_turn()} on.click={obey(:turn(:left))}>
+          <Icon name={icons.rotate_ccw}/>"Turn left"
+        </button>
+        <button disabled={not @game.can_turn()} on.click={obey(:turn(:right))}>
+          "Turn right"<Icon name={icons.rotate_cw}/>
+        </button>
+      </div>
+      <div class="tools">
+        <button disabled={not @game.can_undo()} on.click={obey(:undo)}>
+          <Icon name={icons.undo_2}/>"Undo"
+        </button>
+        <button disabled={@game.run.turns.is_empty()} on.click={obey(:restart)}>
+          <Icon name={icons.skip_back}/>"Restart"
+        </button>
+      </div>
+      <p class="keys wide-only">
+        <shortcuts.KeyCaps keys="left"/>" "<shortcuts.KeyCaps keys="right"/>" turn it too."
+      </p>
+    </div>
+  </main>
+}

@@ -1,0 +1,73 @@
+import test_tabs { css, open_tab, role, wait }
+import ./helpers { place_of, play, room_transform, scores }
+
+with test_tabs
+
+test "the buttons turn the kitchen, and the cat is drawn where it lands" {
+  tab = open_tab("/kitchens/feet-first")
+  expect place_of(tab, "cat") == "translate(-50.0 50.0)"
+  tab.click("Turn right")
+  wait(2s)
+  expect place_of(tab, "cat") == "translate(50.0 50.0)"
+  expect room_transform(tab) == "rotate(90.0)"
+  tab.click("Turn left")
+  wait(2s)
+  expect place_of(tab, "cat") == "translate(50.0 150.0)"
+  expect scores(tab) == ["2 par 3", "0 of 1"]
+}
+
+test "a win gives the score, takes no more turns, and leads on to the next kitchen" {
+  tab = open_tab("/kitchens/feet-first")
+  play(tab, "RLRL")
+  expect tab.is_visible("Done in 3 turns. Nobody could do it in fewer.")
+  expect scores(tab) == ["3 par 3", "1 of 1"] and tab.is_disabled("Turn left")
+  tab.press("enter")
+  expect tab.texts(css("h1")) == ["Butter Side Down"] and scores(tab) == ["0 par 3", "0 of 1"]
+  expect tab.is_disabled("Undo")
+}
+
+test "a slower win says how few turns it takes" {
+  tab = open_tab("/kitchens/feet-first")
+  play(tab, "RLLRR")
+  expect tab.is_visible("Done in 5 turns. It can be done in 3.")
+}
+
+test "buttering the floor leaves a splat, and can be taken back" {
+  tab = open_tab("/kitchens/butter-side-down")
+  play(tab, "LR")
+  expect tab.is_visible("Butter on the floor!") and tab.count(css(".splat")) == 1
+  expect scores(tab) == ["1 par 3", "0 of 1"]
+  tab.click("Take it back")
+  wait(2s)
+  expect tab.count(role(:alert)) == 0 and tab.count(css(".splat")) == 0
+  play(tab, "RLR")
+  expect tab.is_visible("Spotless!")
+}
+
+test "a pair is drawn in one square until the fork parts it, and its halves still count" {
+  tab = open_tab("/kitchens/perpetual-motion")
+  for turn in ["L", "R", "R"] {
+    play(tab, turn)
+    expect place_of(tab, "hovering pair") == "translate(-100.0 0.0)"
+    expect scores(tab)[1..] == ["0 of 1", "0 of 1"]
+  }
+
+  play(tab, "RL")
+  expect scores(tab) == ["5 par 5", "1 of 1", "1 of 1"]
+}
+
+test "R restarts, and Z undoes even that" {
+  tab = open_tab("/kitchens/feet-first")
+  play(tab, "RL")
+  tab.press("r")
+  expect scores(tab)[0] == "0 par 3" and place_of(tab, "cat") == "translate(-50.0 50.0)"
+  tab.press("z")
+  expect scores(tab)[0] == "2 par 3" and place_of(tab, "cat") == "translate(50.0 150.0)"
+}
+
+test "a key that's held down makes one turn" {
+  tab = open_tab("/kitchens/feet-first")
+  tab.key_down("left")
+  tab.key_repeat("left")
+  expect scores(tab)[0] == "1 par 3"
+}
