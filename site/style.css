@@ -15,9 +15,6 @@
   --edge: light-dark(var(--ink), #0e0a0b);
 }
 
-/* A turning kitchen's corners reach past its box. */
-body { overflow-x: clip; }
-
 h1, h2, h3, p { margin: 0; }
 h1, h2, h3 { font-family: var(--font-heading); font-weight: 800; }
 h1 { font-size: clamp(1.6rem, 4.5vw, 2.4rem); line-height: 1.1; }

@@ -1,6 +1,6 @@
 // One person's go at one kitchen.
 import extra/undo
-import ./gravity { Beat, has_same_pieces }
+import ./gravity { has_same_pieces }
 import ./kitchen { Kitchen }
 import ./spot { Turn }
 
@@ -15,31 +15,21 @@ pub type Run {
 
 fn Run.new(take start: Kitchen) -> Run { Run { start, kitchen: start, turns: [] } }
 
-fn Run.turn(edit self, turn: Turn) -> List<Beat> {
-  @turns.push(turn)
-  @kitchen.turn(turn)
-}
-
 pub type Game { pub readonly run: Run, history: undo.History<Run> }
 
 pub fn Game.new(start: Kitchen) -> Game {
   Game { run: Run(start), history: undo.History<Run>.new() }
 }
 
-pub fn Game.can_turn(self) -> Bool { @run.kitchen.verdict() == :playing }
+// Returns false if the game is over.
+pub fn Game.turn(edit self, turn: Turn) -> Bool {
+  claim result == (old @run.kitchen.verdict() == :playing)
+  claim if result { @run.turns == old @run.turns + [turn] } else { identical(@run, old @run) }
 
-// Returns the fall that follows, or none if the game is over.
-pub fn Game.turn(edit self, turn: Turn) -> List<Beat>? {
-  claim (result is none) == (old @run.kitchen.verdict() != :playing)
-  claim if result is none {
-    identical(@run, old @run)
-  } else {
-    @run.turns == old @run.turns + [turn]
-  }
-
-  if not @can_turn() { return none }
+  if @run.kitchen.verdict() != :playing { return false }
   @history.record(@run)
-  @run.turn(turn)
+  @run = Run { ..@run, kitchen: @run.kitchen.turned(turn), turns: @run.turns + [turn] }
+  true
 }
 
 pub fn Game.can_undo(self) -> Bool { @history.can_undo() }

@@ -4,10 +4,10 @@ fn game_of(text: Str) -> Game { Game(Kitchen(grid_of(text))) }
 
 test "a buttered floor ends the game, until the turn is undone" {
   var game = game_of("t__ X__ __P")
-  expect game.turn(:right) is not none
-  expect game.turn(:left) is none and game.run.turns == [:right]
+  expect game.turn(:right)
+  expect not game.turn(:left) and game.run.turns == [:right]
   game.undo()
-  expect game.can_turn() and not game.can_undo()
+  expect game.run.kitchen.verdict() == :playing and not game.can_undo()
   expect picture(game.run.kitchen.grid) == "t__ X__ __P"
 }
 

@@ -38,7 +38,7 @@ pub spec fn Kitchen.after(self, turns: [Turn]) -> Kitchen {
 }
 
 pub fn Kitchen.turned(self, turn: Turn) -> Kitchen {
-  var kitchen = self
+  var kitchen = copy self
   _ = kitchen.turn(turn)
   kitchen
 }

@@ -3,8 +3,10 @@ import icons { Icon }
 import widgets/shortcuts
 import ../art/picture { Picture }
 import ../rules/game { Game }
-import ../rules/kitchen { Kitchen }
+import ../rules/kitchen { Kitchen, Verdict }
 import ../rules/spot { Turn }
+import ../scene/film
+import ../scene/projector { projector }
 import ../scene/scene
 import ./panels { Buttered, Scoreboard, Won }
 
@@ -22,14 +24,40 @@ pub view Play(start: Kitchen, par: Int?, heading: view(), onward: view()) {
   var game = Game(start)
   var listener = shortcuts.Listener()
 
-  live shown = scene.still(@game.run.kitchen)
-  live verdict = @game.run.kitchen.verdict()
+  live reel = projector()
+  live shown = @reel.scene else scene.still(@game.run.kitchen)
+
+  // The ending isn't given away before it has been seen.
+  live verdict = if @reel.is_running { Verdict.playing } else { @game.run.kitchen.verdict() }
+
+  fn make_turn(turn: Turn) {
+    before = copy @game.run.kitchen
+    if @game.turn(turn) { @reel.show(film.of_turn(before, turn)) }
+  }
+
+  fn undo() {
+    if not @game.can_undo() { return }
+    last_turn = @game.run.turns.last()
+    @game.undo()
+
+    // With no turn to take back, it was a restart that was undone.
+    if last_turn is some(turn) {
+      @reel.show(film.of_undo(@game.run.kitchen, turn))
+    } else {
+      @reel.cut()
+    }
+  }
+
+  fn restart() {
+    @game.restart()
+    @reel.cut()
+  }
 
   fn obey(command: Command) {
     match command {
-      :turn(turn) => _ = @game.turn(turn)
-      :undo => @game.undo()
-      :restart => @game.restart()
+      :turn(turn) => make_turn(turn)
+      :undo => undo()
+      :restart => restart()
     }
   }
 
@@ -44,28 +72,26 @@ pub view Play(start: Kitchen, par: Int?, heading: view(), onward: view()) {
     <div class="stage">
       <Picture scene={@shown}/>
       match @verdict {
-        :won => <Won turns={@game.run.turns.size} par={par} on.restart={obey(:restart)}>
-          onward()
-        </Won>
-        :buttered => <Buttered on.undo={obey(:undo)}/>
+        :won => <Won turns={@game.run.turns.size} par={par} on.restart={restart()}>onward()</Won>
+        :buttered => <Buttered on.undo={undo()}/>
         :playing => {}
       }
     </div>
     <div class="controls">
       <Scoreboard grid={@shown.grid} turns={@game.run.turns.size} par={par}/>
       <div class="turns">
-        <button disabled={not @game.can_turn()} on.click={obey(:turn(:left))}>
+        <button disabled={@verdict != :playing} on.click={make_turn(:left)}>
           <Icon name={icons.rotate_ccw}/>"Turn left"
         </button>
-        <button disabled={not @game.can_turn()} on.click={obey(:turn(:right))}>
+        <button disabled={@verdict != :playing} on.click={make_turn(:right)}>
           "Turn right"<Icon name={icons.rotate_cw}/>
         </button>
       </div>
       <div class="tools">
-        <button disabled={not @game.can_undo()} on.click={obey(:undo)}>
+        <button disabled={not @game.can_undo()} on.click={undo()}>
           <Icon name={icons.undo_2}/>"Undo"
         </button>
-        <button disabled={@game.run.turns.is_empty()} on.click={obey(:restart)}>
+        <button disabled={@game.run.turns.is_empty()} on.click={restart()}>
           <Icon name={icons.skip_back}/>"Restart"
         </button>
       </div>

@@ -71,3 +71,40 @@ test "a key that's held down makes one turn" {
   tab.key_repeat("left")
   expect scores(tab)[0] == "1 par 3"
 }
+
+test "the ending and the count wait for the fall to be seen" {
+  tab = open_tab("/kitchens/feet-first")
+  play(tab, "RL")
+  tab.press("right")
+  wait(200ms)
+  expect scores(tab) == ["3 par 3", "0 of 1"] and not tab.is_visible("Spotless!")
+  wait(1s)
+  expect scores(tab) == ["3 par 3", "1 of 1"] and tab.is_visible("Spotless!")
+}
+
+test "turns and undos that are made during a fall all count, in order" {
+  tab = open_tab("/kitchens/feet-first")
+  for key in ["right", "right", "z", "left"] {
+    tab.press(key)
+    wait(50ms)
+  }
+
+  wait(2s)
+  expect scores(tab)[0] == "2 par 3" and place_of(tab, "cat") == "translate(50.0 150.0)"
+  expect room_transform(tab) == "rotate(0.0)"
+}
+
+test "a restart during a fall cuts it short" {
+  tab = open_tab("/kitchens/feet-first")
+  tab.press("right")
+  wait(500ms)
+  tab.press("r")
+  always(() => place_of(tab, "cat") == "translate(-50.0 50.0)", () => wait(2s))
+}
+
+test "someone who asks for less motion sees each move's result at once" {
+  tab = open_tab("/kitchens/feet-first")
+  tab.set_reduced_motion(true)
+  tab.press("right")
+  expect place_of(tab, "cat") == "translate(50.0 50.0)" and room_transform(tab) == "rotate(90.0)"
+}

@@ -1,0 +1,76 @@
+// A move as a film, which has a scene for every moment.
+import ../rules/kitchen { Kitchen }
+import ../rules/spot { Side, Turn }
+import ./scene { Scene, degrees_of }
+import ./shots { Shot, blend }
+
+const rewind_speed = 2.5
+
+pub type Film {
+  pub readonly shots: List<Shot>,
+  old_floor: Side,
+  new_floor: Side,
+  from_degrees: F64,
+  to_degrees: F64,
+  pub readonly is_rewound: Bool = false,
+}
+
+pub fn of_turn(before: Kitchen, turn: Turn) -> Film {
+  var after = before
+  beats = after.turn(turn)
+  degrees = degrees_of(before.floor)
+  Film {
+    shots: [shots.swing(before.grid)] + shots.of_fall(before.grid, beats, after.floor),
+    old_floor: before.floor,
+    new_floor: after.floor,
+    from_degrees: degrees,
+    to_degrees: degrees + (if turn == :right { 90.0 } else { -90.0 }),
+  }
+}
+
+pub fn of_undo(before: Kitchen, turn: Turn) -> Film {
+  Film { ..of_turn(before, turn), is_rewound: true }
+}
+
+pub fn Film.ms(self) -> F64 {
+  @forward_ms() / (if @is_rewound { rewind_speed } else { 1.0 })
+}
+
+fn Film.forward_ms(self) -> F64 { @shots.sum(shot => shot.ms) }
+
+pub fn Film.scene_at(self, ms: F64) -> Scene {
+  var left = if @is_rewound { @forward_ms() - ms * rewind_speed } else { ms }
+  var index = 0
+  while index < @shots.size - 1 and left >= @shots[index].ms {
+    left -= @shots[index].ms
+    index += 1
+  }
+
+  shot = @shots[index]
+  time = (left / shot.ms).clamp(0.0, 1.0)
+  if shot.action == :swing { @swinging(shot, time) } else { @falling(shot, time) }
+}
+
+// The pieces are carried round at first, and twist upright just in time.
+fn Film.swinging(self, shot: Shot, time: F64) -> Scene {
+  late = max(2.0 * time - 1.0, 0.0)
+  Scene {
+    grid: shot.grid,
+    floor: @old_floor,
+    degrees: blend(@from_degrees, @to_degrees, shot.action.eased(time)),
+    tilt: -blend(@from_degrees, @to_degrees, shot.action.eased(late)),
+  }
+}
+
+fn Film.falling(self, shot: Shot, time: F64) -> Scene {
+  part = shot.action.eased(time)
+  Scene {
+    grid: shot.grid,
+    floor: @new_floor,
+    degrees: @to_degrees,
+    tilt: -@to_degrees,
+    drops: Map.of(shot.glides, glide => (glide.spot, blend(glide.from, glide.to, part))),
+    flashes: if shot.action == :pause and not @is_rewound { shot.events } else { [] },
+    flash_age: part,
+  }
+}
