@@ -12,6 +12,9 @@
   --background: light-dark(#fff4dc, #211a1c);
   --card: light-dark(#fffdf7, #33292b);
   --well: light-dark(#f8e6bf, #33292b);
+  --done: light-dark(#cdebd3, #24493a);
+  --faint: light-dark(#b39a73, #85716d);
+  --star-edge: light-dark(var(--ink), var(--butter));
   --edge: light-dark(var(--ink), #0e0a0b);
 }
 

@@ -1,5 +1,6 @@
 // The screen for one of the game's own kitchens.
 import ../rules/levels { Level }
+import ../saved
 import ./frame { Frame, NotFound }
 import ./play { Play }
 
@@ -12,7 +13,7 @@ pub view LevelScreen(id: Text) at "/kitchens/{id}" in Frame {
 
 view Numbered(level: Level, index: Int) {
   <title>"{level.title} · Cats, Toast and Gravity"</title>
-  <Play start={level.kitchen()} par={level.par}>
+  <Play start={level.kitchen()} par={level.par} on.win={saved.record_win(level.id, value)}>
     view heading() {
       <p class="eyebrow">"{level.meal.title} · Kitchen {index + 1} of {levels.all.size}"</p>
       <h1>{level.title}</h1>

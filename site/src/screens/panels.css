@@ -8,7 +8,7 @@
   white-space: nowrap;
 }
 
-.scoreboard .done { background: light-dark(#cdebd3, #24493a); }
+.scoreboard .done { background: var(--done); }
 dt { font-size: 0.75rem; font-weight: 700; letter-spacing: 0.05em; text-transform: uppercase; }
 dd { margin: 0; font-size: 1.5rem; font-weight: 800; line-height: 1.2; }
 dd small { font-size: 0.85rem; font-weight: 500; }
@@ -33,6 +33,7 @@ dd small { font-size: 0.85rem; font-weight: 500; }
 }
 
 .verdict h2 { font-size: clamp(1.3rem, 4vw, 1.9rem); }
+.award { display: flex; font-size: clamp(1.6rem, 5vw, 2.4rem); }
 .choices { display: flex; flex-wrap: wrap; justify-content: center; gap: 0.6rem; }
 
 @keyframes appear { from { scale: 0.7; opacity: 0; } }

@@ -1,5 +1,7 @@
 // What's said around the kitchen while it's played.
+import ../art/stars { Stars }
 import ../rules/grid { Grid, Tally }
+import ../rules/progress { stars_for }
 
 pub view Scoreboard(grid: Grid, turns: Int, par: Int?) {
   <dl class="scoreboard">
@@ -26,6 +28,9 @@ view Count(label: Str, tally: Tally) {
 pub view Won(turns: Int, par: Int?, children: view(), on.restart) {
   <section class="verdict" role="alert">
     <h2>"Spotless!"</h2>
+    if par is some(fewest) {
+      <div class="award"><Stars count={stars_for(turns, fewest)}/></div>
+    }
     <p>
       "Done in {turns.with_noun("turn", "turns")}."
       if par is some(fewest) {

@@ -19,8 +19,9 @@ const commands: List<shortcuts.Command<Command>> = [
   shortcuts.Command { id: :restart, label: "Restart", keys: "r" },
 ]
 
-// `heading` introduces the kitchen, and `onward` is what to do after winning it.
-pub view Play(start: Kitchen, par: Int?, heading: view(), onward: view()) {
+// `heading` introduces the kitchen, and `onward` is what to do after winning it. `on.win` is
+// given the number of turns.
+pub view Play(start: Kitchen, par: Int?, heading: view(), onward: view(), on.win: Int) {
   var game = Game(start)
   var listener = shortcuts.Listener()
 
@@ -32,7 +33,9 @@ pub view Play(start: Kitchen, par: Int?, heading: view(), onward: view()) {
 
   fn make_turn(turn: Turn) {
     before = copy @game.run.kitchen
-    if @game.turn(turn) { @reel.show(film.of_turn(before, turn)) }
+    if not @game.turn(turn) { return }
+    @reel.show(film.of_turn(before, turn))
+    if @game.run.kitchen.verdict() == :won { on.win(@game.run.turns.size) }
   }
 
   fn undo() {
