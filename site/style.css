@@ -10,6 +10,7 @@
   --font-sans: ui-rounded, "Nunito", "Segoe UI", system-ui, sans-serif;
   --font-heading: "Cooper Black", "Iowan Old Style", Georgia, serif;
   --background: light-dark(#fff4dc, #211a1c);
+  --foreground: light-dark(var(--ink), #f7ecdc);
   --card: light-dark(#fffdf7, #33292b);
   --well: light-dark(#f8e6bf, #33292b);
   --done: light-dark(#cdebd3, #24493a);

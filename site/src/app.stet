@@ -1,6 +1,6 @@
 // Each screen's file gives its own address.
-import ./screens/frame { Frame, NotFound }
+import ./screens/frame { NotFound }
 import ./screens/home
 import ./screens/level
 
-view Elsewhere() at else in Frame { <NotFound/> }
+view Elsewhere() at else { <NotFound/> }

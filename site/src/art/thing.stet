@@ -29,3 +29,8 @@ pub view Thing(square: Square, tilt: F64 = 0.0, is_alarmed: Bool = false, style:
     </g>
   </g>
 }
+
+// A thing by itself, to go beside words that name it.
+pub view Badge(square: Square) {
+  <svg class="art" viewBox="-52 -52 104 104" aria-hidden="true"><Thing square={square}/></svg>
+}

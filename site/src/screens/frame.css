@@ -1,3 +1,5 @@
+.frame { outline: none; }
+
 .bar {
   display: flex;
   align-items: center;
@@ -17,8 +19,8 @@
   text-decoration: none;
 }
 
-.logo svg { width: 2.5rem; flex: none; }
+.logo :global(svg) { width: 2.5rem; flex: none; }
 
 @media (max-width: 560px) {
-  .logo span { position: absolute; clip-path: inset(50%); }
+  .label { position: absolute; width: 1px; overflow: hidden; clip-path: inset(50%); }
 }

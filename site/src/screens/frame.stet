@@ -1,22 +1,30 @@
-// What every screen has around it.
-import ../art/thing { Thing }
+// What every screen has around it. Each screen draws its own frame, so that a key handler that it
+// passes in still hears keys while the focus is in the bar.
+import icons { Icon }
+import ../art/thing { Badge }
+import ./help { Help }
 
-pub view Frame(children: view()) {
-  <header class="bar">
-    <a class="logo" href="/">
-      <svg class="art" viewBox="-50 -50 100 100" aria-hidden="true">
-        <Thing square={:pair(0, 0)}/>
-      </svg>
-      <span>"Cats, Toast and Gravity"</span>
-    </a>
-  </header>
-  children()
+pub view Frame(children: view(), ...div) {
+  var shows_help = false
+
+  <div class="frame" ...>
+    <header class="bar">
+      <a class="logo" href="/"><Badge square={:pair(0, 0)}/><span>"All kitchens"</span></a>
+      <button class="ghost" on.click={@shows_help = true}>
+        <Icon name={icons.circle_question_mark}/><span class="label">"How to play"</span>
+      </button>
+    </header>
+    children()
+    if @shows_help { <Help on.close={@shows_help = false}/> }
+  </div>
 }
 
 pub view NotFound() {
   <title>"No such kitchen"</title>
-  <main class="flow narrow">
-    <h1>"There's no kitchen here"</h1>
-    <p>"The link may have been cut short. " <a href="/">"See all the kitchens."</a></p>
-  </main>
+  <Frame>
+    <main class="flow narrow">
+      <h1>"There's no kitchen here"</h1>
+      <p>"The link may have been cut short. " <a href="/">"See all the kitchens."</a></p>
+    </main>
+  </Frame>
 }

@@ -2,25 +2,31 @@
 import ../rules/levels
 import ../rules/progress { most_stars }
 import ../saved
+import ./demo { Demo }
 import ./frame { Frame }
 import ./menu { Menu }
 
-pub view Home() at "/" in Frame {
+pub view Home() at "/" {
   <title>"Cats, Toast and Gravity"</title>
-  <main class="home">
-    <section class="hero">
-      <div class="pitch">
-        <h1>"Cats, Toast and Gravity"</h1>
-        <p>
-          "Cats always land on their feet. Toast always lands butter side down. "
-          <strong>"So a cat wearing toast can't land at all."</strong>
-        </p>
-        <p>"Turn the kitchen over until every cat is in a basket and every slice is on a plate."</p>
-        <Invitation/>
-      </div>
-    </section>
-    <Menu/>
-  </main>
+  <Frame>
+    <main class="home">
+      <section class="hero">
+        <div class="pitch">
+          <h1>"Cats, Toast and Gravity"</h1>
+          <p>
+            "Cats always land on their feet. Toast always lands butter side down. "
+            <strong>"So a cat wearing toast can't land at all."</strong>
+          </p>
+          <p>
+            "Turn the kitchen over until every cat is in a basket and every slice is on a plate."
+          </p>
+          <Invitation/>
+        </div>
+        <Demo/>
+      </section>
+      <Menu/>
+    </main>
+  </Frame>
 }
 
 view Invitation() {

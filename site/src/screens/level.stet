@@ -1,10 +1,10 @@
 // The screen for one of the game's own kitchens.
 import ../rules/levels { Level }
 import ../saved
-import ./frame { Frame, NotFound }
+import ./frame { NotFound }
 import ./play { Play }
 
-pub view LevelScreen(id: Text) at "/kitchens/{id}" in Frame {
+pub view LevelScreen(id: Text) at "/kitchens/{id}" {
   match levels.all.find_where(level => level.id == id) {
     some(index) => <Numbered level={levels.all[index]} index={index}/>
     none => <NotFound/>

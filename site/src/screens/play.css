@@ -5,7 +5,6 @@
   gap: 1rem 3rem;
   justify-content: center;
   padding: 0.5rem 1rem 1.5rem;
-  outline: none;
 }
 
 .heading { grid-area: heading; align-self: end; }

@@ -8,16 +8,9 @@ import ../rules/spot { Turn }
 import ../scene/film
 import ../scene/projector { projector }
 import ../scene/scene
+import ./frame { Frame }
+import ./keys { Command, commands }
 import ./panels { Buttered, Scoreboard, Won }
-
-type Command = turn(Turn) | undo | restart
-
-const commands: List<shortcuts.Command<Command>> = [
-  shortcuts.Command { id: :turn(:left), label: "Turn left", keys: "left" },
-  shortcuts.Command { id: :turn(:right), label: "Turn right", keys: "right" },
-  shortcuts.Command { id: :undo, label: "Undo", keys: "z" },
-  shortcuts.Command { id: :restart, label: "Restart", keys: "r" },
-]
 
 // `heading` introduces the kitchen, and `onward` is what to do after winning it. `on.win` is
 // given the number of turns.
@@ -70,37 +63,39 @@ pub view Play(start: Kitchen, par: Int?, heading: view(), onward: view(), on.win
     if not event.repeat { obey(command) }
   }
 
-  <main class="play" on.keydown={press(event)}>
-    <header class="heading">heading()</header>
-    <div class="stage">
-      <Picture scene={@shown}/>
-      match @verdict {
-        :won => <Won turns={@game.run.turns.size} par={par} on.restart={restart()}>onward()</Won>
-        :buttered => <Buttered on.undo={undo()}/>
-        :playing => {}
-      }
-    </div>
-    <div class="controls">
-      <Scoreboard grid={@shown.grid} turns={@game.run.turns.size} par={par}/>
-      <div class="turns">
-        <button disabled={@verdict != :playing} on.click={make_turn(:left)}>
-          <Icon name={icons.rotate_ccw}/>"Turn left"
-        </button>
-        <button disabled={@verdict != :playing} on.click={make_turn(:right)}>
-          "Turn right"<Icon name={icons.rotate_cw}/>
-        </button>
+  <Frame on.keydown={press(event)}>
+    <main class="play">
+      <header class="heading">heading()</header>
+      <div class="stage">
+        <Picture scene={@shown}/>
+        match @verdict {
+          :won => <Won turns={@game.run.turns.size} par={par} on.restart={restart()}>onward()</Won>
+          :buttered => <Buttered on.undo={undo()}/>
+          :playing => {}
+        }
       </div>
-      <div class="tools">
-        <button disabled={not @game.can_undo()} on.click={undo()}>
-          <Icon name={icons.undo_2}/>"Undo"
-        </button>
-        <button disabled={@game.run.turns.is_empty()} on.click={restart()}>
-          <Icon name={icons.skip_back}/>"Restart"
-        </button>
+      <div class="controls">
+        <Scoreboard grid={@shown.grid} turns={@game.run.turns.size} par={par}/>
+        <div class="turns">
+          <button disabled={@verdict != :playing} on.click={make_turn(:left)}>
+            <Icon name={icons.rotate_ccw}/>"Turn left"
+          </button>
+          <button disabled={@verdict != :playing} on.click={make_turn(:right)}>
+            "Turn right"<Icon name={icons.rotate_cw}/>
+          </button>
+        </div>
+        <div class="tools">
+          <button disabled={not @game.can_undo()} on.click={undo()}>
+            <Icon name={icons.undo_2}/>"Undo"
+          </button>
+          <button disabled={@game.run.turns.is_empty()} on.click={restart()}>
+            <Icon name={icons.skip_back}/>"Restart"
+          </button>
+        </div>
+        <p class="keys wide-only">
+          <shortcuts.KeyCaps keys="left"/>" "<shortcuts.KeyCaps keys="right"/>" turn it too."
+        </p>
       </div>
-      <p class="keys wide-only">
-        <shortcuts.KeyCaps keys="left"/>" "<shortcuts.KeyCaps keys="right"/>" turn it too."
-      </p>
-    </div>
-  </main>
+    </main>
+  </Frame>
 }

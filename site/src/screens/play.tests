@@ -108,3 +108,14 @@ test "someone who asks for less motion sees each move's result at once" {
   tab.press("right")
   expect place_of(tab, "cat") == "translate(50.0 50.0)" and room_transform(tab) == "rotate(90.0)"
 }
+
+test "keys do nothing while the help is open, and work again once it has closed" {
+  tab = open_tab("/kitchens/feet-first")
+  tab.click("How to play")
+  tab.press("right")
+  expect tab.is_visible("Toast on a cat hovers.")
+  tab.press("escape")
+  expect scores(tab)[0] == "0 par 3" and tab.is_focused("How to play")
+  tab.press("right")
+  expect scores(tab)[0] == "1 par 3"
+}
