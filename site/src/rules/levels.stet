@@ -2,9 +2,11 @@
 import ./kitchen { Kitchen }
 import ./plan
 
-pub table Meal | title: Str  | blurb: Str {
-  breakfast    | "Breakfast" | "Which way is down?"
-  lunch        | "Lunch"     | "Things to stand on in mid-air."
+pub table Meal | title: Str       | blurb: Str {
+  breakfast    | "Breakfast"      | "Which way is down?"
+  lunch        | "Lunch"          | "Things to stand on in mid-air."
+  tea          | "Teatime"        | "More guests than chairs."
+  midnight     | "Midnight Snack" | "Lights out, and mind the floor."
 }
 
 // The id names the level in its address and in saved scores, so it mustn't change. Par is the
@@ -127,9 +129,9 @@ pub const all: List<Level> = [
       """,
   },
   Level {
-    id: "the-long-way-round",
+    id: "the-scenic-route",
     meal: :lunch,
-    title: "The Long Way Round",
+    title: "The Scenic Route",
     par: 8,
     tip: "When a pair is knocked apart, the cat leaps up and the toast falls first.",
     plan: """
@@ -182,6 +184,192 @@ pub const all: List<Level> = [
       _X___
       X__uX
       _c_cP
+      """,
+  },
+  Level {
+    id: "double-booking",
+    meal: :tea,
+    title: "Double Booking",
+    par: 9,
+    tip: "Two cats and two slices. Who wears what is up to you.",
+    plan: """
+      _X__X_
+      _P___X
+      ____X_
+      Buc_t_
+      Btc_X_
+      _XP___
+      """,
+  },
+  Level {
+    id: "toast-rack",
+    meal: :tea,
+    title: "Toast Rack",
+    par: 11,
+    tip: "Before each turn, look at where the toast will land.",
+    plan: """
+      ______
+      ___PX_
+      __Bt_X
+      _P_u_X
+      _Xtc__
+      __XX__
+      """,
+  },
+  Level {
+    id: "cat-ladder",
+    meal: :tea,
+    title: "Cat Ladder",
+    par: 12,
+    tip: "A cat in a basket is there for good, so be sure that you've finished with it.",
+    plan: """
+      ______
+      _X____
+      __XX_B
+      ______
+      P_c_ct
+      XXu_XB
+      """,
+  },
+  Level {
+    id: "spoon-fed",
+    meal: :tea,
+    title: "Spoon Fed",
+    par: 12,
+    tip: "A pair with something standing on it is safe from whatever falls next.",
+    plan: """
+      __X___
+      _c___X
+      _PBP_B
+      X___X_
+      _Xt_ct
+      __X_uu
+      """,
+  },
+  Level {
+    id: "mezzanine",
+    meal: :tea,
+    title: "Mezzanine",
+    par: 13,
+    tip: "Those baskets are a long way up. Build a halfway house.",
+    plan: """
+      B____X_
+      X_P___B
+      X__X___
+      _X__u__
+      _tc_c__
+      _XX_X__
+      __X___X
+      """,
+  },
+  Level {
+    id: "herding-cats",
+    meal: :tea,
+    title: "Herding Cats",
+    par: 14,
+    tip: "Three cats, and none of them wants to go where you do.",
+    plan: """
+      _PX___
+      ______
+      X__c_B
+      c__ct_
+      X_uXB_
+      _XX__B
+      """,
+  },
+  Level {
+    id: "fridge-raid",
+    meal: :midnight,
+    title: "Fridge Raid",
+    par: 15,
+    tip: "Quietly, now. Undo is free, and nobody is counting those.",
+    plan: """
+      XB__X_
+      c_X___
+      P___X_
+      _t_ctB
+      _X_uX_
+      _X_P__
+      """,
+  },
+  Level {
+    id: "club-sandwich",
+    meal: :midnight,
+    title: "Club Sandwich",
+    par: 15,
+    tip: "Three slices, one cat, and a great deal of floor.",
+    plan: """
+      t__X___
+      X___B__
+      _P___X_
+      X_X____
+      _tct__X
+      _XXu__P
+      ___X_PX
+      """,
+  },
+  Level {
+    id: "twin-engines",
+    meal: :midnight,
+    title: "Twin Engines",
+    par: 16,
+    tip: "One fork can part any number of pairs.",
+    plan: """
+      __X____
+      _BBX___
+      ____XX_
+      Pu_ct__
+      _P_cX__
+      X__tX__
+      _X_X_XX
+      """,
+  },
+  Level {
+    id: "full-house",
+    meal: :midnight,
+    title: "Full House",
+    par: 17,
+    tip: "Everyone is up, and everyone is hungry.",
+    plan: """
+      ____XB_
+      _u____P
+      _XtcXP_
+      _XXXX_P
+      XXu___B
+      __Bt_ct
+      ___XcXX
+      """,
+  },
+  Level {
+    id: "zoomies",
+    meal: :midnight,
+    title: "Zoomies",
+    par: 18,
+    tip: "It's three in the morning, and the cats have plans.",
+    plan: """
+      _B__X__
+      X______
+      X___PXX
+      BtX_B__
+      _u_cP__
+      Xc_tX__
+      _u_X__c
+      """,
+  },
+  Level {
+    id: "the-paradox",
+    meal: :midnight,
+    title: "The Paradox",
+    par: 22,
+    tip: "Physicists have given up on this kitchen. It can be done.",
+    plan: """
+      _XX____
+      ___X___
+      ___X___
+      c_P_BXB
+      Ptcu___
+      _tXX__X
+      _X__uX_
       """,
   },
 ]
