@@ -1,4 +1,4 @@
-.scoreboard { display: flex; gap: 0.6rem; margin: 0; }
+.scoreboard { grid-area: 1 / 1; display: flex; gap: 0.6rem; margin: 0; }
 
 .scoreboard div {
   flex: 1;

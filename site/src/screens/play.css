@@ -11,13 +11,6 @@
 .stage { grid-area: stage; align-self: center; position: relative; }
 .controls { grid-area: controls; display: grid; gap: 0.9rem; align-content: start; }
 
-.turns, .tools { display: grid; grid-auto-flow: column; grid-auto-columns: 1fr; gap: 0.6rem; }
-.turns button { --face: var(--butter); color: var(--ink); min-height: 3.8rem; font-size: 1.1rem; }
-.turns :global(svg) { width: 1.5rem; height: 1.5rem; }
-.tools button { padding-inline: 0.4rem; }
-
-.keys { color: var(--muted-foreground); font-size: 0.85rem; text-align: center; }
-
 @media (max-width: 760px) and (orientation: portrait) {
   .play {
     --stage: clamp(15rem, 100dvh - 25rem, 100vw - 2rem);

@@ -1,13 +1,14 @@
 // Playing one kitchen.
-import icons { Icon }
 import widgets/shortcuts
 import ../art/picture { Picture }
 import ../rules/game { Game }
+import ../rules/hint { hint_for }
 import ../rules/kitchen { Kitchen, Verdict }
 import ../rules/spot { Turn }
 import ../scene/film
 import ../scene/projector { projector }
 import ../scene/scene
+import ./buttons { Buttons }
 import ./frame { Frame }
 import ./keys { Command, commands }
 import ./panels { Buttered, Scoreboard, Won }
@@ -16,8 +17,10 @@ import ./panels { Buttered, Scoreboard, Won }
 // given the number of turns.
 pub view Play(start: Kitchen, par: Int?, heading: view(), onward: view(), on.win: Int) {
   var game = Game(start)
+  var wants_hint = false
   var listener = shortcuts.Listener()
 
+  live hint = if @wants_hint { hint_for(@game.run) } else { none }
   live reel = projector()
   live shown = @reel.scene else scene.still(@game.run.kitchen)
 
@@ -27,6 +30,7 @@ pub view Play(start: Kitchen, par: Int?, heading: view(), onward: view(), on.win
   fn make_turn(turn: Turn) {
     before = copy @game.run.kitchen
     if not @game.turn(turn) { return }
+    @wants_hint = false
     @reel.show(film.of_turn(before, turn))
     if @game.run.kitchen.verdict() == :won { on.win(@game.run.turns.size) }
   }
@@ -46,6 +50,7 @@ pub view Play(start: Kitchen, par: Int?, heading: view(), onward: view(), on.win
 
   fn restart() {
     @game.restart()
+    @wants_hint = false
     @reel.cut()
   }
 
@@ -54,6 +59,7 @@ pub view Play(start: Kitchen, par: Int?, heading: view(), onward: view(), on.win
       :turn(turn) => make_turn(turn)
       :undo => undo()
       :restart => restart()
+      :hint => @wants_hint = true
     }
   }
 
@@ -76,25 +82,7 @@ pub view Play(start: Kitchen, par: Int?, heading: view(), onward: view(), on.win
       </div>
       <div class="controls">
         <Scoreboard grid={@shown.grid} turns={@game.run.turns.size} par={par}/>
-        <div class="turns">
-          <button disabled={@verdict != :playing} on.click={make_turn(:left)}>
-            <Icon name={icons.rotate_ccw}/>"Turn left"
-          </button>
-          <button disabled={@verdict != :playing} on.click={make_turn(:right)}>
-            "Turn right"<Icon name={icons.rotate_cw}/>
-          </button>
-        </div>
-        <div class="tools">
-          <button disabled={not @game.can_undo()} on.click={undo()}>
-            <Icon name={icons.undo_2}/>"Undo"
-          </button>
-          <button disabled={@game.run.turns.is_empty()} on.click={restart()}>
-            <Icon name={icons.skip_back}/>"Restart"
-          </button>
-        </div>
-        <p class="keys wide-only">
-          <shortcuts.KeyCaps keys="left"/>" "<shortcuts.KeyCaps keys="right"/>" turn it too."
-        </p>
+        <Buttons game={@game} is_over={@verdict != :playing} hint={@hint} on.command={obey(value)}/>
       </div>
     </main>
   </Frame>

@@ -119,3 +119,29 @@ test "keys do nothing while the help is open, and work again once it has closed"
   tab.press("right")
   expect scores(tab)[0] == "1 par 3"
 }
+
+test "a hint names the next turn, and goes once a turn is made" {
+  tab = open_tab("/kitchens/feet-first")
+  tab.click("Hint")
+  expect tab.texts(css(".advice")) == ["Turn right. You're 3 turns from done."]
+  expect tab.texts(css(".advised")) == ["Turn right"]
+  play(tab, "RL")
+  expect tab.count(css(".advice")) == 0 and tab.count(css(".advised")) == 0
+  tab.press("h")
+  expect tab.texts(css(".advice")) == ["Turn right, and you're done."]
+}
+
+test "in a dead end, the hint counts down the turns to undo" {
+  tab = open_tab("/kitchens/table-for-two")
+
+  // The second turn makes a pair, and there's no utensil to part it.
+  play(tab, "LLRR")
+  tab.click("Hint")
+  expect tab.texts(css(".advice")) == ["It can't be won from here. Undo 3 turns."]
+  expect tab.texts(css(".advised")) == ["Undo"]
+  tab.click("Undo")
+  expect tab.texts(css(".advice")) == ["It can't be won from here. Undo 2 turns."]
+  tab.click("Undo")
+  tab.click("Undo")
+  expect tab.texts(css(".advice")) == ["Turn right. You're 7 turns from done."]
+}

@@ -1,0 +1,26 @@
+.turns, .tools { display: grid; grid-auto-flow: column; grid-auto-columns: 1fr; gap: 0.6rem; }
+.turns button { --face: var(--butter); min-height: 3.8rem; color: var(--ink); font-size: 1.1rem; }
+.turns :global(svg) { width: 1.5rem; height: 1.5rem; }
+button { padding-inline: 0.4rem; }
+
+.advised { outline: 4px solid #2f9e85; outline-offset: 2px; animation: beckon 0.5s infinite alternate; }
+
+.aside { display: grid; min-height: 3.6rem; text-align: center; }
+.keys { color: var(--muted-foreground); font-size: 0.85rem; }
+
+.advice {
+  display: grid;
+  place-items: center;
+  padding: 0.3rem 0.8rem;
+  border-radius: var(--radius);
+  background: var(--done);
+  font-weight: 700;
+}
+
+@keyframes beckon { to { outline-offset: 5px; } }
+
+/* A phone has no room below the buttons, so there the advice covers the scoreboard. */
+@media (max-width: 760px), (max-height: 500px) {
+  .aside { grid-area: 1 / 1; min-height: 0; }
+  .keys { display: none; }
+}

@@ -1,0 +1,49 @@
+import icons { Icon }
+import widgets/shortcuts
+import ../rules/game { Game }
+import ../rules/hint { Hint }
+import ./keys { Command }
+
+// The buttons that play the game. The one that a hint advises is marked.
+pub view Buttons(game: Game, is_over: Bool, hint: Hint?, on.command: Command) {
+  <div class="turns">
+    <button
+      class.advised={hint is some(:turn(:left, _))}
+      disabled={is_over}
+      on.click={on.command(:turn(:left))}
+    >
+      <Icon name={icons.rotate_ccw}/>"Turn left"
+    </button>
+    <button
+      class.advised={hint is some(:turn(:right, _))}
+      disabled={is_over}
+      on.click={on.command(:turn(:right))}
+    >
+      "Turn right"<Icon name={icons.rotate_cw}/>
+    </button>
+  </div>
+  <div class="tools">
+    <button
+      class.advised={hint is some(:undo(_))}
+      disabled={not game.can_undo()}
+      on.click={on.command(:undo)}
+    >
+      <Icon name={icons.undo_2}/>"Undo"
+    </button>
+    <button disabled={game.run.turns.is_empty()} on.click={on.command(:restart)}>
+      <Icon name={icons.skip_back}/>"Restart"
+    </button>
+    <button disabled={is_over} on.click={on.command(:hint)}>
+      <Icon name={icons.lightbulb}/>"Hint"
+    </button>
+  </div>
+  <div class="aside" role="status">
+    if hint is some(given) {
+      <p class="advice">{given.advice()}</p>
+    } else {
+      <p class="keys">
+        <shortcuts.KeyCaps keys="left"/>" "<shortcuts.KeyCaps keys="right"/>" turn it too."
+      </p>
+    }
+  </div>
+}
