@@ -15,7 +15,8 @@ pub type Film {
   pub readonly is_rewound: Bool = false,
 }
 
-pub fn of_turn(before: Kitchen, turn: Turn) -> Film {
+// `twist` is how many degrees the player has already turned the room by hand.
+pub fn of_turn(before: Kitchen, turn: Turn, twist: F64 = 0.0) -> Film {
   var after = before
   beats = after.turn(turn)
   degrees = degrees_of(before.floor)
@@ -23,8 +24,20 @@ pub fn of_turn(before: Kitchen, turn: Turn) -> Film {
     shots: [shots.swing(before.grid)] + shots.of_fall(before.grid, beats, after.floor),
     old_floor: before.floor,
     new_floor: after.floor,
-    from_degrees: degrees,
+    from_degrees: degrees + twist,
     to_degrees: degrees + (if turn == :right { 90.0 } else { -90.0 }),
+  }
+}
+
+// The room swings back from a twist that came to nothing.
+pub fn of_recoil(kitchen: Kitchen, twist: F64) -> Film {
+  degrees = degrees_of(kitchen.floor)
+  Film {
+    shots: [shots.swing(kitchen.grid)],
+    old_floor: kitchen.floor,
+    new_floor: kitchen.floor,
+    from_degrees: degrees + twist,
+    to_degrees: degrees,
   }
 }
 

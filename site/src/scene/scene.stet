@@ -44,6 +44,11 @@ pub fn still(kitchen: Kitchen) -> Scene {
   Scene { grid: kitchen.grid, floor: kitchen.floor, degrees, tilt: -degrees }
 }
 
+// The scene with the room turned a little further, and the pieces still upright.
+pub fn Scene.twisted(self, degrees: F64) -> Scene {
+  Scene { ..self, degrees: @degrees + degrees, tilt: @tilt - degrees }
+}
+
 // A piece keeps its id and its place in the list as it moves, so its animations aren't restarted.
 pub fn Scene.sprites(self) -> List<Sprite> {
   spots = @grid.spots().filter(spot => @grid.at(spot) != :empty)

@@ -42,7 +42,8 @@ pub view Buttons(game: Game, is_over: Bool, hint: Hint?, on.command: Command) {
       <p class="advice">{given.advice()}</p>
     } else {
       <p class="keys">
-        <shortcuts.KeyCaps keys="left"/>" "<shortcuts.KeyCaps keys="right"/>" turn it too."
+        "Or press " <shortcuts.KeyCaps keys="left"/>" "<shortcuts.KeyCaps keys="right"/>
+        ", or drag the kitchen round."
       </p>
     }
   </div>

@@ -10,8 +10,8 @@ pub view Help(on.close) {
     <h2 tabindex="-1" autofocus>"How to play"</h2>
     <ul>
       <Rule square={:basket(0)} title="Get everyone home.">
-        "Turn the kitchen, and everything loose falls. Drop each cat into a basket, and each slice "
-        "onto a plate. Anything else just rests on top of those."
+        "Turn the kitchen with the buttons, or drag it round, and everything loose falls. Drop each "
+        "cat into a basket, and each slice onto a plate. Anything else just rests on top of those."
       </Rule>
       <Rule square={:loose(:toast(0))} title="Don't butter the floor.">
         "The floor is whichever checkered wall is at the bottom. Toast may land on anything else."

@@ -1,6 +1,5 @@
 // Playing one kitchen.
 import widgets/shortcuts
-import ../art/picture { Picture }
 import ../rules/game { Game }
 import ../rules/hint { hint_for }
 import ../rules/kitchen { Kitchen, Verdict }
@@ -12,6 +11,7 @@ import ./buttons { Buttons }
 import ./frame { Frame }
 import ./keys { Command, commands }
 import ./panels { Buttered, Scoreboard, Won }
+import ./turntable { Release, Turntable }
 
 // `heading` introduces the kitchen, and `onward` is what to do after winning it. `on.win` is
 // given the number of turns.
@@ -27,12 +27,22 @@ pub view Play(start: Kitchen, par: Int?, heading: view(), onward: view(), on.win
   // The ending isn't given away before it has been seen.
   live verdict = if @reel.is_running { Verdict.playing } else { @game.run.kitchen.verdict() }
 
-  fn make_turn(turn: Turn) {
+  fn make_turn(turn: Turn, twist: F64 = 0.0) {
     before = copy @game.run.kitchen
     if not @game.turn(turn) { return }
     @wants_hint = false
-    @reel.show(film.of_turn(before, turn))
+    @reel.show(film.of_turn(before, turn, twist: twist))
     if @game.run.kitchen.verdict() == :won { on.win(@game.run.turns.size) }
+  }
+
+  fn release(grip: Release) {
+    // If an earlier move is still being shown, the room won't be where it was let go.
+    twist = if @reel.is_running { 0.0 } else { grip.degrees }
+    if grip.turn is some(turn) {
+      make_turn(turn, twist: twist)
+    } else if not @reel.is_running {
+      @reel.show(film.of_recoil(@game.run.kitchen, twist))
+    }
   }
 
   fn undo() {
@@ -73,7 +83,7 @@ pub view Play(start: Kitchen, par: Int?, heading: view(), onward: view(), on.win
     <main class="play">
       <header class="heading">heading()</header>
       <div class="stage">
-        <Picture scene={@shown}/>
+        <Turntable scene={@shown} is_locked={@verdict != :playing} on.release={release(value)}/>
         match @verdict {
           :won => <Won turns={@game.run.turns.size} par={par} on.restart={restart()}>onward()</Won>
           :buttered => <Buttered on.undo={undo()}/>

@@ -1,0 +1,56 @@
+import test_tabs { BrowserTab, css, open_blank_tab, open_tab, wait }
+import ./helpers { room_transform, scores }
+
+with test_tabs
+
+// Takes hold of the middle of the top or bottom edge, and drags sideways by a part of the width.
+fn twist(tab: BrowserTab, height: F64, distance: F64) {
+  table = css(".turntable")
+  side = tab.bounding_box(table).width
+  tab.point_at(table, side * 0.5, side * height)
+  tab.pointer_down()
+  for part in [0.5, 1.0] {
+    tab.point_at(table, side * (0.5 + distance * part), side * height)
+  }
+}
+
+test "the kitchen follows a drag, and turns the way that it was twisted" {
+  tab = open_tab("/kitchens/feet-first")
+  tab.set_frame_rate(10)
+  twist(tab, 0.1, 0.3)
+  expect room_transform(tab) != "rotate(0.0)" and scores(tab)[0] == "0 par 3"
+  tab.pointer_up()
+  wait(2s)
+  expect room_transform(tab) == "rotate(90.0)" and scores(tab)[0] == "1 par 3"
+
+  twist(tab, 0.9, 0.3)
+  tab.pointer_up()
+  wait(2s)
+  expect room_transform(tab) == "rotate(0.0)" and scores(tab)[0] == "2 par 3"
+}
+
+test "a click or a small twist makes no turn, and the kitchen swings back" {
+  tab = open_tab("/kitchens/feet-first")
+  tab.set_frame_rate(10)
+  tab.click(css(".turntable"))
+  twist(tab, 0.1, 0.06)
+  expect room_transform(tab) != "rotate(0.0)"
+  tab.pointer_up()
+  wait(1s)
+  expect room_transform(tab) == "rotate(0.0)" and scores(tab)[0] == "0 par 3"
+}
+
+test "a touch that's interrupted makes no turn, and the next one works" {
+  tab = open_blank_tab()
+  tab.add_touch_screen()
+  tab.visit("/kitchens/feet-first")
+  tab.set_frame_rate(10)
+  for is_interrupted in [true, false] {
+    tab.finger_down(css(".turntable"), 200.0, 40.0)
+    tab.finger_move(css(".turntable"), 280.0, 40.0)
+    tab.finger_move(css(".turntable"), 380.0, 40.0)
+    if is_interrupted { tab.cancel_touch() } else { tab.finger_up() }
+    wait(2s)
+    expect room_transform(tab) == if is_interrupted { "rotate(0.0)" } else { "rotate(90.0)" }
+  }
+}
