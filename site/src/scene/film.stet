@@ -2,17 +2,17 @@
 import ../rules/kitchen { Kitchen }
 import ../rules/spot { Side, Turn }
 import ./scene { Scene, degrees_of }
-import ./shots { Shot, blend }
+import ./shots { Cue, Shot, blend }
 
 const rewind_speed = 2.5
 
 pub type Film {
-  pub readonly shots: List<Shot>,
+  shots: List<Shot>,
   old_floor: Side,
   new_floor: Side,
   from_degrees: F64,
   to_degrees: F64,
-  pub readonly is_rewound: Bool = false,
+  is_rewound: Bool = false,
 }
 
 // `twist` is how many degrees the player has already turned the room by hand.
@@ -50,6 +50,18 @@ pub fn Film.ms(self) -> F64 {
 }
 
 fn Film.forward_ms(self) -> F64 { @shots.sum(shot => shot.ms) }
+
+// The noises from the first time up to the second. An undo is silent.
+pub fn Film.cues_between(self, from_ms: F64, to_ms: F64) -> List<Cue> {
+  if @is_rewound { return [] }
+  var cues = List<Cue>(), begins = 0.0
+  for shot in @shots {
+    if from_ms <= begins < to_ms { cues.append(shot.cues(@new_floor)) }
+    begins += shot.ms
+  }
+
+  cues
+}
 
 pub fn Film.scene_at(self, ms: F64) -> Scene {
   var left = if @is_rewound { @forward_ms() - ms * rewind_speed } else { ms }

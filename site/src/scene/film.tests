@@ -50,3 +50,15 @@ test "no piece jumps, leaves the room or goes missing during a film" (sketch: Sk
     ms += 25.0
   }
 }
+
+test "each noise comes once, in order, however the time is cut into frames" (frame_ms: u8) {
+  // The cat lands, the toast sticks to it, and then the fork parts them.
+  film = of_turn(Kitchen(grid_of("______ ______ ______ ______ u_t_c_ XXXXXX")), :right)
+  var cues = List<Cue>(), ms = 0.0
+  while ms < film.ms() {
+    cues.append(film.cues_between(ms, ms + F64(frame_ms) + 1.0))
+    ms += F64(frame_ms) + 1.0
+  }
+
+  expect cues == [:swing, :thud, :hum, :clang]
+}

@@ -1,8 +1,9 @@
 // Shows films one after another. A move is made at once and its film follows, so the game never
 // waits for the picture, and a film that's cut short loses nothing.
 import ./film { Film }
+import ./shots { Cue }
 
-pub helper projector() {
+pub helper projector(on.cue: Cue) {
   var films: List<Film> = []
   var elapsed = 0.0
 
@@ -20,9 +21,11 @@ pub helper projector() {
 
   // The more films are waiting, the faster they run, so the picture catches up with quick fingers.
   fn advance(ms: F64) {
-    length = @films.first()?.ms() else return
-    @elapsed += ms * F64(@films.size)
-    if @elapsed >= length {
+    film = @films.first() else return
+    later = @elapsed + ms * F64(@films.size)
+    for cue in film.cues_between(@elapsed, later) { on.cue(cue) }
+    @elapsed = later
+    if later >= film.ms() {
       _ = @films.remove(0)
       @elapsed = 0.0
     }

@@ -7,6 +7,9 @@ import ../rules/step { Event }
 const swing_ms = 400.0
 const first_square_ms = 190.0
 const pause_ms = 300.0
+const landing_ms = 60.0
+
+pub type Cue = swing | thud | hum | clang | meow | ding | splat | fanfare
 
 // Over a shot, the thing at the spot is drawn from `from` to `to` squares nearer to the floor.
 pub data Glide { spot: Spot, from: F64, to: F64 }
@@ -58,7 +61,29 @@ fn pause(beat: Beat, floor: Side) -> Shot {
     [knock.from, knock.from.toward(floor)].map(spot => Glide { spot, from: 1.0, to: 0.0 })
   })
 
-  Shot { action: :pause, ms: pause_ms, grid: beat.after, glides, events: beat.events }
+  ms = if beat.events.all(event => event.what == :fall) { landing_ms } else { pause_ms }
+  Shot { action: :pause, ms, grid: beat.after, glides, events: beat.events }
+}
+
+// The noises that the shot begins with, each named once.
+pub fn Shot.cues(self, floor: Side) -> List<Cue> {
+  if @action == :swing { return [:swing] }
+  heard = @events.filter_map(event => @cue_of(event, floor))
+  Cue.all.filter(cue => heard.has(cue))
+}
+
+fn Shot.cue_of(self, event: Event, floor: Side) -> Cue? {
+  match event.what {
+    :fall => if @has_landed(event.to, floor) { :thud } else { none }
+    :stick => :hum
+    :knock => :clang
+    :nap => :meow
+    :serve => :ding
+  }
+}
+
+fn Shot.has_landed(self, spot: Spot, floor: Side) -> Bool {
+  @grid.at(spot.toward(floor)) != :empty and not @glides.any(glide => glide.spot == spot)
 }
 
 // How much of the shot's movement is done once this much of its time has passed, both from 0 to 1.

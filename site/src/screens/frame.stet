@@ -2,6 +2,7 @@
 // passes in still hears keys while the focus is in the bar.
 import icons { Icon }
 import ../art/thing { Badge }
+import ../saved
 import ./help { Help }
 
 pub view Frame(children: view(), ...div) {
@@ -12,6 +13,14 @@ pub view Frame(children: view(), ...div) {
       <a class="logo" href="/"><Badge square={:pair(0, 0)}/><span>"All kitchens"</span></a>
       <button class="ghost" on.click={@shows_help = true}>
         <Icon name={icons.circle_question_mark}/><span class="label">"How to play"</span>
+      </button>
+      <button
+        class="ghost icon"
+        aria-label="Sound"
+        aria-pressed={not saved.is_muted}
+        on.click={saved.toggle_sound()}
+      >
+        <Icon name={if saved.is_muted { icons.volume_x } else { icons.volume_2 }}/>
       </button>
     </header>
     children()

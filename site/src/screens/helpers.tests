@@ -1,4 +1,12 @@
-import test_tabs { BrowserTab, css, wait }
+import test_tabs { BrowserTab, css, open_blank_tab, wait }
+
+// The simulated browser has no sound, so a test that leaves it on has to run in a real one, slowly.
+pub fn open_quietly(address: Str) -> BrowserTab {
+  tab = open_blank_tab()
+  tab.store(:local, "muted", "true")
+  tab.visit(address)
+  tab
+}
 
 // Plays turns such as "RLR" with the arrow keys, and waits for each to finish.
 pub fn play(tab: BrowserTab, turns: Str) {

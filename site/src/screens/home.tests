@@ -1,5 +1,5 @@
 import test_tabs { BrowserTab, css, open_tab }
-import ./helpers { play }
+import ./helpers { open_quietly, play }
 
 with test_tabs
 
@@ -15,7 +15,7 @@ test "a newcomer is sent to the first kitchen" {
 }
 
 test "the best win is kept after a reload, and a slower one doesn't replace it" {
-  tab = open_tab("/kitchens/feet-first")
+  tab = open_quietly("/kitchens/feet-first")
   play(tab, "RLLRR")
   expect tab.attribute(css(".verdict .stars"), "aria-label") == "2 of 3 stars"
   tab.visit("/")
@@ -33,7 +33,7 @@ test "the best win is kept after a reload, and a slower one doesn't replace it" 
 }
 
 test "a win counts even if its player leaves before the fall is over, and a loss doesn't" {
-  tab = open_tab("/kitchens/feet-first")
+  tab = open_quietly("/kitchens/feet-first")
   play(tab, "RL")
   tab.press("right")
   tab.visit("/kitchens/butter-side-down")
@@ -43,8 +43,8 @@ test "a win counts even if its player leaves before the fall is over, and a loss
 }
 
 test "wins in two tabs add up" {
-  first = open_tab("/kitchens/feet-first")
-  second = open_tab("/kitchens/butter-side-down")
+  first = open_quietly("/kitchens/feet-first")
+  second = open_quietly("/kitchens/butter-side-down")
   play(first, "RLLRR")
   play(second, "RLR")
   first.visit("/")

@@ -7,6 +7,7 @@ import ../rules/spot { Turn }
 import ../scene/film
 import ../scene/projector { projector }
 import ../scene/scene
+import ../sound
 import ./buttons { Buttons }
 import ./frame { Frame }
 import ./keys { Command, commands }
@@ -21,11 +22,21 @@ pub view Play(start: Kitchen, par: Int?, heading: view(), onward: view(), on.win
   var listener = shortcuts.Listener()
 
   live hint = if @wants_hint { hint_for(@game.run) } else { none }
-  live reel = projector()
+  live reel = projector(on.cue: sound.play(value))
   live shown = @reel.scene else scene.still(@game.run.kitchen)
 
   // The ending isn't given away before it has been seen.
   live verdict = if @reel.is_running { Verdict.playing } else { @game.run.kitchen.verdict() }
+
+  task sound_the_ending {
+    restart on @verdict
+
+    match @verdict {
+      :won => sound.play(:fanfare)
+      :buttered => sound.play(:splat)
+      :playing => {}
+    }
+  }
 
   fn make_turn(turn: Turn, twist: F64 = 0.0) {
     before = copy @game.run.kitchen

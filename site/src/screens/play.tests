@@ -1,10 +1,10 @@
-import test_tabs { css, open_tab, role, wait }
-import ./helpers { place_of, play, room_transform, scores }
+import test_tabs { css, role, wait }
+import ./helpers { open_quietly, place_of, play, room_transform, scores }
 
 with test_tabs
 
 test "the buttons turn the kitchen, and the cat is drawn where it lands" {
-  tab = open_tab("/kitchens/feet-first")
+  tab = open_quietly("/kitchens/feet-first")
   expect place_of(tab, "cat") == "translate(-50.0 50.0)"
   tab.click("Turn right")
   wait(2s)
@@ -17,7 +17,7 @@ test "the buttons turn the kitchen, and the cat is drawn where it lands" {
 }
 
 test "a win gives the score, takes no more turns, and leads on to the next kitchen" {
-  tab = open_tab("/kitchens/feet-first")
+  tab = open_quietly("/kitchens/feet-first")
   play(tab, "RLRL")
   expect tab.is_visible("Done in 3 turns. Nobody could do it in fewer.")
   expect scores(tab) == ["3 par 3", "1 of 1"] and tab.is_disabled("Turn left")
@@ -27,13 +27,13 @@ test "a win gives the score, takes no more turns, and leads on to the next kitch
 }
 
 test "a slower win says how few turns it takes" {
-  tab = open_tab("/kitchens/feet-first")
+  tab = open_quietly("/kitchens/feet-first")
   play(tab, "RLLRR")
   expect tab.is_visible("Done in 5 turns. It can be done in 3.")
 }
 
 test "buttering the floor leaves a splat, and can be taken back" {
-  tab = open_tab("/kitchens/butter-side-down")
+  tab = open_quietly("/kitchens/butter-side-down")
   play(tab, "LR")
   expect tab.is_visible("Butter on the floor!") and tab.count(css(".splat")) == 1
   expect scores(tab) == ["1 par 3", "0 of 1"]
@@ -45,7 +45,7 @@ test "buttering the floor leaves a splat, and can be taken back" {
 }
 
 test "a pair is drawn in one square until the fork parts it, and its halves still count" {
-  tab = open_tab("/kitchens/perpetual-motion")
+  tab = open_quietly("/kitchens/perpetual-motion")
   for turn in ["L", "R", "R"] {
     play(tab, turn)
     expect place_of(tab, "hovering pair") == "translate(-100.0 0.0)"
@@ -57,7 +57,7 @@ test "a pair is drawn in one square until the fork parts it, and its halves stil
 }
 
 test "R restarts, and Z undoes even that" {
-  tab = open_tab("/kitchens/feet-first")
+  tab = open_quietly("/kitchens/feet-first")
   play(tab, "RL")
   tab.press("r")
   expect scores(tab)[0] == "0 par 3" and place_of(tab, "cat") == "translate(-50.0 50.0)"
@@ -66,14 +66,14 @@ test "R restarts, and Z undoes even that" {
 }
 
 test "a key that's held down makes one turn" {
-  tab = open_tab("/kitchens/feet-first")
+  tab = open_quietly("/kitchens/feet-first")
   tab.key_down("left")
   tab.key_repeat("left")
   expect scores(tab)[0] == "1 par 3"
 }
 
 test "the ending and the count wait for the fall to be seen" {
-  tab = open_tab("/kitchens/feet-first")
+  tab = open_quietly("/kitchens/feet-first")
   play(tab, "RL")
   tab.press("right")
   wait(200ms)
@@ -83,7 +83,7 @@ test "the ending and the count wait for the fall to be seen" {
 }
 
 test "turns and undos that are made during a fall all count, in order" {
-  tab = open_tab("/kitchens/feet-first")
+  tab = open_quietly("/kitchens/feet-first")
   for key in ["right", "right", "z", "left"] {
     tab.press(key)
     wait(50ms)
@@ -95,7 +95,7 @@ test "turns and undos that are made during a fall all count, in order" {
 }
 
 test "a restart during a fall cuts it short" {
-  tab = open_tab("/kitchens/feet-first")
+  tab = open_quietly("/kitchens/feet-first")
   tab.press("right")
   wait(500ms)
   tab.press("r")
@@ -103,14 +103,14 @@ test "a restart during a fall cuts it short" {
 }
 
 test "someone who asks for less motion sees each move's result at once" {
-  tab = open_tab("/kitchens/feet-first")
+  tab = open_quietly("/kitchens/feet-first")
   tab.set_reduced_motion(true)
   tab.press("right")
   expect place_of(tab, "cat") == "translate(50.0 50.0)" and room_transform(tab) == "rotate(90.0)"
 }
 
 test "keys do nothing while the help is open, and work again once it has closed" {
-  tab = open_tab("/kitchens/feet-first")
+  tab = open_quietly("/kitchens/feet-first")
   tab.click("How to play")
   tab.press("right")
   expect tab.is_visible("Toast on a cat hovers.")
@@ -121,7 +121,7 @@ test "keys do nothing while the help is open, and work again once it has closed"
 }
 
 test "a hint names the next turn, and goes once a turn is made" {
-  tab = open_tab("/kitchens/feet-first")
+  tab = open_quietly("/kitchens/feet-first")
   tab.click("Hint")
   expect tab.texts(css(".advice")) == ["Turn right. You're 3 turns from done."]
   expect tab.texts(css(".advised")) == ["Turn right"]
@@ -132,7 +132,7 @@ test "a hint names the next turn, and goes once a turn is made" {
 }
 
 test "in a dead end, the hint counts down the turns to undo" {
-  tab = open_tab("/kitchens/table-for-two")
+  tab = open_quietly("/kitchens/table-for-two")
 
   // The second turn makes a pair, and there's no utensil to part it.
   play(tab, "LLRR")
