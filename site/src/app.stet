@@ -2,5 +2,6 @@
 import ./screens/frame { NotFound }
 import ./screens/home
 import ./screens/level
+import ./screens/shared
 
 view Elsewhere() at else { <NotFound/> }

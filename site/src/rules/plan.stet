@@ -1,4 +1,5 @@
 // A kitchen written as text, with a letter for each square and white space between the rows.
+import json { Json }
 import ./grid { Grid }
 import ./spot { RoomSize, Spot }
 import ./square { Square }
@@ -13,6 +14,8 @@ pub table Tile | letter: Char | label: Str {
   counter      | 'X'          | "Counter"
   empty        | '_'          | "Empty"
 }
+
+pub Tile is Json
 
 pub fn Tile.square(self, number: Int) -> Square {
   match self {

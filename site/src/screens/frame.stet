@@ -28,12 +28,12 @@ pub view Frame(children: view(), ...div) {
   </div>
 }
 
-pub view NotFound() {
+pub view NotFound(reason: Str = "The link may have been cut short.") {
   <title>"No such kitchen"</title>
   <Frame>
     <main class="flow narrow">
       <h1>"There's no kitchen here"</h1>
-      <p>"The link may have been cut short. " <a href="/">"See all the kitchens."</a></p>
+      <p>"{reason} " <a href="/">"See all the kitchens."</a></p>
     </main>
   </Frame>
 }

@@ -1,0 +1,49 @@
+// Whether a kitchen that someone has built makes a puzzle.
+import ./grid { Grid }
+import ./kitchen { Kitchen }
+import ./solver
+import ./square { Square }
+
+pub table Appraisal  | is_playable: Bool {
+  no_guests          | false
+  too_few_baskets    | false
+  too_few_plates     | false
+  buttered_already   | false
+  won_already        | false
+  impossible         | true
+  too_tangled        | true
+  winnable(par: Int) | true
+}
+
+pub fn appraise(grid: Grid) -> Appraisal {
+  (cats, slices) = (grid.cats().total, grid.slices().total)
+  if cats + slices == 0 { return :no_guests }
+  if count(grid, :basket(none)) < cats { return :too_few_baskets }
+  if count(grid, :plate(none)) < slices { return :too_few_plates }
+
+  kitchen = Kitchen(grid)
+  if kitchen.verdict() == :buttered { return :buttered_already }
+  match solver.solve(kitchen) {
+    :route([]) => :won_already
+    :route(turns) => :winnable(turns.size)
+    :impossible => :impossible
+    :too_tangled => :too_tangled
+  }
+}
+
+fn count(grid: Grid, square: Square) -> Int { grid.spots().count(spot => grid.at(spot) == square) }
+
+pub fn Appraisal.par(self) -> Int? {
+  if self is :winnable(par) { par } else { none }
+}
+
+pub table remark(appraisal: Appraisal) -> Text {
+  :no_guests        => "It needs a cat or a slice of toast."
+  :too_few_baskets  => "Every cat needs a basket."
+  :too_few_plates   => "Every slice needs a plate."
+  :buttered_already => "The toast would butter the floor before the first turn."
+  :won_already      => "Everyone would be home before the first turn."
+  :impossible       => "There's no way to win this kitchen."
+  :too_tangled      => "This kitchen is too tangled to tell whether it can be won."
+  :winnable(par)    => "It can be won in {par.with_noun("turn", "turns")}."
+}

@@ -1,0 +1,33 @@
+// The screen for a kitchen that came in a link.
+import ../rules/appraisal { appraise, remark }
+import ../rules/draft { grid_from_code }
+import ../rules/grid { Grid }
+import ../rules/kitchen { Kitchen }
+import ./frame { NotFound }
+import ./play { Play }
+
+pub view SharedScreen(code: Text) at "/homemade/{code}" {
+  if grid_from_code(code) is some(grid) { <Homemade grid={grid}/> } else { <NotFound/> }
+}
+
+view Homemade(grid: Grid) {
+  live appraisal = appraise(grid)
+
+  if @appraisal.is_playable {
+    <title>"A homemade kitchen · Cats, Toast and Gravity"</title>
+    <Play start={Kitchen(grid)} par={@appraisal.par()}>
+      view heading() {
+        <p class="eyebrow">"From the workshop"</p>
+        <h1>"A Homemade Kitchen"</h1>
+        <p class="tip">
+          "Cats to baskets, toast to plates, and no butter on the floor. {remark(@appraisal)}"
+        </p>
+      }
+      view onward() {
+        <a class="button primary" href="/" autofocus>"More kitchens"</a>
+      }
+    </Play>
+  } else {
+    <NotFound reason="This one isn't finished. {remark(@appraisal)}"/>
+  }
+}

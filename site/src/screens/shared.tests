@@ -1,0 +1,25 @@
+import test_tabs { css }
+import ./helpers { open_quietly, play, scores }
+
+with test_tabs
+
+test "a kitchen in a link is played against its own par, and earns no saved stars" {
+  tab = open_quietly("/homemade/ooB-ooo-coo")
+  play(tab, "RR")
+  expect scores(tab) == ["2 par 2", "1 of 1"] and tab.is_visible("Spotless!")
+  tab.click("More kitchens")
+  expect tab.is_visible("Play") and tab.count(css(".total")) == 0
+}
+
+test "a kitchen that can't be won says so, and has no par" {
+  tab = open_quietly("/homemade/ooo-oBo-coo")
+  expect tab.has_text(css(".tip"), "There's no way to win this kitchen.")
+  expect scores(tab) == ["0", "0 of 1"]
+}
+
+test "a link that's cut short, or whose kitchen is over before it starts, is explained" {
+  tab = open_quietly("/homemade/ooB-ooo-co")
+  expect tab.has_text(css("main"), "The link may have been cut short.")
+  tab.visit("/homemade/too-ooo-ooP")
+  expect tab.has_text(css("main"), "The toast would butter the floor before the first turn.")
+}
