@@ -40,6 +40,32 @@ h1 { font-size: clamp(1.6rem, 4.5vw, 2.4rem); line-height: 1.1; }
   &:active:not(:disabled) { translate: 0 3px; box-shadow: none; }
 }
 
+/* A kitchen with its heading and controls beside it, or on a phone above and below it. */
+.bench {
+  --stage: min(100dvh - 6.5rem, 100vw - 27rem, 56rem);
+  display: grid;
+  grid-template: "stage heading" 1fr "stage controls" 1fr / var(--stage) 21rem;
+  gap: 1rem 3rem;
+  justify-content: center;
+  padding: 0.5rem 1rem 1.5rem;
+}
+
+.bench .heading { grid-area: heading; align-self: end; }
+.bench .stage { grid-area: stage; align-self: center; position: relative; }
+.bench .controls { grid-area: controls; display: grid; gap: 0.9rem; align-content: start; }
+
+@media (max-width: 760px) and (orientation: portrait) {
+  .bench {
+    --stage: clamp(15rem, 100dvh - 25rem, 100vw - 2rem);
+    grid-template: "heading" auto "stage" auto "controls" auto / minmax(0, 30rem);
+    gap: 0.8rem;
+    padding-top: 0;
+  }
+
+  .bench .stage { width: var(--stage); max-width: 100%; justify-self: center; }
+  .bench .controls { gap: 0.7rem; }
+}
+
 /* Every drawing has the same dark outline, unless a shape says otherwise. */
 .art {
   fill: none;

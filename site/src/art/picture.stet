@@ -5,8 +5,11 @@ import ./fittings { Room, Splat, wall_width }
 import ./flash { Flash }
 import ./thing { Thing }
 
+// The room, its walls, and a little more for their outline.
+pub fn width_of(size: Int) -> Int { size * 100 + 2 * wall_width + 8 }
+
 pub view Picture(scene: Scene) {
-  live side = scene.grid.size * 100 + 2 * wall_width + 8
+  live side = width_of(scene.grid.size)
 
   <svg
     class="art"

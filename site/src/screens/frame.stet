@@ -11,6 +11,9 @@ pub view Frame(children: view(), ...div) {
   <div class="frame" ...>
     <header class="bar">
       <a class="logo" href="/"><Badge square={:pair(0, 0)}/><span>"All kitchens"</span></a>
+      <a class="button ghost" href="/workshop">
+        <Icon name={icons.hammer}/><span class="label">"Workshop"</span>
+      </a>
       <button class="ghost" on.click={@shows_help = true}>
         <Icon name={icons.circle_question_mark}/><span class="label">"How to play"</span>
       </button>

@@ -91,7 +91,7 @@ pub view Play(start: Kitchen, par: Int?, heading: view(), onward: view(), on.win
   }
 
   <Frame on.keydown={press(event)}>
-    <main class="play">
+    <main class="bench">
       <header class="heading">heading()</header>
       <div class="stage">
         <Turntable scene={@shown} is_locked={@verdict != :playing} on.release={release(value)}/>

@@ -1,0 +1,117 @@
+// Building a kitchen of your own.
+import browser
+import icons { Icon }
+import router
+import storage
+import extra/undo
+import widgets/toasts
+import ../art/thing { Badge }
+import ../rules/appraisal { Appraisal, appraise, remark }
+import ../rules/draft { Draft }
+import ../rules/plan { Tile }
+import ../rules/spot { largest_size }
+import ./blueprint { Blueprint }
+import ./frame { Frame }
+
+pub view Workshop() at "/workshop" {
+  var brush = Tile.counter
+  var history = undo.History<Draft>.new()
+
+  live slot = storage.slot("draft", draft.example(), on.outside_change: @history.clear())
+  live current = @slot.value
+
+  fn change(make_change: fn(edit Draft)) {
+    var changed = copy @current
+    @history.change(edit changed, make_change)
+    @slot.set(changed)
+  }
+
+  fn undo_change() {
+    var earlier = copy @current
+    if @history.undo(edit earlier) { @slot.set(earlier) }
+  }
+
+  <title>"The workshop · Cats, Toast and Gravity"</title>
+  <Frame>
+    <main class="bench">
+      <header class="heading">
+        <p class="eyebrow">"The workshop"</p>
+        <h1>"Build a Kitchen"</h1>
+        <p class="tip">
+          "Pick a thing, and tap a square to add it or take it away. Whatever is in the air drops before the first turn."
+        </p>
+      </header>
+      <div class="stage">
+        <Blueprint grid={@current.grid()} on.choose={change(it => it.paint(value, @brush))}/>
+      </div>
+      <div class="controls">
+        <Palette brush={edit @brush}/>
+        <div class="tools">
+          <select aria-label="Size" value={@current.size} on.change={change(it => it.size = value)}>
+            for size in 3..=largest_size { <option value={size}>"{size} × {size}"</option> }
+          </select>
+          <button disabled={not @history.can_undo()} on.click={undo_change()}>
+            <Icon name={icons.undo_2}/>"Undo"
+          </button>
+          <button on.click={change(it => it = Draft(it.size))}>
+            <Icon name={icons.eraser}/>"Clear"
+          </button>
+        </div>
+        <Inspection built={@current}/>
+      </div>
+    </main>
+    <toasts.ToastList/>
+  </Frame>
+}
+
+view Palette(edit brush: Tile) {
+  <div class="brushes" role="group" aria-label="What to add">
+    for tile in Tile.all if tile != :empty {
+      <button class="plain" aria-pressed={@brush == tile} on.click={@brush = tile}>
+        <Badge square={tile.square(0)}/>{tile.label}
+      </button>
+    }
+  </div>
+}
+
+view Inspection(built: Draft) {
+  var appraisal: Appraisal? = none
+
+  live path: Href = "/homemade/{built.code()}"
+
+  // A crowded kitchen takes a moment to solve, so this waits until the tapping has stopped.
+  task inspect {
+    restart on built
+
+    @appraisal = none
+    await sleep(300ms)
+    @appraisal = appraise(built.grid())
+  }
+
+  action copy_link() {
+    skip if running
+
+    if await Clipboard.write("{window.location.origin}{@path}") {
+      toasts.show("The link is copied. Send it to a friend!", kind: :success)
+    } else {
+      toasts.show(
+        "This browser wouldn't copy it. Press Try it, and copy that address.",
+        kind: :error,
+      )
+    }
+  }
+
+  is_ready = @appraisal?.is_playable else false
+
+  <p class="remark" class.good={@appraisal is some(:winnable(_))} role="status">
+    if @appraisal is some(found) { {remark(found)} } else { "Trying every turn…" }
+  </p>
+  <div class="tools">
+    <button class="primary" disabled={not is_ready} on.click={router.push(@path)}>
+      <Icon name={icons.play}/>"Try it"
+    </button>
+    <button disabled={not is_ready} on.click={copy_link()}>
+      <Icon name={icons.link}/>"Copy link"
+    </button>
+  </div>
+}

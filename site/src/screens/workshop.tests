@@ -1,0 +1,73 @@
+import test_tabs { BrowserTab, css, wait }
+import ./helpers { open_quietly, play, scores }
+
+with test_tabs
+
+fn remark_of(tab: BrowserTab) -> List<Text> {
+  wait(1s)
+  tab.texts(css(".remark"))
+}
+
+test "a kitchen is built, judged at each step, played, and still there afterward" {
+  tab = open_quietly("/workshop")
+  tab.click("Clear")
+  tab.type("Size", "3 × 3")
+  expect remark_of(tab) == ["It needs a cat or a slice of toast."] and tab.is_disabled("Try it")
+  tab.click("Cat")
+  tab.click("Row 1, column 1: empty")
+  expect remark_of(tab) == ["Every cat needs a basket."] and tab.is_disabled("Copy link")
+  tab.click("Basket")
+  tab.click("Row 1, column 3: empty")
+  expect remark_of(tab) == ["It can be won in 2 turns."]
+
+  tab.click("Try it")
+  expect tab.address() == "/homemade/coB-ooo-ooo"
+  play(tab, "RR")
+  expect scores(tab) == ["2 par 2", "1 of 1"]
+  tab.visit("/workshop")
+  expect tab.is_visible("Row 1, column 1: cat") and tab.value("Size") == "3"
+}
+
+test "a second tap takes a thing away, and Undo brings back even a cleared kitchen" {
+  tab = open_quietly("/workshop")
+  tab.click("Row 4, column 2: counter")
+  expect tab.is_visible("Row 4, column 2: empty")
+  tab.click("Clear")
+  tab.click("Clear")
+  tab.click("Undo")
+  expect tab.is_visible("Row 3, column 2: cat") and tab.is_visible("Row 4, column 2: empty")
+  tab.click("Undo")
+  expect tab.is_visible("Row 4, column 2: counter") and tab.is_disabled("Undo")
+}
+
+test "a kitchen that has just changed can't be shared on its old verdict" {
+  tab = open_quietly("/workshop")
+  expect remark_of(tab) == ["It can be won in 2 turns."] and tab.is_enabled("Copy link")
+  tab.click("Row 5, column 4: basket")
+  expect tab.is_disabled("Copy link")
+}
+
+test "the copied link leads to the kitchen" {
+  tab = open_quietly("/workshop")
+  wait(1s)
+  tab.click("Copy link")
+  link = tab.copied() else panic("nothing was copied")
+  expect link.starts_with("http") and link.ends_with("/homemade/ooooo-ooooo-ocooX-oXooo-oooBo")
+}
+
+test "Undo doesn't wipe out what another tab has built" {
+  first = open_quietly("/workshop")
+  second = open_quietly("/workshop")
+  first.click("Row 1, column 1: empty")
+  second.click("Row 1, column 2: empty")
+  expect first.is_visible("Row 1, column 2: counter") and first.is_disabled("Undo")
+  expect second.is_visible("Row 1, column 1: counter")
+}
+
+test "each square's button lies over the square that it names" {
+  tab = open_quietly("/workshop")
+  button = tab.bounding_box("Row 5, column 4: basket")
+  drawn = tab.bounding_box(css(".room [data-thing=basket]"))
+  expect (button.x - drawn.x).abs() < 4.0 and (button.y - drawn.y).abs() < 4.0
+  expect (button.width - drawn.width).abs() < 8.0
+}
