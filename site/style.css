@@ -44,7 +44,7 @@ h1 { font-size: clamp(1.6rem, 4.5vw, 2.4rem); line-height: 1.1; }
 .bench {
   --stage: min(100dvh - 6.5rem, 100vw - 27rem, 56rem);
   display: grid;
-  grid-template: "stage heading" 1fr "stage controls" 1fr / var(--stage) 21rem;
+  grid-template: "stage heading" auto "stage controls" auto / var(--stage) 21rem;
   gap: 1rem 3rem;
   justify-content: center;
   padding: 0.5rem 1rem 1.5rem;
@@ -54,16 +54,24 @@ h1 { font-size: clamp(1.6rem, 4.5vw, 2.4rem); line-height: 1.1; }
 .bench .stage { grid-area: stage; align-self: center; position: relative; }
 .bench .controls { grid-area: controls; display: grid; gap: 0.9rem; align-content: start; }
 
-@media (max-width: 760px) and (orientation: portrait) {
+/* A phone on its side has barely the height for the buttons. */
+@media (max-height: 500px) and (orientation: landscape) {
+  :root { font-size: 80%; }
+  .bench { row-gap: 0.5rem; padding-block: 0 0.5rem; }
+  .bench h1 { font-size: 1.6rem; }
+}
+
+@media (orientation: portrait) {
   .bench {
     --stage: clamp(15rem, 100dvh - 25rem, 100vw - 2rem);
-    grid-template: "heading" auto "stage" auto "controls" auto / minmax(0, 30rem);
+    grid-template: "heading" auto "stage" auto "controls" auto / minmax(0, max(30rem, var(--stage)));
     gap: 0.8rem;
     padding-top: 0;
   }
 
   .bench .stage { width: var(--stage); max-width: 100%; justify-self: center; }
   .bench .controls { gap: 0.7rem; }
+  .tip { margin-top: 0.2rem; font-size: 0.95rem; }
 }
 
 /* Every drawing has the same dark outline, unless a shape says otherwise. */

@@ -1,5 +1,5 @@
-import test_tabs { open_tab }
-import ./screens/helpers { play }
+import test_tabs { css, open_tab }
+import ./screens/helpers { open_quietly, play }
 
 with test_tabs
 
@@ -19,8 +19,36 @@ test "the sound stays off once it has been switched off" {
 }
 
 test "a game with the sound on plays through without a complaint from the browser" {
+  set_time_limit(120s)
   tab = open_tab("/kitchens/perpetual-motion")
   tab.set_frame_rate(10)
   play(tab, "LRRRL")
   expect tab.is_visible("Spotless!") and tab.browser_messages() == []
+}
+
+test "every screen fits the width of a small phone" {
+  tab = open_tab("/")
+  tab.resize(320, 640)
+  for address in ["/", "/kitchens/full-house", "/workshop"] {
+    tab.visit(address)
+    expect not tab.overflows_horizontally(css("html"))
+  }
+}
+
+test "the kitchen and its buttons are all in view on a phone, either way up" {
+  tab = open_tab("/kitchens/butter-side-down")
+  for (width, height) in [(390, 700), (844, 390)] {
+    tab.resize(width, height)
+    for target in [css(".stage"), "Restart"] {
+      box = tab.bounding_box(target)
+      expect box.y + box.height <= F64(height)
+    }
+  }
+}
+
+test "nothing that's clicked or pressed at random breaks the page" {
+  set_time_limit(120s)
+  tab = open_quietly(each("/kitchens/piggyback", "/workshop"))
+  tab.set_frame_rate(10)
+  tab.run_random_steps(40)
 }

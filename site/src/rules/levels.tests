@@ -1,4 +1,5 @@
 import ./solver
+import ./spot { Turn }
 
 test "every level can be won in its par, and in no fewer turns" {
   level = all[each(0..all.size)]
@@ -17,4 +18,19 @@ fn count(level: Level, letter: u8) -> Int { level.plan.bytes.count(other => othe
 test "no two levels have the same id, and each meal's levels are together" {
   expect Set.of(all.map(level => level.id)).size == all.size
   expect all.sorted_by(level => Int(level.meal)) == all
+}
+
+test "no level has more positions than the solver will try, so there's always a hint" {
+  var found: List<Kitchen> = [all[each(0..all.size)].kitchen()]
+  var seen = Set.of(found), next = 0
+  while next < found.size {
+    for turn in Turn.all {
+      kitchen = found[next].turned(turn)
+      if kitchen.verdict() == :playing and seen.add(kitchen) { found.push(kitchen) }
+    }
+
+    next += 1
+  }
+
+  expect found.size <= solver.most_positions
 }

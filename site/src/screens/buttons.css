@@ -20,7 +20,7 @@ button { padding-inline: 0.4rem; }
 @keyframes beckon { to { outline-offset: 5px; } }
 
 /* A phone has no room below the buttons, so there the advice covers the scoreboard. */
-@media (max-width: 760px), (max-height: 500px) {
+@media (orientation: portrait), (max-height: 500px) {
   .aside { grid-area: 1 / 1; min-height: 0; }
   .keys { display: none; }
 }

@@ -9,6 +9,9 @@
   padding: 0.7rem 1rem;
 }
 
+.bar :is(button, .button) { background: none; color: inherit; }
+.bar :is(button, .button):hover { background: var(--well); }
+
 .logo {
   display: flex;
   align-items: center;

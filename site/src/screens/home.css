@@ -8,6 +8,9 @@
 .invitation .button { min-height: 3.4rem; padding-inline: 1.6rem; font-size: 1.1rem; }
 .invitation .primary { min-width: 9rem; }
 
+.afters { display: grid; justify-items: center; gap: 0.8rem; padding: 2rem 1rem; border-radius: 1.3rem; background: var(--well); text-align: center; }
+.afters h2 { font-size: 1.7rem; }
+
 @media (max-width: 760px) {
   .hero { grid-template-columns: minmax(0, 1fr); }
 }

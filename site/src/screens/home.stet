@@ -25,6 +25,13 @@ pub view Home() at "/" {
         <Demo/>
       </section>
       <Menu/>
+      <section class="afters">
+        <h2>"Still hungry?"</h2>
+        <p>
+          "Lay out a kitchen of your own, find out whether it can be won, and send it to a friend."
+        </p>
+        <a class="button" href="/workshop">"Build a kitchen"</a>
+      </section>
     </main>
   </Frame>
 }
