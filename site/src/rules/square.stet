@@ -14,7 +14,7 @@ pub type Square =
   | basket(cat: Int?)
   | plate(toast: Int?)
 
-pub fn Square.holds(self, piece: Piece) -> Bool {
+pub spec fn Square.holds(self, piece: Piece) -> Bool {
   match self {
     :loose(own) => piece == own
     :pair(cat, toast) => piece == :cat(cat) or piece == :toast(toast)

@@ -53,6 +53,19 @@ pub fn nudge(edit grid: Grid, spot: Spot, floor: Side) -> Event? {
     }
   }
 
+  // Both of those happen whenever they can, and are reported only when they do.
+  spec own = before.at(spot)
+  spec under = before.at(spot.toward(floor))
+  claim (result?.what == :stick) == (own is :loose(:toast(_)) and under is :loose(:cat(_)))
+  claim (result?.what == :knock)
+    == (own is :loose(:utensil(_))
+      and under == :empty
+      and before.at(spot.toward(floor).toward(floor)) is :pair(_, _))
+  claim if result is some(event) {
+    (grid.at(event.to) is :pair(_, _)) == (event.what == :stick)
+      and (before.at(event.to) is :pair(_, _)) == (event.what == :knock)
+  }
+
   :loose(piece) = grid.at(spot) else return none
   below = spot.toward(floor)
   beyond = below.toward(floor)
