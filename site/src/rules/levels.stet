@@ -236,7 +236,7 @@ pub const all: List<Level> = [
     meal: :tea,
     title: "Spoon Fed",
     par: 12,
-    tip: "A pair with something standing on it is safe from whatever falls next.",
+    tip: "A utensil can't knock a pair that something else is standing on.",
     plan: """
       __X___
       _c___X

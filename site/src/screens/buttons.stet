@@ -41,7 +41,7 @@ pub view Buttons(game: Game, is_over: Bool, hint: Hint?, on.command: Command) {
     if hint is some(given) {
       <p class="advice">{given.advice()}</p>
     } else {
-      <p class="keys">
+      <p class="keys" aria-hidden="true">
         "Or press " <shortcuts.KeyCaps keys="left"/>" "<shortcuts.KeyCaps keys="right"/>
         ", or drag the kitchen round."
       </p>

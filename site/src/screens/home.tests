@@ -57,3 +57,10 @@ test "saved scores that can't be read don't stop the game" {
   tab.reload()
   expect tab.is_visible("Play")
 }
+
+test "someone who has won every kitchen is told so" {
+  tab = open_tab("/")
+  wins = levels.all.map(level => "\"{level.id}\":{level.par + 5}")
+  tab.store(:local, "progress", "\{\"best\":\{{wins.join(",")}}}")
+  expect tab.is_visible("Every kitchen is spotless!") and tab.is_visible("24 of 72 stars")
+}

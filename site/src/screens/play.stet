@@ -7,6 +7,7 @@ import ../rules/spot { Turn }
 import ../scene/film
 import ../scene/projector { projector }
 import ../scene/scene
+import ../scene/words
 import ../sound
 import ./buttons { Buttons }
 import ./frame { Frame }
@@ -24,6 +25,7 @@ pub view Play(start: Kitchen, par: Int?, heading: view(), onward: view(), on.win
   live hint = if @wants_hint { hint_for(@game.run) } else { none }
   live reel = projector(on.cue: sound.play(value))
   live shown = @reel.scene else scene.still(@game.run.kitchen)
+  live narration = words.describe(@game.run.kitchen.grid, @game.run.kitchen.floor)
 
   // The ending isn't given away before it has been seen.
   live verdict = if @reel.is_running { Verdict.playing } else { @game.run.kitchen.verdict() }
@@ -105,6 +107,7 @@ pub view Play(start: Kitchen, par: Int?, heading: view(), onward: view(), on.win
         <Scoreboard grid={@shown.grid} turns={@game.run.turns.size} par={par}/>
         <Buttons game={@game} is_over={@verdict != :playing} hint={@hint} on.command={obey(value)}/>
       </div>
+      <p class="sr-only" aria-live="polite">{@narration}</p>
     </main>
   </Frame>
 }

@@ -1,4 +1,4 @@
-import test_tabs { css, role, wait }
+import test_tabs { css, open_tab, role, wait }
 import ./helpers { open_quietly, place_of, play, room_transform, scores }
 
 with test_tabs
@@ -144,4 +144,37 @@ test "in a dead end, the hint counts down the turns to undo" {
   tab.click("Undo")
   tab.click("Undo")
   expect tab.texts(css(".advice")) == ["Turn right. You're 7 turns from done."]
+}
+
+test "a screen reader is told where everything is after each turn" {
+  tab = open_quietly("/kitchens/feet-first")
+  play(tab, "R")
+  expect tab.texts(css("main > [aria-live]")) == [
+    "A kitchen of 4 by 4 squares. Row 2: counter at 1. Row 3: cat at 2. "
+      + "Row 4: basket at 1, counter at 2.",
+  ]
+}
+
+test "keys still work after a click on a button that then can't be pressed" {
+  // The sound is left on, which moves the test to a real browser, with its own rules for focus.
+  tab = open_tab("/kitchens/feet-first")
+  tab.press("right")
+  tab.click("Restart")
+  wait(100ms)
+  tab.press("left")
+  expect scores(tab)[0] == "1 par 3"
+}
+
+test "the last kitchen can be won by its hints, and leads back to the list" {
+  tab = open_quietly("/kitchens/the-paradox")
+  tab.set_frame_rate(10)
+  for _ in 0..22 {
+    tab.click("Hint")
+    tab.click(css(".advised"))
+  }
+
+  wait(20s)
+  expect scores(tab) == ["22 par 22", "2 of 2", "2 of 2"]
+  tab.click("See your stars")
+  expect tab.texts(css(".total")) == ["3 of 72 stars"] and tab.is_visible("Next up: Feet First")
 }
