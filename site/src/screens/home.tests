@@ -18,6 +18,7 @@ test "the best win is kept after a reload, and a slower one doesn't replace it" 
   tab = open_quietly("/kitchens/feet-first")
   play(tab, "RLLRR")
   expect tab.attribute(css(".verdict .stars"), "aria-label") == "2 of 3 stars"
+  expect tab.count(css(".verdict .earned")) == 2
   tab.visit("/")
   expect tab.texts(css("li small"))[..2] == ["Best 5, par 3", "Par 3"]
 

@@ -120,7 +120,7 @@ test "keys do nothing while the help is open, and work again once it has closed"
   expect scores(tab)[0] == "1 par 3"
 }
 
-test "a hint names the next turn, and goes once a turn is made" {
+test "a hint names the next turn, and goes at a turn or a restart" {
   tab = open_quietly("/kitchens/feet-first")
   tab.click("Hint")
   expect tab.texts(css(".advice")) == ["Turn right. You're 3 turns from done."]
@@ -129,6 +129,8 @@ test "a hint names the next turn, and goes once a turn is made" {
   expect tab.count(css(".advice")) == 0 and tab.count(css(".advised")) == 0
   tab.press("h")
   expect tab.texts(css(".advice")) == ["Turn right, and you're done."]
+  tab.click("Restart")
+  expect tab.count(css(".advice")) == 0
 }
 
 test "in a dead end, the hint counts down the turns to undo" {

@@ -1,0 +1,33 @@
+import test_tabs { css, wait }
+import ../screens/helpers { open_quietly, play, room_transform }
+
+with test_tabs
+
+test "cats and toast stay upright however the room is turned" {
+  tab = open_quietly("/kitchens/table-for-two")
+  play(tab, "R")
+  expect room_transform(tab) == "rotate(90.0)"
+  for thing in ["cat", "toast"] {
+    expect tab.attribute(css("[data-thing={thing}] > g"), "transform") == "rotate(-90.0)"
+  }
+}
+
+test "each cat and slice is drawn once, whether it's loose, hovering or home" {
+  tab = open_quietly("/kitchens/perpetual-motion")
+  for turn in ["", "L", "R", "R", "R", "L"] {
+    play(tab, turn)
+    expect tab.count(css(".room .cat")) == 1 and tab.count(css(".room .toast-slice")) == 1
+  }
+
+  expect tab.count(css("[data-thing='cat in basket'] .cat")) == 1
+  expect tab.count(css("[data-thing='toast on plate'] .toast-slice")) == 1
+}
+
+test "an undo is shown backward, from where the cat had landed" {
+  tab = open_quietly("/kitchens/feet-first")
+  play(tab, "R")
+  tab.press("z")
+  expect room_transform(tab) == "rotate(90.0)"
+  wait(1s)
+  expect room_transform(tab) == "rotate(0.0)"
+}
