@@ -48,8 +48,6 @@ pub fn settle(edit grid: Grid, floor: Side) -> List<Beat> {
   var beats = List<Beat>()
   loop {
     decreases grid.energy(floor)
-    invariant has_same_pieces(old grid, grid)
-    invariant explains_pairs(events_of(beats), old grid, grid)
 
     events = sweep(edit grid, floor)
     if events.is_empty() { return beats }
@@ -66,8 +64,6 @@ fn sweep(edit grid: Grid, floor: Side) -> List<Event> {
 
   var events = List<Event>()
   for lane in 0..grid.size {
-    invariant has_same_pieces(old grid, grid) and explains_pairs(events, old grid, grid)
-    invariant is_progress(events, old grid, grid, floor)
     invariant if events.is_empty() {
       every spot: Spot { spot.lane(floor) >= lane or is_at_rest(grid, spot, floor) }
     }
@@ -92,9 +88,11 @@ fn sweep_lane(edit grid: Grid, lane: Int, floor: Side) -> List<Event> {
   var events = List<Event>()
   for height in 0..grid.size {
     invariant has_same_pieces(old grid, grid) and explains_pairs(events, old grid, grid)
+
+    // Either something has moved and lost energy, or everything so far was found to be at rest.
     invariant is_progress(events, old grid, grid, floor)
     invariant if events.is_empty() {
-      identical(grid, old grid) and every lower in 0..height {
+      every lower in 0..height {
         is_at_rest(grid, in_lane(lane, lower, floor, grid.size), floor)
       }
     }

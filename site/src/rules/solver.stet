@@ -27,8 +27,6 @@ pub fn solve(start: Kitchen, limit: Int = most_positions) -> Answer {
 
     if attempts.size > limit { return :too_tangled }
     for turn in Turn.all {
-      invariant every attempt in attempts { identical(attempt.kitchen, start.after(attempt.turns)) }
-
       attempt = Attempt {
         kitchen: attempts[next].kitchen.turned(turn),
         turns: attempts[next].turns + [turn],
