@@ -23,7 +23,7 @@ pub view Help(on.close) {
         "It has to drop at least one square. The cat leaps up, and the toast falls first."
       </Rule>
     </ul>
-    <shortcuts.Sheet class="wide-only" commands={keys.commands}/>
+    <shortcuts.Sheet commands={keys.commands}/>
     <button class="primary" on.click={on.close()}>"Got it"</button>
   </dialog.Dialog>
 }
