@@ -1,7 +1,7 @@
 // One person's go at one kitchen.
 import extra/undo
-import ./gravity { has_same_pieces }
 import ./kitchen { Kitchen }
+import ./laws { has_same_pieces, keeps_fixtures }
 import ./spot { Turn }
 
 // Undo only ever swaps one Run for another, so it can't break these claims either.
@@ -12,6 +12,7 @@ pub type Run {
 }
   claim identical(@kitchen, @start.after(@turns))
   claim has_same_pieces(@start.grid, @kitchen.grid)
+  claim keeps_fixtures(@start.grid, @kitchen.grid)
 
 fn Run.new(take start: Kitchen) -> Run { Run { start, kitchen: start, turns: [] } }
 

@@ -1,7 +1,7 @@
 // Lets everything fall until nothing more can.
-import ./grid { Grid }
-import ./spot { Side, Spot, in_lane }
-import ./square { Piece }
+import ./grid { Grid, most_energy }
+import ./laws { is_lawful }
+import ./spot { Side, Spot, in_lane, largest_size }
 import ./step { Event, Happening, is_at_rest, nudge }
 
 // What happens at one moment of a fall, and how it leaves the kitchen.
@@ -9,10 +9,6 @@ pub data Beat { events: List<Event>, after: Grid }
 
 pub spec fn is_settled(grid: Grid, floor: Side) -> Bool {
   every spot: Spot { is_at_rest(grid, spot, floor) }
-}
-
-pub spec fn has_same_pieces(before: Grid, after: Grid) -> Bool {
-  after.size == before.size and every piece: Piece { after.count(piece) == before.count(piece) }
 }
 
 // Any pair that has gone from its square was knocked there, and any new one was stuck there.
@@ -41,29 +37,38 @@ pub spec fn events_of(beats: [Beat]) -> [Event] { beats.flat_map(beat => beat.ev
 
 pub fn settle(edit grid: Grid, floor: Side) -> List<Beat> {
   claim terminates
+  claim never panics
   claim is_settled(grid, floor)
-  claim has_same_pieces(old grid, grid)
+  claim if is_settled(old grid, floor) { identical(grid, old grid) }
+  claim is_lawful(old grid, grid, floor)
   claim explains_pairs(events_of(result), old grid, grid)
 
   var beats = List<Beat>()
-  loop {
-    decreases grid.energy(floor)
+
+  // Every beat uses up some energy, so this never runs out. It has a bound so that the proofs about
+  // whole games can rely on every turn returning.
+  for done in 0..most_energy + 1 {
+    invariant beats.size == done and done + grid.energy(floor) <= most_energy
 
     events = sweep(edit grid, floor)
-    if events.is_empty() { return beats }
+    if events.is_empty() { break }
     beats.push(Beat { events, after: grid })
   }
+
+  beats
 }
 
 // Gives every piece one step.
 fn sweep(edit grid: Grid, floor: Side) -> List<Event> {
   claim if result.is_empty() { is_settled(grid, floor) }
+  claim if is_settled(old grid, floor) { result.is_empty() }
   claim is_progress(result, old grid, grid, floor)
-  claim has_same_pieces(old grid, grid)
+  claim is_lawful(old grid, grid, floor)
   claim explains_pairs(result, old grid, grid)
 
   var events = List<Event>()
   for lane in 0..grid.size {
+    invariant events.size <= lane * largest_size
     invariant if events.is_empty() {
       every spot: Spot { spot.lane(floor) >= lane or is_at_rest(grid, spot, floor) }
     }
@@ -77,17 +82,20 @@ fn sweep(edit grid: Grid, floor: Side) -> List<Event> {
 // The lowest piece goes first, so that a stack falls together. After a collision the rest of the
 // lane waits a beat, so toast never catches a cat that has only paused on its way down.
 fn sweep_lane(edit grid: Grid, lane: Int, floor: Side) -> List<Event> {
+  claim result.size <= largest_size
+  claim if is_settled(old grid, floor) { result.is_empty() }
   claim if result.is_empty() {
     every spot: Spot { spot.lane(floor) != lane or is_at_rest(grid, spot, floor) }
   }
 
   claim is_progress(result, old grid, grid, floor)
-  claim has_same_pieces(old grid, grid)
+  claim is_lawful(old grid, grid, floor)
   claim explains_pairs(result, old grid, grid)
 
   var events = List<Event>()
   for height in 0..grid.size {
-    invariant has_same_pieces(old grid, grid) and explains_pairs(events, old grid, grid)
+    invariant events.size <= height
+    invariant is_lawful(old grid, grid, floor) and explains_pairs(events, old grid, grid)
 
     // Either something has moved and lost energy, or everything so far was found to be at rest.
     invariant is_progress(events, old grid, grid, floor)
@@ -100,6 +108,13 @@ fn sweep_lane(edit grid: Grid, lane: Int, floor: Side) -> List<Event> {
     event = nudge(edit grid, in_lane(lane, height, floor, grid.size), floor) else continue
     events.push(event)
     if event.what != :fall { break }
+  }
+
+  // Every spot in the lane is one of those that were tried.
+  prove every spot: Spot {
+    if spot.is_inside(grid.size) {
+      spot == in_lane(spot.lane(floor), spot.height(floor, grid.size), floor, grid.size)
+    }
   }
 
   events

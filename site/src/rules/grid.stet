@@ -4,6 +4,8 @@ import ./square { Piece, Square }
 
 const capacity = largest_size * largest_size
 
+pub const most_energy = capacity * 4 * largest_size
+
 // Every grid is stored at the largest size, and the part that's outside the room is wall. So
 // there's nowhere for a piece to be but in the room.
 pub type Grid { pub readonly size: RoomSize, squares: List<Square> }
@@ -31,8 +33,20 @@ pub fn Grid.at(self, spot: Spot) -> Square {
 // In how many squares the piece is.
 pub spec fn Grid.count(self, piece: Piece) -> Int { @squares.count(square => square.holds(piece)) }
 
+// In how many of a lane's squares the piece is, counting only those below the height.
+pub spec fn Grid.count_below(self, piece: Piece, lane: Int, height: Int, floor: Side) -> Int {
+  range_list(0, capacity).sum(index => {
+    spot = spot_of(index)
+    Int(
+      @squares[index].holds(piece)
+        and spot.lane(floor) == lane
+        and spot.height(floor, @size) < height
+    )
+  })
+}
+
 pub spec fn Grid.energy(self, floor: Side) -> Int {
-  claim result >= 0
+  claim 0 <= result <= most_energy
 
   range_list(0, capacity).sum(index => @squares[index].energy(spot_of(index).height(floor, @size)))
 }
@@ -47,6 +61,16 @@ pub fn Grid.put(edit self, spot: Spot, square: Square) {
   claim every piece: Piece {
     @count(piece) - (old self).count(piece)
       == Int(square.holds(piece)) - Int((old self).at(spot).holds(piece))
+  }
+
+  claim every piece: Piece, lane: Int, height: Int, floor: Side {
+    is_counted = spot.lane(floor) == lane and spot.height(floor, @size) < height
+    @count_below(piece, lane, height, floor) - (old self).count_below(piece, lane, height, floor)
+      == if is_counted {
+        Int(square.holds(piece)) - Int((old self).at(spot).holds(piece))
+      } else {
+        0
+      }
   }
 
   claim every floor: Side {

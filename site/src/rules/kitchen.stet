@@ -1,6 +1,7 @@
 // A kitchen between moves, and the one move that there is.
-import ./gravity { Beat, events_of, explains_pairs, has_same_pieces, is_settled, settle }
+import ./gravity { Beat, events_of, explains_pairs, is_settled, settle }
 import ./grid { Grid }
+import ./laws { has_same_pieces, is_lawful, keeps_fixtures, keeps_lanes, passes_no_fixture }
 import ./spot { Side, Spot, Turn, floor_after }
 import ./square { Square }
 
@@ -15,7 +16,8 @@ pub type Kitchen { pub readonly grid: Grid, pub readonly floor: Side }
 
 // Anything that the grid has in the air is dropped first.
 pub fn Kitchen.new(take grid: Grid) -> Kitchen {
-  claim has_same_pieces(old grid, result.grid)
+  claim result.floor == :south and is_lawful(old grid, result.grid, :south)
+  claim if is_settled(old grid, :south) { identical(result.grid, old grid) }
 
   _ = settle(edit grid, :south)
   Kitchen { grid, floor: :south }
@@ -25,6 +27,9 @@ pub fn Kitchen.new(take grid: Grid) -> Kitchen {
 pub fn Kitchen.turn(edit self, turn: Turn) -> List<Beat> {
   claim @floor == floor_after(old @floor, turn)
   claim has_same_pieces(old @grid, @grid)
+  claim keeps_fixtures(old @grid, @grid)
+  claim keeps_lanes(old @grid, @grid, @floor)
+  claim passes_no_fixture(old @grid, @grid, @floor)
   claim explains_pairs(events_of(result), old @grid, @grid)
 
   @floor = floor_after(@floor, turn)
@@ -37,7 +42,15 @@ pub spec fn Kitchen.after(self, turns: [Turn]) -> Kitchen {
   @after(turns[..turns.size - 1]).turned(last)
 }
 
+// However many turns follow, the fixtures stay put, and whoever is home stays home.
+pub proof fn home_is_for_good(kitchen: Kitchen, turns: [Turn]) {
+  claim keeps_fixtures(kitchen.grid, kitchen.after(turns).grid)
+}
+
 pub fn Kitchen.turned(self, turn: Turn) -> Kitchen {
+  claim terminates
+  claim never panics
+
   var kitchen = copy self
   _ = kitchen.turn(turn)
   kitchen

@@ -33,6 +33,22 @@ pub fn Spot.toward(self, side: Side) -> Spot {
   }
 }
 
+// Falling, lanes and heights each have their own arithmetic, and this is what ties them together.
+pub proof fn down_is_along_the_lane(spot: Spot, floor: Side, size: RoomSize) {
+  require spot.is_inside(size)
+  claim spot.toward(floor).lane(floor) == spot.lane(floor)
+  claim spot.toward(floor).height(floor, size) == spot.height(floor, size) - 1
+  claim spot.toward(floor).is_inside(size) == (spot.height(floor, size) > 0)
+}
+
+// A turn to the right makes the wall on the player's right the floor, and one to the left undoes
+// it.
+pub proof fn turns_are_quarter_turns(floor: Side) {
+  spec down = Spot { x: 0, y: 0 }.toward(floor)
+  claim Spot { x: 0, y: 0 }.toward(floor_after(floor, :right)) == Spot { x: down.y, y: -down.x }
+  claim floor_after(floor_after(floor, :right), :left) == floor
+}
+
 pub fn Spot.is_inside(self, size: RoomSize) -> Bool { 0 <= @x < size and 0 <= @y < size }
 
 // A lane is a line of squares from the floor to the ceiling, which things fall along.

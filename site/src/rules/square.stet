@@ -24,6 +24,19 @@ pub spec fn Square.holds(self, piece: Piece) -> Bool {
   }
 }
 
+// Whether it's a wall, or something that's screwed in place.
+pub spec fn Square.is_fixed(self) -> Bool { self is :wall | :counter | :basket(_) | :plate(_) }
+
+// No fixture comes, goes or changes, except that an empty basket or plate may be filled.
+pub spec fn Square.may_become(self, later: Square) -> Bool {
+  match self {
+    :basket(none) => later is :basket(_)
+    :plate(none) => later is :plate(_)
+    :wall | :counter | :basket(some(_)) | :plate(some(_)) => later == self
+    :empty | :loose(_) | :pair(_, _) => not later.is_fixed()
+  }
+}
+
 // A score that every step of a fall lowers, which is why a fall always ends. A knock lifts the cat
 // by a square, so a pair counts for a little more than its halves, and toast for enough to pay
 // that.

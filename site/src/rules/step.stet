@@ -1,6 +1,7 @@
 // The smallest thing that gravity does, which is to move one piece one step. Nothing else moves a
 // piece, and only this file can make an Event.
 import ./grid { Grid }
+import ./laws { is_lawful }
 import ./spot { Side, Spot }
 import ./square { Piece, Square }
 
@@ -30,8 +31,7 @@ pub fn nudge(edit grid: Grid, spot: Spot, floor: Side) -> Event? {
   claim (result is none) == is_at_rest(before, spot, floor)
   claim if result is none { identical(grid, before) }
   claim if result is not none { grid.energy(floor) < before.energy(floor) }
-  claim grid.size == before.size
-  claim every piece: Piece { grid.count(piece) == before.count(piece) }
+  claim is_lawful(before, grid, floor)
 
   // A pair forms only when its toast comes down on its cat, from the very next square.
   claim every other: Spot {
