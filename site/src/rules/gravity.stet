@@ -42,6 +42,8 @@ pub fn settle(edit grid: Grid, floor: Side) -> List<Beat> {
   claim if is_settled(old grid, floor) { identical(grid, old grid) }
   claim is_lawful(old grid, grid, floor)
   claim explains_pairs(events_of(result), old grid, grid)
+  claim identical(grid, result.last()?.after else old grid)
+  claim every beat in result { is_lawful(old grid, beat.after, floor) }
 
   var beats = List<Beat>()
 

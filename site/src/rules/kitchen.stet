@@ -1,7 +1,9 @@
 // A kitchen between moves, and the one move that there is.
 import ./gravity { Beat, events_of, explains_pairs, is_settled, settle }
 import ./grid { Grid }
-import ./laws { has_same_pieces, is_lawful, keeps_fixtures, keeps_lanes, passes_no_fixture }
+import ./laws {
+  has_same_pieces, is_lawful, keeps_fixtures, keeps_lanes, passes_no_fixture, spares_pairs,
+}
 import ./spot { Side, Spot, Turn, floor_after }
 import ./square { Square }
 
@@ -31,6 +33,11 @@ pub fn Kitchen.turn(edit self, turn: Turn) -> List<Beat> {
   claim keeps_lanes(old @grid, @grid, @floor)
   claim passes_no_fixture(old @grid, @grid, @floor)
   claim explains_pairs(events_of(result), old @grid, @grid)
+  claim spares_pairs(old @grid, @grid, @floor)
+
+  // The beats are what the player is shown, so they have to lead to the same place.
+  claim identical(@grid, result.last()?.after else old @grid)
+  claim every beat in result { is_lawful(old @grid, beat.after, @floor) }
 
   @floor = floor_after(@floor, turn)
   settle(edit @grid, @floor)

@@ -34,10 +34,37 @@ spec fn has_same_below(before: Grid, after: Grid, lane: Int, height: Int, floor:
   }
 }
 
+// A pair keeps its square unless there's a utensil somewhere above it.
+pub spec fn spares_pairs(before: Grid, after: Grid, floor: Side) -> Bool {
+  every spot: Spot {
+    if before.at(spot) is :pair(_, _) and after.at(spot) != before.at(spot) {
+      has_utensil_from(before, spot, floor)
+    }
+  }
+}
+
+// No utensil ends up higher than it began, so none can get above a pair that had none.
+spec fn lifts_no_utensil(before: Grid, after: Grid, floor: Side) -> Bool {
+  every spot: Spot {
+    if after.at(spot) is :loose(:utensil(_)) { has_utensil_from(before, spot, floor) }
+  }
+}
+
+// Whether there's a utensil at the spot, or higher up its lane.
+spec fn has_utensil_from(grid: Grid, spot: Spot, floor: Side) -> Bool {
+  any other: Spot {
+    grid.at(other) is :loose(:utensil(_))
+      and other.lane(floor) == spot.lane(floor)
+      and other.height(floor, grid.size) >= spot.height(floor, grid.size)
+  }
+}
+
 // All of those together. Two lawful falls in a row make a third.
 pub spec fn is_lawful(before: Grid, after: Grid, floor: Side) -> Bool {
   has_same_pieces(before, after)
     and keeps_fixtures(before, after)
     and keeps_lanes(before, after, floor)
     and passes_no_fixture(before, after, floor)
+    and spares_pairs(before, after, floor)
+    and lifts_no_utensil(before, after, floor)
 }
