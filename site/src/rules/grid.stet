@@ -33,6 +33,10 @@ pub fn Grid.at(self, spot: Spot) -> Square {
 // In how many squares the piece is.
 pub spec fn Grid.count(self, piece: Piece) -> Int { @squares.count(square => square.holds(piece)) }
 
+pub spec fn Grid.cat_count(self) -> Int { @squares.count(square => square.has_cat()) }
+
+pub spec fn Grid.slice_count(self) -> Int { @squares.count(square => square.has_toast()) }
+
 // In how many of a lane's squares the piece is, counting only those below the height.
 pub spec fn Grid.count_below(self, piece: Piece, lane: Int, height: Int, floor: Side) -> Int {
   range_list(0, capacity).sum(index => {
@@ -62,6 +66,10 @@ pub fn Grid.put(edit self, spot: Spot, square: Square) {
     @count(piece) - (old self).count(piece)
       == Int(square.holds(piece)) - Int((old self).at(spot).holds(piece))
   }
+
+  spec was = (old self).at(spot)
+  claim @cat_count() - (old self).cat_count() == Int(square.has_cat()) - Int(was.has_cat())
+  claim @slice_count() - (old self).slice_count() == Int(square.has_toast()) - Int(was.has_toast())
 
   claim every piece: Piece, lane: Int, height: Int, floor: Side {
     is_counted = spot.lane(floor) == lane and spot.height(floor, @size) < height
@@ -97,11 +105,23 @@ pub fn Grid.spots(self) -> List<Spot> {
 pub data Tally { home: Int, total: Int }
 
 pub fn Grid.cats(self) -> Tally {
+  claim result.total == @cat_count()
+  claim result.home == @squares.count(square => square.has_cat() and square.is_fixed())
+  claim (result.home == result.total)
+    == every spot: Spot { @at(spot) is not :loose(:cat(_)) | :pair(_, _) }
+
+  prove every index, square in @squares { @at(spot_of(index)) == square }
   home = @squares.count(square => square is :basket(some(_)))
   Tally { home, total: home + @squares.count(square => square is :loose(:cat(_)) | :pair(_, _)) }
 }
 
 pub fn Grid.slices(self) -> Tally {
+  claim result.total == @slice_count()
+  claim result.home == @squares.count(square => square.has_toast() and square.is_fixed())
+  claim (result.home == result.total)
+    == every spot: Spot { @at(spot) is not :loose(:toast(_)) | :pair(_, _) }
+
+  prove every index, square in @squares { @at(spot_of(index)) == square }
   home = @squares.count(square => square is :plate(some(_)))
   Tally { home, total: home + @squares.count(square => square is :loose(:toast(_)) | :pair(_, _)) }
 }

@@ -49,8 +49,10 @@ pub spec fn Kitchen.after(self, turns: [Turn]) -> Kitchen {
   @after(turns[..turns.size - 1]).turned(last)
 }
 
-// However many turns follow, the fixtures stay put, and whoever is home stays home.
-pub proof fn home_is_for_good(kitchen: Kitchen, turns: [Turn]) {
+// However many turns follow, the pieces are all there, the fixtures stay put, and whoever is home
+// stays home.
+pub proof fn nothing_is_lost(kitchen: Kitchen, turns: [Turn]) {
+  claim has_same_pieces(kitchen.grid, kitchen.after(turns).grid)
   claim keeps_fixtures(kitchen.grid, kitchen.after(turns).grid)
 }
 
@@ -71,6 +73,10 @@ pub fn Kitchen.verdict(self) -> Verdict {
   claim (result == :won) == every spot: Spot {
     @grid.at(spot) is not :loose(:cat(_)) | :loose(:toast(_)) | :pair(_, _)
   }
+
+  // The scoreboard counts for itself, and shows everyone home exactly when the kitchen is won.
+  claim (result == :won)
+    == (@grid.cats().home == @grid.cats().total and @grid.slices().home == @grid.slices().total)
 
   spots = @grid.spots()
   if spots.any(spot => is_buttering(@grid, spot, @floor)) { return :buttered }

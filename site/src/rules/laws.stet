@@ -4,7 +4,10 @@ import ./spot { Side, Spot, in_lane }
 import ./square { Piece }
 
 pub spec fn has_same_pieces(before: Grid, after: Grid) -> Bool {
-  after.size == before.size and every piece: Piece { after.count(piece) == before.count(piece) }
+  after.size == before.size
+    and after.cat_count() == before.cat_count()
+    and after.slice_count() == before.slice_count()
+    and every piece: Piece { after.count(piece) == before.count(piece) }
 }
 
 // Counters, baskets and plates stay put, and a cat or a slice that's home stays there.

@@ -24,6 +24,18 @@ pub spec fn Square.holds(self, piece: Piece) -> Bool {
   }
 }
 
+pub spec fn Square.has_cat(self) -> Bool {
+  claim result == any number: Int { @holds(:cat(number)) }
+
+  self is :loose(:cat(_)) | :pair(_, _) | :basket(some(_))
+}
+
+pub spec fn Square.has_toast(self) -> Bool {
+  claim result == any number: Int { @holds(:toast(number)) }
+
+  self is :loose(:toast(_)) | :pair(_, _) | :plate(some(_))
+}
+
 // Whether it's a wall, or something that's screwed in place.
 pub spec fn Square.is_fixed(self) -> Bool { self is :wall | :counter | :basket(_) | :plate(_) }
 
