@@ -1,45 +1,120 @@
 // One person's go at one kitchen.
-import extra/undo
-import ./kitchen { Kitchen }
+import ./kitchen { Kitchen, nothing_is_lost }
 import ./laws { has_same_pieces, keeps_fixtures }
 import ./spot { Turn }
 
-// Undo only ever swaps one Run for another, so it can't break these claims either.
+// The turns since the last restart. `earlier` has the kitchen as it was before each of them.
 pub type Run {
   pub readonly start: Kitchen,
   pub readonly kitchen: Kitchen,
   pub readonly turns: List<Turn>,
+  pub readonly earlier: List<Kitchen>,
 }
   claim identical(@kitchen, @start.after(@turns))
+  claim @start.allows(@turns)
+  claim @earlier.size == @turns.size
+  claim every made, kitchen in @earlier { identical(kitchen, @start.after(@turns[..made])) }
   claim has_same_pieces(@start.grid, @kitchen.grid)
   claim keeps_fixtures(@start.grid, @kitchen.grid)
 
-fn Run.new(take start: Kitchen) -> Run { Run { start, kitchen: start, turns: [] } }
+fn Run.new(take start: Kitchen) -> Run { Run { start, kitchen: start, turns: [], earlier: [] } }
 
-pub type Game { pub readonly run: Run, history: undo.History<Run> }
+fn Run.advance(edit self, turn: Turn) {
+  proved require @kitchen.verdict() == :playing
+
+  next = @kitchen.turned(turn)
+  @earlier.push(replace(edit @kitchen, next))
+  @turns.push(turn)
+}
+
+fn Run.take_back(edit self) {
+  @kitchen = @earlier.pop() else return
+  _ = @turns.pop()
+  proof nothing_is_lost(@start, @turns)
+}
+
+// `abandoned` has the run that each restart cut short, with the latest last.
+pub type Game { pub readonly run: Run, abandoned: List<Run> }
+  claim every run in @abandoned {
+    identical(run.start, @run.start) and not run.turns.is_empty()
+  }
+  // Nothing that's done to a game changes the kitchen that it starts from.
+  claim every method { identical(@run.start, old @run.start) }
 
 pub fn Game.new(start: Kitchen) -> Game {
-  Game { run: Run(start), history: undo.History<Run>.new() }
+  claim identical(result.run.start, start) and identical(result.run.kitchen, start)
+  claim result.run.turns == [] and not result.can_undo()
+
+  Game { run: Run(start), abandoned: [] }
 }
 
 // Returns false if the game is over.
 pub fn Game.turn(edit self, turn: Turn) -> Bool {
   claim result == (old @run.kitchen.verdict() == :playing)
   claim if result { @run.turns == old @run.turns + [turn] } else { identical(@run, old @run) }
+  claim identical(@abandoned, old @abandoned)
 
   if @run.kitchen.verdict() != :playing { return false }
-  @history.record(@run)
-  @run = Run { ..@run, kitchen: @run.kitchen.turned(turn), turns: @run.turns + [turn] }
+  @run.advance(turn)
   true
 }
 
-pub fn Game.can_undo(self) -> Bool { @history.can_undo() }
+pub fn Game.can_undo(self) -> Bool {
+  claim result == (@run.turns.size + @abandoned.size > 0)
 
-pub fn Game.undo(edit self) { @history.undo(edit @run) }
+  not @run.turns.is_empty() or not @abandoned.is_empty()
+}
+
+// Takes back the last turn, or if there's been none since a restart, takes back the restart.
+pub fn Game.undo(edit self) {
+  spec turns = old @run.turns
+  claim if not turns.is_empty() {
+    @run.turns == turns[..turns.size - 1] and identical(@abandoned, old @abandoned)
+  }
+
+  claim if turns.is_empty() {
+    if (old @abandoned).is_empty() {
+      identical(self, old self)
+    } else {
+      identical(@abandoned + [@run], old @abandoned)
+    }
+  }
+
+  if not @run.turns.is_empty() {
+    @run.take_back()
+  } else if @abandoned.pop() is some(run) {
+    @run = run
+  }
+}
 
 // A restart can be undone, so a slip of the finger costs nothing.
 pub fn Game.restart(edit self) {
+  claim @run.turns == [] and identical(@run.kitchen, old @run.start)
+  claim if (old @run.turns).is_empty() {
+    identical(self, old self)
+  } else {
+    identical(@abandoned, old @abandoned + [old @run])
+  }
+
   if @run.turns.is_empty() { return }
-  @history.record(@run)
-  @run = Run(@run.start)
+  fresh = Run(@run.start)
+  @abandoned.push(replace(edit @run, fresh))
+}
+
+// These two are never called. Their claims say that Undo puts the whole game back as it was.
+pub fn undoes_a_turn(game: Game, turn: Turn) -> ProofOnly<Bool> {
+  claim result
+
+  var later = copy game
+  if later.turn(turn) { later.undo() }
+  proof_only(identical(later, game))
+}
+
+pub fn undoes_a_restart(game: Game) -> ProofOnly<Bool> {
+  claim result
+
+  var later = copy game
+  later.restart()
+  if not game.run.turns.is_empty() { later.undo() }
+  proof_only(identical(later, game))
 }

@@ -1,4 +1,4 @@
-import ./helpers { grid_of, picture }
+import ./helpers { Sketch, grid_of, picture }
 
 fn game_of(text: Str) -> Game { Game(Kitchen(grid_of(text))) }
 
@@ -20,4 +20,46 @@ test "a restart is one step to undo, however often it's pressed" {
   expect game.run.turns == [] and picture(game.run.kitchen.grid) == "__B ___ _c_"
   game.undo()
   expect game.run.turns == [:left, :left] and picture(game.run.kitchen.grid) == "c_B ___ ___"
+}
+
+test "every turn can be undone, however long the game has been" {
+  var game = game_of("___ _B_ c__")
+  for _ in 0..1100 { _ = game.turn(:left) }
+  for left in reverse 0..1100 {
+    game.undo()
+    expect game.run.turns.size == left
+  }
+}
+
+type Press = turn(Turn) | undo | restart
+
+// The model keeps the turns as they stood before each press that did something, and nothing else.
+test "a game agrees with a plain list of what has been pressed" (
+  sketch: Sketch,
+  presses: List<Press>,
+) {
+  start = Kitchen(sketch.grid())
+  var game = Game(start), turns = List<Turn>(), past = List<List<Turn>>()
+  for press in presses {
+    match press {
+      :turn(turn) => if game.turn(turn) {
+        past.push(turns)
+        turns.push(turn)
+      }
+      :undo => {
+        game.undo()
+        turns = past.pop() else []
+      }
+      :restart => {
+        game.restart()
+        if not turns.is_empty() { past.push(turns) }
+        turns = []
+      }
+    }
+
+    var kitchen = copy start
+    for turn in turns { _ = kitchen.turn(turn) }
+    expect game.run.turns == turns and game.run.kitchen == kitchen
+    expect game.can_undo() == not past.is_empty()
+  }
 }

@@ -1,6 +1,5 @@
 // Advice for someone who's stuck.
 import ./game { Run }
-import ./kitchen { Kitchen }
 import ./solver
 import ./spot { Turn }
 
@@ -18,9 +17,7 @@ pub fn hint_for(run: Run) -> Hint? {
 
 // Once a kitchen can't be won it stays that way, so the fatal turn can be found by halving.
 fn way_back(run: Run) -> Hint {
-  var visited: List<Kitchen> = [run.start]
-  for index, turn in run.turns { visited.push(visited[index].turned(turn)) }
-
+  visited = run.earlier + [run.kitchen]
   first_lost = visited.partition_point(kitchen => solver.solve(kitchen) != :impossible)
   if first_lost == 0 { :hopeless } else { :undo(visited.size - first_lost) }
 }

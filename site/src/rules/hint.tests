@@ -1,5 +1,6 @@
 import ./game { Game }
 import ./helpers { grid_of }
+import ./kitchen { Kitchen }
 import ./levels
 
 test "a kitchen that never could be won isn't blamed on the player" {

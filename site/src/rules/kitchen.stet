@@ -49,6 +49,13 @@ pub spec fn Kitchen.after(self, turns: [Turn]) -> Kitchen {
   @after(turns[..turns.size - 1]).turned(last)
 }
 
+// Whether a player could make these turns, with the game not ending before the last of them.
+pub spec fn Kitchen.allows(self, turns: [Turn]) -> Bool {
+  if turns.is_empty() { return true }
+  earlier = turns[..turns.size - 1]
+  @allows(earlier) and @after(earlier).verdict() == :playing
+}
+
 // However many turns follow, the pieces are all there, the fixtures stay put, and whoever is home
 // stays home.
 pub proof fn nothing_is_lost(kitchen: Kitchen, turns: [Turn]) {
