@@ -51,9 +51,26 @@ pub spec fn Kitchen.after(self, turns: [Turn]) -> Kitchen {
 
 // Whether a player could make these turns, with the game not ending before the last of them.
 pub spec fn Kitchen.allows(self, turns: [Turn]) -> Bool {
+  claim if result and not turns.is_empty() { @verdict() == :playing }
+
   if turns.is_empty() { return true }
   earlier = turns[..turns.size - 1]
   @allows(earlier) and @after(earlier).verdict() == :playing
+}
+
+pub spec fn Kitchen.is_won_by(self, turns: [Turn]) -> Bool {
+  @allows(turns) and @after(turns).verdict() == :won
+}
+
+pub spec fn Kitchen.can_be_won(self) -> Bool {
+  any turns: List<Turn> { @is_won_by(turns) }
+}
+
+// No win takes fewer turns than this.
+pub spec fn Kitchen.takes_at_least(self, count: Int) -> Bool {
+  every turns: List<Turn> {
+    if @is_won_by(turns) { turns.size >= count }
+  }
 }
 
 // However many turns follow, the pieces are all there, the fixtures stay put, and whoever is home

@@ -2,6 +2,8 @@
 import ./kitchen { Kitchen }
 import ./spot { Turn }
 
+part solver_proof
+
 // A kitchen that someone has built can have more positions than a page has time to try.
 pub const most_positions = 4000
 
@@ -11,7 +13,10 @@ type Attempt { kitchen: Kitchen, turns: List<Turn> }
 
 // It tries shorter routes before longer ones, so the first one that wins is the shortest.
 pub fn solve(start: Kitchen, limit: Int = most_positions) -> Answer {
-  claim if result is :route(turns) { start.after(turns).verdict() == :won }
+  claim if result is :route(turns) { start.is_won_by(turns) and start.takes_at_least(turns.size) }
+  claim if result == :impossible { not start.can_be_won() }
+  claim if result == :too_tangled { has_more_positions_than(start, limit) }
+  claim terminates
 
   match start.verdict() {
     :won => return :route([])
@@ -23,10 +28,21 @@ pub fn solve(start: Kitchen, limit: Int = most_positions) -> Answer {
   var attempts: List<Attempt> = [Attempt { kitchen: start, turns: [] }]
   seen.add(start)
   while next < attempts.size {
-    invariant every attempt in attempts { identical(attempt.kitchen, start.after(attempt.turns)) }
+    invariant is_search(start, attempts, next)
+    invariant lists_once(attempts, seen)
+    decreases limit - next + 1
 
     if attempts.size > limit { return :too_tangled }
-    for turn in Turn.all {
+    spec depth = attempts[next].turns.size
+    spec known = attempts
+    proof none_is_won_within(start, attempts, next, depth)
+    for tried, turn in Turn.all {
+      invariant is_search(start, attempts, next) and known.is_prefix_of(attempts)
+      invariant lists_once(attempts, seen)
+      invariant every earlier in Turn.all[..tried] {
+        is_followed(attempts, attempts[next], earlier)
+      }
+
       attempt = Attempt {
         kitchen: attempts[next].kitchen.turned(turn),
         turns: attempts[next].turns + [turn],
@@ -42,5 +58,30 @@ pub fn solve(start: Kitchen, limit: Int = most_positions) -> Answer {
     next += 1
   }
 
+  prove every turns: List<Turn> { not start.is_won_by(turns) } by {
+    none_is_won_within(start, attempts, next, turns.size)
+  }
+
   :impossible
+}
+
+// Whether play can lead to more than this many different kitchens that are still unfinished.
+spec fn has_more_positions_than(start: Kitchen, limit: Int) -> Bool {
+  any attempts: List<Attempt> {
+    attempts.size > limit
+      and are_different(attempts)
+      and every attempt in attempts { is_real(start, attempt) }
+  }
+}
+
+spec fn is_real(start: Kitchen, attempt: Attempt) -> Bool {
+  identical(attempt.kitchen, start.after(attempt.turns))
+    and start.allows(attempt.turns)
+    and attempt.kitchen.verdict() == :playing
+}
+
+spec fn are_different(attempts: [Attempt]) -> Bool {
+  every later in 0..attempts.size {
+    every earlier in 0..later { attempts[earlier].kitchen != attempts[later].kitchen }
+  }
 }
