@@ -1,5 +1,5 @@
 import ./helpers { Sketch, grid_of, picture }
-import ./square { Square }
+import ./model { drop_lane, lane_of }
 
 fn settled(text: Str, floor: Side) -> Text {
   var grid = grid_of(text)
@@ -33,50 +33,6 @@ test "a stack falls together, a square at each beat" {
   var grid = grid_of("u___ c___ ____ ____")
   pictures = settle(edit grid, :south).map(beat => picture(beat.after))
   expect pictures == ["____ u___ c___ ____", "____ ____ u___ c___"]
-}
-
-// A slow model of one lane, listed from the floor up. It has no beats: each piece is dropped all
-// the way before the one above it starts.
-fn drop_lane(take lane: List<Square>) -> List<Square> {
-  var from = 0
-  while from < lane.size {
-    :loose(piece) = copy lane[from] else {
-      from += 1
-      continue
-    }
-
-    var to = from
-    while to > 0 and lane[to - 1] == :empty { to -= 1 }
-    lane[from] = :empty
-    match (piece, if to == 0 { Square.wall } else { copy lane[to - 1] }) {
-      (:cat(cat), :basket(none)) => lane[to - 1] = :basket(cat)
-      (:toast(toast), :plate(none)) => lane[to - 1] = :plate(toast)
-      (:toast(toast), :loose(:cat(cat))) => lane[to - 1] = :pair(cat, toast)
-      (:utensil(_), :pair(cat, toast)) if to < from => {
-        lane[to - 1] = :loose(:toast(toast))
-        lane[to] = :loose(:cat(cat))
-        lane[to + 1] = :loose(piece)
-        from = -1
-      }
-      else => lane[to] = :loose(piece)
-    }
-
-    from += 1
-  }
-
-  lane
-}
-
-fn lane_of(grid: Grid, lane: Int, floor: Side) -> List<Square> {
-  last = grid.size - 1
-  List.filled_by(grid.size, up => {
-    grid.at(match floor {
-      :south => Spot { x: lane, y: last - up }
-      :north => Spot { x: lane, y: up }
-      :east => Spot { x: last - up, y: lane }
-      :west => Spot { x: up, y: lane }
-    })
-  })
 }
 
 test "falling together ends the same as dropping one piece at a time" (

@@ -1,4 +1,5 @@
-import ./helpers { grid_of, picture }
+import ./helpers { Sketch, grid_of, picture }
+import ./model { room_of }
 
 fn after(text: Str, turns: [Turn]) -> Kitchen {
   var kitchen = Kitchen(grid_of(text))
@@ -34,5 +35,20 @@ test "a pair holds its square through a whole revolution" (turn: Turn) {
   for _ in 0..4 {
     _ = kitchen.turn(turn)
     expect picture(kitchen.grid) == "____ _&__ _X__ ____"
+  }
+}
+
+test "turns and verdicts agree with a room that's really turned" (
+  sketch: Sketch,
+  turns: List<Turn>,
+) {
+  var kitchen = Kitchen(sketch.grid())
+  var room = room_of(kitchen.grid, :south)
+  for turn in turns {
+    _ = kitchen.turn(turn)
+    room = room.turned(turn)
+    expect room_of(kitchen.grid, kitchen.floor) == room
+    expect (kitchen.verdict() == :won) == room.is_won()
+    expect (kitchen.verdict() == :buttered) == room.is_buttered()
   }
 }

@@ -1,3 +1,4 @@
+import ./model { room_of }
 import ./solver
 import ./spot { Turn }
 
@@ -5,6 +6,11 @@ test "every level can be won in its par, and in no fewer turns" {
   level = all[each(0..all.size)]
   :route(turns) = solver.solve(level.kitchen()) else panic("{level.title} can't be won")
   expect turns.size == level.par
+}
+
+test "a separate version of the game finds the same par for every level" {
+  level = all[each(0..all.size)]
+  expect room_of(level.kitchen().grid, :south).fewest_turns() == level.par
 }
 
 test "every level starts just as its plan is drawn, with a home for each cat and slice" {

@@ -1,5 +1,7 @@
 import random
 import ./helpers { grid_of }
+import ./levels
+import ./model { room_of }
 
 fn solve_plan(text: Str) -> Answer { solve(Kitchen(grid_of(text))) }
 
@@ -49,4 +51,24 @@ test "its answer agrees with trying every sequence of up to six turns" (seed: u6
   }
 
   expect kitchen.verdict() == :won
+}
+
+// Few random kitchens have a long route, but a level with two squares swapped often does.
+test "on altered levels it agrees with a separate search, however long the route" (seed: u64) {
+  var dice = random.new(seed)
+  var grid = levels.all[dice.below(levels.all.size)].kitchen().grid
+  spots = grid.spots()
+  (here, there) = (spots[dice.below(spots.size)], spots[dice.below(spots.size)])
+  moved = copy grid.at(here)
+  grid.put(here, copy grid.at(there))
+  grid.put(there, moved)
+
+  start = Kitchen(grid)
+  answer = solve(start, limit: 1_000_000)
+  fewest = room_of(start.grid, :south).fewest_turns()
+  if answer is :route(turns) {
+    expect fewest == turns.size
+  } else {
+    expect answer == :impossible and fewest is none
+  }
 }
