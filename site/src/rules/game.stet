@@ -14,8 +14,16 @@ pub type Run {
   claim @start.allows(@turns)
   claim @earlier.size == @turns.size
   claim every made, kitchen in @earlier { identical(kitchen, @start.after(@turns[..made])) }
+  claim every kitchen in @earlier { kitchen.verdict() == :playing }
   claim has_same_pieces(@start.grid, @kitchen.grid)
   claim keeps_fixtures(@start.grid, @kitchen.grid)
+
+// The kitchen once this many of the turns had been made.
+pub spec fn Run.at(self, made: Int) -> Kitchen {
+  require 0 <= made <= @turns.size
+
+  @start.after(@turns[..made])
+}
 
 fn Run.new(take start: Kitchen) -> Run { Run { start, kitchen: start, turns: [], earlier: [] } }
 

@@ -1,6 +1,5 @@
 import ./game { Game }
 import ./helpers { grid_of }
-import ./kitchen { Kitchen }
 import ./levels
 
 test "a kitchen that never could be won isn't blamed on the player" {
@@ -24,4 +23,13 @@ test "following the hints wins, however badly the game began" (choice: u8, blund
     expect game.turn(turn)
     expect (to_go == 1) == (game.run.kitchen.verdict() == :won)
   }
+}
+
+test "each hint is put into the right words" {
+  expect Hint.turn(:left, 2).advice() == "Turn left. You're 2 turns from done."
+  expect Hint.turn(:left, 1).advice() == "Turn left, and you're done."
+  expect Hint.undo(1).advice() == "It can't be won from here. Undo 1 turn."
+  expect Hint.undo_at_least(3).advice() == "It can't be won from here. Undo at least 3 turns."
+  expect Hint.hopeless.advice() == "This kitchen can't be won at all. Blame whoever built it."
+  expect Hint.unsure.advice() == "This kitchen is too tangled for hints just now."
 }

@@ -62,15 +62,23 @@ pub spec fn Kitchen.is_won_by(self, turns: [Turn]) -> Bool {
   @allows(turns) and @after(turns).verdict() == :won
 }
 
+// Any turns at all. A plain List would leave out those that are too many to fit in memory.
+pub spec data Route { turns: List<Turn> }
+
 pub spec fn Kitchen.can_be_won(self) -> Bool {
-  any turns: List<Turn> { @is_won_by(turns) }
+  any route: Route { @is_won_by(route.turns) }
 }
 
 // No win takes fewer turns than this.
 pub spec fn Kitchen.takes_at_least(self, count: Int) -> Bool {
-  every turns: List<Turn> {
-    if @is_won_by(turns) { turns.size >= count }
+  every route: Route {
+    if @is_won_by(route.turns) { route.turns.size >= count }
   }
+}
+
+// It can be won in this many turns, and in no fewer.
+pub spec fn Kitchen.has_par(self, par: Int) -> Bool {
+  @takes_at_least(par) and any route: Route { @is_won_by(route.turns) and route.turns.size == par }
 }
 
 // However many turns follow, the pieces are all there, the fixtures stay put, and whoever is home

@@ -1,5 +1,5 @@
-// A slow, plain version of the whole game, which shares none of its logic. It really turns the room,
-// where the game only changes which wall is down.
+// A slow, plain version of the whole game, which shares none of its logic. It really turns the
+// room, where the game only changes which wall is down.
 import ./grid { Grid }
 import ./spot { Side, Spot, Turn }
 import ./square { Square }

@@ -1,5 +1,5 @@
 // Finds the shortest way to win a kitchen, for hints and for the workshop.
-import ./kitchen { Kitchen }
+import ./kitchen { Kitchen, Route }
 import ./spot { Turn }
 
 part solver_proof
@@ -58,11 +58,15 @@ pub fn solve(start: Kitchen, limit: Int = most_positions) -> Answer {
     next += 1
   }
 
-  prove every turns: List<Turn> { not start.is_won_by(turns) } by {
-    none_is_won_within(start, attempts, next, turns.size)
+  prove every route: Route { not start.is_won_by(route.turns) } by {
+    none_is_won_within(start, attempts, next, route.turns.size)
   }
 
   :impossible
+}
+
+pub spec fn is_tangled(kitchen: Kitchen) -> Bool {
+  has_more_positions_than(kitchen, most_positions)
 }
 
 // Whether play can lead to more than this many different kitchens that are still unfinished.

@@ -42,10 +42,10 @@ spec fn is_followed(attempts: [Attempt], from: Attempt, turn: Turn) -> Bool {
 proof fn none_is_won_within(start: Kitchen, attempts: [Attempt], next: Int, depth: Int) {
   require is_search(start, attempts, next)
   require next == attempts.size or depth <= attempts[next].turns.size
-  claim every turns: List<Turn> {
-    if start.is_won_by(turns) { turns.size > depth }
+  claim every route: Route {
+    if start.is_won_by(route.turns) { route.turns.size > depth }
   } by {
-    if turns.size <= depth { is_covered(start, attempts, next, turns) }
+    if route.turns.size <= depth { is_covered(start, attempts, next, route.turns) }
   }
 }
 

@@ -24,7 +24,7 @@ pub view Buttons(game: Game, is_over: Bool, hint: Hint?, on.command: Command) {
   </div>
   <div class="tools">
     <button
-      class.advised={hint is some(:undo(_))}
+      class.advised={hint is some(:undo(_) | :undo_at_least(_))}
       disabled={not game.can_undo()}
       on.click={on.command(:undo)}
     >

@@ -23,3 +23,19 @@ test "a link that's cut short, or whose kitchen is over before it starts, is exp
   tab.visit("/homemade/too-ooo-ooP")
   expect tab.has_text(css("main"), "The toast would butter the floor before the first turn.")
 }
+
+test "a hint makes no promise about a kitchen that the solver gave up on" {
+  // It can't be won, but it takes more positions than the solver tries to find that out.
+  set_time_limit(120s)
+  tab = open_quietly(
+    "/homemade/oXBooBoo-XoXuXooo-XooPoooX-XXPcoooc-oooXotoX-ooooXooo-uooooooo-uuXooXoo"
+  )
+
+  expect tab.has_text(css(".tip"), "This kitchen is too tangled to tell whether it can be won.")
+  play(tab, "R")
+  tab.press("h")
+  expect tab.texts(css(".advice")) == ["It can't be won from here. Undo at least 1 turn."]
+  expect tab.texts(css(".advised")) == ["Undo"]
+  tab.click("Undo")
+  expect tab.texts(css(".advice")) == ["This kitchen is too tangled for hints just now."]
+}
