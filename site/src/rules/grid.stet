@@ -17,6 +17,13 @@ fn spot_of(index: Int) -> Spot { Spot { x: index % largest_size, y: index / larg
 fn index_of(spot: Spot) -> Int { spot.y * largest_size + spot.x }
 
 pub fn Grid.new(size: RoomSize) -> Grid {
+  claim result.size == size
+  claim every spot: Spot {
+    if spot.is_inside(size) { result.at(spot) == :empty }
+  }
+
+  claim every piece: Piece { result.count(piece) == 0 }
+
   squares = List.filled_by(capacity, index => {
     if spot_of(index).is_inside(size) { Square.empty } else { Square.wall }
   })

@@ -1,8 +1,8 @@
 // A kitchen written as text, with a letter for each square and white space between the rows.
 import json { Json }
 import ./grid { Grid }
-import ./spot { RoomSize, Spot }
-import ./square { Square }
+import ./spot { RoomSize, Spot, largest_size }
+import ./square { Piece, Square }
 
 // What a kitchen can start with. There's no pair here, since only a landing makes one.
 pub table Tile | letter: Char | label: Str {
@@ -29,15 +29,66 @@ pub fn Tile.square(self, number: Int) -> Square {
   }
 }
 
+// The tile that a square would be drawn with, if there's one.
+pub spec fn tile_of(square: Square) -> Tile? {
+  match square {
+    :loose(:cat(_)) => :cat
+    :loose(:toast(_)) => :toast
+    :loose(:utensil(_)) => :utensil
+    :basket(none) => :basket
+    :plate(none) => :plate
+    :counter => :counter
+    :empty => :empty
+    else => none
+  }
+}
+
+pub spec fn is_plan(rows: [[u8]]) -> Bool {
+  3 <= rows.size <= largest_size and every row in rows { is_row(row, rows.size) }
+}
+
+spec fn is_row(row: [u8], size: Int) -> Bool {
+  row.size == size and every letter in row {
+    any tile: Tile { tile.letter == Char(letter) }
+  }
+}
+
+pub spec fn draws(rows: [[u8]], grid: Grid) -> Bool {
+  grid.size == rows.size and every y, row in rows { draws_row(row, y, grid) }
+}
+
+spec fn draws_row(row: [u8], y: Int, grid: Grid) -> Bool {
+  every x, letter in row { tile_of(grid.at(Spot { x, y }))?.letter == Char(letter) }
+}
+
 // Returns none unless the text is a square of known letters. The pieces of each kind are numbered
 // from 0, in reading order.
 pub fn read(text: Str) -> Grid? {
+  claim (result is not none) == is_plan(text.word_list())
+  claim if result is some(grid) { draws(text.word_list(), grid) }
+
+  // No two pieces are given the same number.
+  claim if result is some(grid) {
+    every piece: Piece { grid.count(piece) <= 1 }
+  }
+
   rows = text.words().list()
   var grid = Grid(try RoomSize.of(rows.size))
   var seen = List<Tile>()
   for y, row in rows {
+    invariant grid.size == rows.size and is_numbered(grid, seen) and seen.size <= y * largest_size
+    invariant every above in 0..y {
+      is_row(rows[above], grid.size) and draws_row(rows[above], above, grid)
+    }
+
     if row.size != grid.size { return none }
     for x, letter in row.bytes {
+      invariant grid.size == rows.size
+        and is_numbered(grid, seen)
+        and seen.size <= y * largest_size + x
+      invariant every above in 0..y { draws_row(rows[above], above, grid) }
+      invariant draws_row(row.bytes[..x], y, grid)
+
       tile = try Tile.all.first_where(tile => tile.letter == Char(letter))
       grid.put(Spot { x, y }, tile.square(seen.count(other => other == tile)))
       seen.push(tile)
@@ -45,4 +96,17 @@ pub fn read(text: Str) -> Grid? {
   }
 
   grid
+}
+
+// Each piece is there at most once, and only if its number has been given out.
+spec fn is_numbered(grid: Grid, seen: [Tile]) -> Bool {
+  every piece: Piece {
+    (kind, number) = match piece {
+      :cat(cat) => (Tile.cat, cat)
+      :toast(toast) => (Tile.toast, toast)
+      :utensil(utensil) => (Tile.utensil, utensil)
+    }
+
+    grid.count(piece) <= Int(number < seen.count(other => other == kind))
+  }
 }
