@@ -1,8 +1,10 @@
 // A kitchen that someone is building, and the code that carries one in a link.
 import json { Json }
 import ./grid { Grid }
-import ./plan { Tile }
+import ./plan { Tile, tile_of }
 import ./spot { RoomSize, Spot, largest_size }
+
+part draft_proof
 
 const capacity = largest_size * largest_size
 
@@ -34,21 +36,49 @@ pub fn Draft.at(self, spot: Spot) -> Tile { @tiles[spot.y * largest_size + spot.
 // Painting a tile over one like it rubs it out.
 pub fn Draft.paint(edit self, spot: Spot, tile: Tile) {
   require spot.is_inside(@size)
+  claim @size == old @size
+  claim @at(spot) == if (old self).at(spot) == tile { :empty } else { tile }
+  claim every other: Spot {
+    if other != spot and other.is_inside(largest_size) { @at(other) == (old self).at(other) }
+  }
 
   @tiles[spot.y * largest_size + spot.x] = if @at(spot) == tile { :empty } else { tile }
 }
 
+// The grid is the draft's size, and has the draft's tile in every square.
+spec fn Draft.is_built_as(self, grid: Grid) -> Bool {
+  grid.size == @size and every spot: Spot {
+    if spot.is_inside(@size) { tile_of(grid.at(spot)) == @at(spot) }
+  }
+}
+
 pub fn Draft.grid(self) -> Grid {
+  claim @is_built_as(result)
+
+  proof link_gives_back_the_kitchen(self)
   grid_from_code(@code()) else panic("a draft's code can't be read")
 }
 
 // It's a plan with no spaces, and with no underscores, which chat apps take for italics.
 pub fn Draft.code(self) -> Text {
+  claim result == @letter_rows().join("-").replace("_", "o")
+
   rows = List.filled_by(@size, y => {
     List.filled_by(@size, x => "{@at(Spot { x, y }).letter}").join("")
   })
 
+  prove every y in 0..@size { rows[y] == @letter_row(y) } by {
+    join_letters(List.filled_by(@size, x => "{@at(Spot { x, y }).letter}"), @letter_row(y))
+  }
+
+  prove rows == @letter_rows()
   rows.join("-").replace("_", "o")
 }
 
 pub fn grid_from_code(code: Str) -> Grid? { plan.read(code.replace("-", " ").replace("o", "_")) }
+
+pub proof fn link_gives_back_the_kitchen(draft: Draft) {
+  claim grid_from_code(draft.code()) is some(grid) and draft.is_built_as(grid)
+
+  rows_come_back(draft.letter_rows())
+}

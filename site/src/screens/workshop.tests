@@ -1,4 +1,4 @@
-import test_tabs { BrowserTab, css, wait }
+import test_tabs { BrowserTab, css, open_tab, wait }
 import ./helpers { open_quietly, play, scores }
 
 with test_tabs
@@ -53,6 +53,28 @@ test "the copied link leads to the kitchen" {
   tab.click("Copy link")
   link = tab.copied() else panic("nothing was copied")
   expect link.starts_with("http") and link.ends_with("/homemade/ooooo-ooooo-ocooX-oXooo-oooBo")
+}
+
+test "a friend who opens the link sees every kind of thing where it was put" {
+  tab = open_quietly("/workshop")
+  for (thing, square) in [
+    ("Toast", "Row 2, column 5"),
+    ("Utensil", "Row 5, column 1"),
+    ("Plate", "Row 1, column 3"),
+  ] {
+    tab.click(thing)
+    tab.click("{square}: empty")
+  }
+
+  wait(1s)
+  tab.click("Copy link")
+  link = tab.copied() else panic("nothing was copied")
+  (_, some(code)) = link.cut_text("/homemade/") else panic("that isn't a kitchen's link")
+  friend = open_tab("/homemade/{code}", browser: "friend")
+  expect friend.texts(css("main > [aria-live]")) == [
+    "A kitchen of 5 by 5 squares. Row 1: plate at 3. Row 2: toast at 5. "
+      + "Row 3: cat at 2, counter at 5. Row 4: counter at 2. Row 5: utensil at 1, basket at 4.",
+  ]
 }
 
 test "Undo doesn't wipe out what another tab has built" {

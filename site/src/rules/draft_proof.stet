@@ -1,0 +1,106 @@
+// Why a code can be read back.
+part of draft
+
+spec fn Draft.letter_row(self, y: Int) -> [u8] {
+  require 0 <= y < @size
+  claim result.size == @size
+  claim every x, letter in result { Char(letter) == @at(Spot { x, y }).letter }
+  claim is_word(result)
+
+  range_list(0, @size).map(x => byte_for(@at(Spot { x, y })))
+}
+
+spec fn Draft.letter_rows(self) -> [[u8]] {
+  claim result.size == @size
+  claim every y, row in result { row == @letter_row(y) }
+
+  range_list(0, @size).map(y => @letter_row(y))
+}
+
+spec fn byte_for(tile: Tile) -> u8 {
+  claim Char(result) == tile.letter and is_letter(result)
+
+  u8.wrap(Int(tile.letter))
+}
+
+spec fn is_letter(byte: u8) -> Bool { byte is 'c' | 't' | 'u' | 'B' | 'P' | 'X' | '_' }
+
+spec fn is_word(row: [u8]) -> Bool {
+  row.size > 0 and every byte in row { is_letter(byte) }
+}
+
+proof fn join_letters(letters: [[u8]], row: [u8]) {
+  require letters.size == row.size and every x, letter in letters { letter == [row[x]] }
+  claim letters.join("") == row
+
+  if row.size > 1 { join_letters(letters[..row.size - 1], row[..row.size - 1]) }
+}
+
+// Replacing one byte with another leaves everything in its place.
+proof fn replace_byte(text: [u8], from: u8, to: u8) {
+  decreases text.size
+  claim text.replace([from], [to]).size == text.size
+  claim every at, byte in text {
+    text.replace([from], [to])[at] == if byte == from { to } else { byte }
+  }
+
+  if text.find_bytes([from]) is some(at) { replace_byte(text[at + 1..], from, to) }
+}
+
+// The two joins differ only in their separators.
+proof fn joins_match(rows: [[u8]]) {
+  require every row in rows { is_word(row) }
+  claim rows.join("-").size == rows.join(" ").size
+  claim every at, byte in rows.join("-") {
+    if byte == '-' {
+      rows.join(" ")[at] == ' '
+    } else {
+      is_letter(byte) and rows.join(" ")[at] == byte
+    }
+  }
+
+  if rows.size > 1 { joins_match(rows[..rows.size - 1]) }
+}
+
+proof fn join_from_front(rows: [[u8]]) {
+  require rows.size > 1
+  claim rows.join(" ") == rows[0] + " " + rows[1..].join(" ")
+
+  if rows.size > 2 { join_from_front(rows[..rows.size - 1]) }
+}
+
+proof fn words_come_back(rows: [[u8]]) {
+  require rows.size > 0 and every row in rows { is_word(row) }
+  claim rows.join(" ").word_list() == rows and (" " + rows.join(" ")).word_list() == rows
+
+  if rows.size > 1 {
+    join_from_front(rows)
+    words_come_back(rows[1..])
+    first_word("", rows[0], " " + rows[1..].join(" "))
+    first_word(" ", rows[0], " " + rows[1..].join(" "))
+  } else {
+    first_word("", rows[0], "")
+    first_word(" ", rows[0], "")
+  }
+}
+
+proof fn first_word(gap: [u8], word: [u8], rest: [u8]) {
+  require (gap == "" or gap == " ") and is_word(word) and (rest.is_empty() or rest[0] == ' ')
+  claim (gap + word + rest).word_list() == [word] + rest.word_list()
+
+  text = gap + word + rest
+  prove text.word_start(0) == gap.size
+  prove text.word_end(gap.size + 1) == gap.size + word.size
+}
+
+proof fn rows_come_back(rows: [[u8]]) {
+  require rows.size > 0 and every row in rows { is_word(row) }
+  claim rows.join("-").replace("_", "o").replace("-", " ").replace("o", "_").word_list() == rows
+
+  joins_match(rows)
+  replace_byte(rows.join("-"), '_', 'o')
+  replace_byte(rows.join("-").replace("_", "o"), '-', ' ')
+  replace_byte(rows.join("-").replace("_", "o").replace("-", " "), 'o', '_')
+  prove rows.join("-").replace("_", "o").replace("-", " ").replace("o", "_") == rows.join(" ")
+  words_come_back(rows)
+}
