@@ -16,6 +16,19 @@ pub table Appraisal  | is_playable: Bool {
 }
 
 pub fn appraise(grid: Grid) -> Appraisal {
+  spec start = Kitchen(grid)
+  claim match result {
+    :winnable(par) => par > 0 and start.has_par(par)
+    :impossible => not start.can_be_won()
+    :too_tangled => solver.is_tangled(start)
+    :buttered_already => start.verdict() == :buttered
+    :won_already | :no_guests => start.verdict() == :won
+    :too_few_baskets | :too_few_plates => true
+  }
+
+  // Nobody is handed a game that's already over.
+  claim if result.is_playable { start.verdict() == :playing }
+
   (cats, slices) = (grid.cats().total, grid.slices().total)
   if cats + slices == 0 { return :no_guests }
   if count(grid, :basket(none)) < cats { return :too_few_baskets }

@@ -1,5 +1,7 @@
+import random
 import ./draft
 import ./helpers { grid_of }
+import ./model { room_of }
 
 test "each fault in a kitchen is named" {
   expect appraise(grid_of("u__ ___ BPX")) == :no_guests
@@ -13,4 +15,22 @@ test "each fault in a kitchen is named" {
 test "a good kitchen is given its par" {
   expect appraise(grid_of("__B ___ c__")) == :winnable(2)
   expect appraise(draft.example().grid()) == :winnable(2)
+}
+
+test "a kitchen lacks baskets or plates just when its plan does, and then it can't be won" (
+  seed: u64,
+) {
+  letters = "ctuBBPPXX____"
+  var dice = random.new(seed)
+  squares = List.filled_by(16, _ => letters[dice.below(letters.size)])
+  grid = grid_of(squares.chunks(4).map(row => row.utf8_lossy()).join(" "))
+  lacks_baskets = squares.count(letter => letter == 'B') < squares.count(letter => letter == 'c')
+  lacks_plates = squares.count(letter => letter == 'P') < squares.count(letter => letter == 't')
+
+  appraisal = appraise(grid)
+  expect (appraisal == :too_few_baskets) == lacks_baskets
+  expect (appraisal == :too_few_plates) == (lacks_plates and not lacks_baskets)
+
+  fewest = room_of(Kitchen(grid).grid, :south).fewest_turns()
+  expect appraisal.par() == if fewest == 0 { none } else { fewest }
 }

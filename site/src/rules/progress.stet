@@ -22,6 +22,9 @@ pub fn Progress.record(edit self, id: Str, turns: Int) {
     other == id or @best_for(other) == (old self).best_for(other)
   }
 
+  // So playing again never costs a star.
+  claim every level: Level { @stars(level) >= (old self).stars(level) }
+
   if turns <= (@best.get(id) else turns) { @best[id] = turns }
 }
 

@@ -16,6 +16,7 @@ pub fn solve(start: Kitchen, limit: Int = most_positions) -> Answer {
   claim if result is :route(turns) { start.is_won_by(turns) and start.takes_at_least(turns.size) }
   claim if result == :impossible { not start.can_be_won() }
   claim if result == :too_tangled { has_more_positions_than(start, limit) }
+  claim if start.verdict() == :won { result == :route([]) }
   claim terminates
 
   match start.verdict() {
