@@ -34,3 +34,9 @@ test "a kitchen lacks baskets or plates just when its plan does, and then it can
   fewest = room_of(Kitchen(grid).grid, :south).fewest_turns()
   expect appraisal.par() == if fewest == 0 { none } else { fewest }
 }
+
+test remark {
+  :too_few_plates => "Every slice needs a plate."
+  :won_already    => "Everyone would be home before the first turn."
+  :winnable(1)    => "It can be won in 1 turn."
+}

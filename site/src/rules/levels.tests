@@ -40,3 +40,15 @@ test "no level has more positions than the solver will try, so there's always a 
 
   expect found.size <= solver.most_positions
 }
+
+test "no id that a saved score or a bookmark may name has gone" {
+  published = [
+    "feet-first", "butter-side-down", "perpetual-motion", "two-of-a-kind", "soft-landing",
+    "stepping-stone", "table-for-two", "piggyback", "the-scenic-route", "second-helping",
+    "cutlery-drawer", "copycat", "double-booking", "toast-rack", "cat-ladder", "spoon-fed",
+    "mezzanine", "herding-cats", "fridge-raid", "club-sandwich", "twin-engines", "full-house",
+    "zoomies", "the-paradox",
+  ]
+
+  for id in published { expect all.any(level => level.id == id) }
+}

@@ -40,6 +40,7 @@ test "no piece jumps, leaves the room or goes missing during a film" (sketch: Sk
     expect now.grid.slices().total == before.grid.slices().total
 
     sprites = now.sprites()
+    expect Set.of(sprites.map(sprite => sprite.id)).size == sprites.size
     for sprite in sprites {
       expect sprite.x.abs() < edge and sprite.y.abs() < edge
       earlier = last.first_where(other => other.id == sprite.id) else continue

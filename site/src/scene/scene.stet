@@ -51,6 +51,17 @@ pub fn Scene.twisted(self, degrees: F64) -> Scene {
 
 // A piece keeps its id and its place in the list as it moves, so its animations aren't restarted.
 pub fn Scene.sprites(self) -> List<Sprite> {
+  // Everything in the room is in the picture, and nothing else is.
+  claim every spot: Spot {
+    if @grid.at(spot) is not :empty | :wall {
+      any sprite in result { sprite.spot == spot }
+    }
+  }
+
+  claim every sprite in result {
+    sprite.square == @grid.at(sprite.spot) and sprite.square is not :empty | :wall
+  }
+
   spots = @grid.spots().filter(spot => @grid.at(spot) != :empty)
   spots.map(spot => @sprite_at(spot)).sorted_by(sprite => sprite.id)
 }

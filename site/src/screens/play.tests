@@ -1,4 +1,5 @@
 import test_tabs { css, open_tab, role, wait }
+import ../rules/levels
 import ./helpers { open_quietly, place_of, play, room_transform, scores }
 
 with test_tabs
@@ -179,4 +180,76 @@ test "the last kitchen can be won by its hints, and leads back to the list" {
   expect scores(tab) == ["22 par 22", "2 of 2", "2 of 2"]
   tab.click("See your stars")
   expect tab.texts(css(".total")) == ["3 of 72 stars"] and tab.is_visible("Next up: Feet First")
+}
+
+test "every kitchen is played against its own par" {
+  tab = open_quietly("/kitchens/feet-first")
+  for level in levels.all {
+    tab.visit("/kitchens/{level.id}")
+    expect tab.texts(css("h1")) == [level.title] and scores(tab)[0] == "0 par {level.par}"
+  }
+}
+
+test "a win that's one turn over par isn't called the best" {
+  tab = open_quietly("/homemade/ooB-ooo-coo")
+  play(tab, "LLL")
+  expect tab.is_visible("Done in 3 turns. It can be done in 2.")
+}
+
+test "a count is marked as done only when its last one is home" {
+  tab = open_quietly("/homemade/ooB-ooo-ccB")
+  play(tab, "R")
+  expect scores(tab)[1] == "1 of 2" and tab.count(css(".scoreboard .done")) == 0
+  play(tab, "RL")
+  expect scores(tab)[1] == "2 of 2" and tab.count(css(".scoreboard .done")) == 1
+}
+
+test "a key that's pressed after the end doesn't swing the kitchen" {
+  tab = open_quietly("/kitchens/butter-side-down")
+  play(tab, "L")
+  tab.press("right")
+  always(() => room_transform(tab) == "rotate(270.0)", () => wait(1s))
+}
+
+test "the Undo button takes back a restart at once, even while a turn is being rewound" {
+  tab = open_quietly("/kitchens/feet-first")
+  play(tab, "RL")
+  tab.click("Restart")
+  play(tab, "R")
+  tab.click("Undo")
+  tab.click("Undo")
+  expect scores(tab)[0] == "2 par 3" and place_of(tab, "cat") == "translate(50.0 150.0)"
+}
+
+type Presses = List<Command> where it.size <= 8
+
+test "however fast the keys are pressed, the picture ends up showing the game" (presses: Presses) {
+  set_time_limit(120s)
+  tab = open_quietly("/kitchens/perpetual-motion")
+  tab.set_frame_rate(10)
+  var game = Game(levels.all[2].kitchen())
+  for press in presses {
+    match press {
+      :turn(turn) => _ = game.turn(turn)
+      :undo => game.undo()
+      :restart => game.restart()
+      :hint => {}
+    }
+
+    tab.press(match press {
+      :turn(turn) => turn.name
+      :undo => "z"
+      :restart => "r"
+      :hint => "h"
+    })
+
+    wait(100ms)
+  }
+
+  wait(6s)
+  kitchen = game.run.kitchen
+  expect tab.attribute(css("main svg.art"), "aria-label")
+    == words.describe(kitchen.grid, kitchen.floor)
+  expect scores(tab)[0] == "{game.run.turns.size} par 5"
+  expect tab.is_visible("Butter on the floor!") == (kitchen.verdict() == :buttered)
 }

@@ -54,3 +54,14 @@ test "a touch that's interrupted makes no turn, and the next one works" {
     expect room_transform(tab) == if is_interrupted { "rotate(0.0)" } else { "rotate(90.0)" }
   }
 }
+
+test "a kitchen whose game is over can't be twisted" {
+  tab = open_tab("/kitchens/butter-side-down")
+  tab.set_frame_rate(10)
+  tab.press("left")
+  wait(2s)
+
+  // The verdict covers the top of the kitchen.
+  twist(tab, 0.9, 0.3)
+  expect room_transform(tab) == "rotate(270.0)"
+}
