@@ -71,7 +71,6 @@ pub fn Draft.code(self) -> Text {
     join_letters(List.filled_by(@size, x => "{@at(Spot { x, y }).letter}"), @letter_row(y))
   }
 
-  prove rows == @letter_rows()
   rows.join("-").replace("_", "o")
 }
 

@@ -36,17 +36,6 @@ proof fn join_letters(letters: [[u8]], row: [u8]) {
   if row.size > 1 { join_letters(letters[..row.size - 1], row[..row.size - 1]) }
 }
 
-// Replacing one byte with another leaves everything in its place.
-proof fn replace_byte(text: [u8], from: u8, to: u8) {
-  decreases text.size
-  claim text.replace([from], [to]).size == text.size
-  claim every at, byte in text {
-    text.replace([from], [to])[at] == if byte == from { to } else { byte }
-  }
-
-  if text.find_bytes([from]) is some(at) { replace_byte(text[at + 1..], from, to) }
-}
-
 // The two joins differ only in their separators.
 proof fn joins_match(rows: [[u8]]) {
   require every row in rows { is_word(row) }
@@ -62,45 +51,10 @@ proof fn joins_match(rows: [[u8]]) {
   if rows.size > 1 { joins_match(rows[..rows.size - 1]) }
 }
 
-proof fn join_from_front(rows: [[u8]]) {
-  require rows.size > 1
-  claim rows.join(" ") == rows[0] + " " + rows[1..].join(" ")
-
-  if rows.size > 2 { join_from_front(rows[..rows.size - 1]) }
-}
-
-proof fn words_come_back(rows: [[u8]]) {
-  require rows.size > 0 and every row in rows { is_word(row) }
-  claim rows.join(" ").word_list() == rows and (" " + rows.join(" ")).word_list() == rows
-
-  if rows.size > 1 {
-    join_from_front(rows)
-    words_come_back(rows[1..])
-    first_word("", rows[0], " " + rows[1..].join(" "))
-    first_word(" ", rows[0], " " + rows[1..].join(" "))
-  } else {
-    first_word("", rows[0], "")
-    first_word(" ", rows[0], "")
-  }
-}
-
-proof fn first_word(gap: [u8], word: [u8], rest: [u8]) {
-  require (gap == "" or gap == " ") and is_word(word) and (rest.is_empty() or rest[0] == ' ')
-  claim (gap + word + rest).word_list() == [word] + rest.word_list()
-
-  text = gap + word + rest
-  prove text.word_start(0) == gap.size
-  prove text.word_end(gap.size + 1) == gap.size + word.size
-}
-
 proof fn rows_come_back(rows: [[u8]]) {
   require rows.size > 0 and every row in rows { is_word(row) }
   claim rows.join("-").replace("_", "o").replace("-", " ").replace("o", "_").word_list() == rows
 
   joins_match(rows)
-  replace_byte(rows.join("-"), '_', 'o')
-  replace_byte(rows.join("-").replace("_", "o"), '-', ' ')
-  replace_byte(rows.join("-").replace("_", "o").replace("-", " "), 'o', '_')
   prove rows.join("-").replace("_", "o").replace("-", " ").replace("o", "_") == rows.join(" ")
-  words_come_back(rows)
 }

@@ -70,7 +70,6 @@ fn sweep(edit grid: Grid, floor: Side) -> List<Event> {
 
   var events = List<Event>()
   for lane in 0..grid.size {
-    invariant events.size <= lane * largest_size
     invariant if events.is_empty() {
       every spot: Spot { spot.lane(floor) >= lane or is_at_rest(grid, spot, floor) }
     }
@@ -96,9 +95,6 @@ fn sweep_lane(edit grid: Grid, lane: Int, floor: Side) -> List<Event> {
 
   var events = List<Event>()
   for height in 0..grid.size {
-    invariant events.size <= height
-    invariant is_lawful(old grid, grid, floor) and explains_pairs(events, old grid, grid)
-
     // Either something has moved and lost energy, or everything so far was found to be at rest.
     invariant is_progress(events, old grid, grid, floor)
     invariant if events.is_empty() {

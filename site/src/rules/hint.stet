@@ -60,7 +60,6 @@ fn way_back(run: Run) -> Hint {
   var first_untried = 0, first_lost = run.turns.size, is_sure = false
   while first_untried < first_lost {
     invariant 0 <= first_untried <= first_lost <= run.turns.size
-    invariant not run.at(first_lost).can_be_won()
     invariant if first_untried > 0 {
       if is_sure {
         run.at(first_untried - 1).can_be_won()

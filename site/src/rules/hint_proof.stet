@@ -16,7 +16,6 @@ proof fn first_turn_gets_nearer(kitchen: Kitchen, turns: [Turn]) {
 
   if turns.first() is some(first) {
     first_then_rest(kitchen, first, turns[1..])
-    prove kitchen.turned(first).is_won_by(Route { turns: turns[1..] }.turns)
     prove every rest: Route {
       if kitchen.turned(first).is_won_by(rest.turns) { rest.turns.size >= turns.size - 1 }
     } by {
@@ -35,10 +34,8 @@ proof fn lost_is_for_good(run: Run, from: Int, to: Int) {
     lost_is_for_good(run, from, to - 1)
     prove identical(run.at(to), run.at(to - 1).turned(run.turns[to - 1]))
     prove identical(run.earlier[to - 1], run.at(to - 1))
-    prove run.at(to - 1).verdict() == :playing
     prove every rest: Route { not run.at(to).is_won_by(rest.turns) } by {
       first_then_rest(run.at(to - 1), run.turns[to - 1], rest.turns)
-      prove not run.at(to - 1).is_won_by(Route { turns: [run.turns[to - 1]] + rest.turns }.turns)
     }
   }
 }

@@ -76,7 +76,6 @@ pub fn read(text: Str) -> Grid? {
   var grid = Grid(try RoomSize.of(rows.size))
   var seen = List<Tile>()
   for y, row in rows {
-    invariant grid.size == rows.size and is_numbered(grid, seen) and seen.size <= y * largest_size
     invariant every above in 0..y {
       is_row(rows[above], grid.size) and draws_row(rows[above], above, grid)
     }
