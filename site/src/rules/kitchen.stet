@@ -92,6 +92,9 @@ pub fn Kitchen.turned(self, turn: Turn) -> Kitchen {
   claim terminates
   claim never panics
 
+  // The claims about games, routes and hints are all put in terms of this function.
+  claim result.floor == floor_after(@floor, turn) and is_lawful(@grid, result.grid, result.floor)
+
   var kitchen = copy self
   _ = kitchen.turn(turn)
   kitchen
