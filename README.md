@@ -26,35 +26,58 @@ Where it's silent, the game decides:
 - A utensil does need one: it has to drop at least a square. One that's already touching a pair only rests on it.
 - When a pair is struck, the utensil bounces back a square, the cat leaps into the gap, and the toast keeps the pair's square. Then all three fall, toast first.
 - A basket takes any one cat for good, and a plate any one slice. Everything else rests on top of them, so toast can't stick to a cat that's in its basket.
-- Par is the fewest turns that win. Par earns three stars, up to four turns more earns two, and any other win earns one. Hints and undos cost nothing, and every kitchen is open from the start.
+- Par is the fewest turns that win. Par earns three stars, up to four turns more earns two, and any other win earns one. Hints and undos cost nothing, Undo has no limit and can take back a restart, and every kitchen is open from the start.
 - The browser keeps your best scores, the sound switch and your workshop's kitchen. It doesn't keep a game in progress, or scores for homemade kitchens.
 
 ## What's proved
 
-These hold for every kitchen, including any that someone builds. The claims are in site/src/rules.
+These hold for every kitchen, including any that someone builds. The claims are in site/src/rules, and laws.stet has most of those about a fall.
 
-- A turn never loses or duplicates a cat, a slice or a utensil.
-- Every fall ends. Between moves nothing loose is in the air, or lying on something that it should have stuck to or dropped into.
-- In each step of a fall, a pair forms exactly when its toast comes down on its cat from the next square, and parts exactly when a utensil drops on it through an empty square. Over a whole turn, no pair appears, moves or vanishes without such a step at its square.
+**A turn**
+
+- It never loses or duplicates a cat, a slice or a utensil, and it always ends, without a panic. A turn to the right makes the wall on the right the floor, and one to the left the wall on the left.
+- Counters, baskets and plates stay put. A cat in its basket and a slice on its plate stay there, however many turns follow.
+- Every piece keeps to its lane, and none gets past a counter, a basket or a plate.
+- Between moves nothing loose is in the air, or lying on something that it should have stuck to or dropped into.
+- In each step of a fall, a pair forms exactly when its toast comes down on its cat from the next square, and parts exactly when a utensil drops on it through an empty square. Over a whole turn, no pair appears, moves or vanishes without such a step at its square, and a pair with no utensil above it keeps its square.
+
+**A game**
+
 - A kitchen is called buttered exactly when toast lies on the floor, and won exactly when no cat or slice is loose or paired. A finished game takes no more turns, and an unfinished one takes any.
-- Whatever has been undone or restarted, the game's kitchen is the one that its counted turns lead to.
-- A route that the solver gives does win.
-- Recording a win never worsens that level's best score, or changes another's.
+- The scoreboard's counts are of the cats and slices that are there, and of those that are home. No turn changes a total, and both counts are full exactly when the kitchen is won.
+- A game's starting kitchen never changes, and its kitchen is always the one that its counted turns lead to from there.
+- Undo takes back exactly one turn, however long the game. Restart goes back to the starting kitchen, with no turns counted. Undo straight after a turn or a restart puts the whole game back as it was.
+- Recording a win never worsens that level's best score, changes another's, or costs a star.
+
+**The solver, hints and the workshop**
+
+- A route that the solver gives wins without buttering the floor on the way, and no route is shorter. When it says that there's none, there's none of any length. It always ends, and gives up only if play can lead to more than 4,000 positions.
+- A hint to turn counts the fewest turns that win, and its turn leaves one fewer. "Undo 3 turns" leads to the latest position that can still be won. If the solver gave up on that position, the hint is "Undo at least 3 turns", and every later one is lost. A hint that the kitchen can't be won at all is true.
+- When the workshop gives a par, or says that a kitchen can't be won or is over before it starts, that's true. A kitchen that it calls playable isn't over yet.
+- A link's code can always be read back, and gives a room of the same size with the same tile in every square. Painting a square changes no other, and no two pieces in a plan get the same number.
+
+**The picture**
+
+- A fall's last beat is the kitchen that the turn leaves, and no beat loses a piece. A scene has a sprite for everything in its room, and for nothing else.
+
+The proofs stop at the values that the screens are given. They don't cover the wording, or that a screen calls the right rule and shows its answer. They also take it that memory doesn't run out.
 
 ## What's only tested
 
-- That each piece lands in the right square, and that counters, baskets and plates stay put. Generated kitchens are compared with a slow model that drops one piece at a time. Which wall a turn makes the floor is tested by example.
-- That the solver's route is the shortest, and that it's right when it says there's none. On small kitchens it's compared with trying every sequence of up to six turns. It gives up after 4,000 positions and says so, which a homemade kitchen can reach but no level can.
-- That each level can be won in its par, and that following the hints wins.
-- Everything on the page: the drawing, the animation, the controls, saving, links and the workshop. The tests check which noises a fall asks for, and that the browser accepts them, but nobody has listened to them.
+- Exactly where in its lane each piece lands. Generated kitchens are compared with a separate, slow version of the game, in model.tests, which really turns the room and drops one piece at a time.
+- Each level's par, which is written by hand and is behind "Nobody could do it in fewer". All 24 are compared with the solver, and with the slow version's own search, which has no limit on turns. No level has enough positions for the solver to give up, though a homemade kitchen can.
+- When a kitchen has too few baskets or plates, how many stars a win earns, and that no level's id changes.
+- Everything on the page: the drawing, the animation, the controls, the wording, saving, the workshop's Undo, and getting a code into an address and out again. The tests check which noises a fall asks for, and that the browser accepts them, but nobody has listened to them.
+
+Two things are checked at run time: that a draft from the browser's storage has a legal size and all its tiles, and that a square that's painted is in the room.
 
 ## The code
 
 | In site/src | What's there |
 |-|-|
-| rules/ | The game, with no vars or views. step.stet moves one piece one step, and gravity.stet repeats that. |
+| rules/ | The game, with no vars or views. step.stet moves one piece one step, and gravity.stet repeats that. The files that end in _proof.stet have only lemmas. |
 | scene/ | Turns a move into a film, with a scene for each moment. A move is made at once, and its film only follows. |
 | art/ | The SVG drawings. |
 | screens/ | The pages and their controls. |
 
-It uses Stet's look, icons, dialog, shortcuts and toasts, with extra/undo and extra/gestures. Gestures has no turning, so turntable.stet works out the angle from its motions. Tooltips are left out, since the buttons that play the game all have words, and so are tabs, since the four meals fit on one page.
+It uses Stet's look, icons, dialog, shortcuts and toasts, with extra/undo in the workshop and extra/gestures. A game keeps its own earlier kitchens, since extra/undo's steps are private and no claim could say what an undo brings back. Gestures has no turning, so turntable.stet works out the angle from its motions. Tooltips are left out, since the buttons that play the game all have words, and so are tabs, since the four meals fit on one page.
