@@ -46,6 +46,14 @@ test "the kitchen and its buttons are all in view on a phone, either way up" {
   }
 }
 
+test "the kitchen can be seen in half of a phone's screen, and at 400% zoom" {
+  tab = open_tab("/kitchens/full-house")
+  for (width, height) in [(390, 380), (320, 256)] {
+    tab.resize(width, height)
+    expect tab.bounding_box(css(".stage")).width >= 190.0
+  }
+}
+
 test "nothing that's clicked or pressed at random breaks the page" {
   set_time_limit(120s)
   tab = open_quietly(each("/kitchens/piggyback", "/workshop"))
