@@ -54,6 +54,20 @@ test "the kitchen can be seen in half of a phone's screen, and at 400% zoom" {
   }
 }
 
+test "in a window of any shape, the kitchen is big enough to play, and clear of its controls" {
+  set_time_limit(120s)
+  tab = open_tab(each("/kitchens/full-house", "/workshop"))
+  for width in [320, 390, 480, 540, 550, 600, 670, 680, 844, 1280] {
+    for height in [200, 256, 380, 500, 510, 590, 660, 1000] {
+      tab.resize(width, height)
+      stage = tab.bounding_box(css(".stage"))
+      expect stage.width >= 190.0 and stage.x >= 0.0
+      expect not stage.overlaps(tab.bounding_box(css(".controls")))
+      expect not tab.overflows_horizontally(css("html"))
+    }
+  }
+}
+
 test "nothing that's clicked or pressed at random breaks the page" {
   set_time_limit(120s)
   tab = open_quietly(each("/kitchens/piggyback", "/workshop"))
