@@ -42,7 +42,7 @@ h1 { font-size: clamp(1.6rem, 4.5vw, 2.4rem); line-height: 1.1; }
 
 /* A kitchen with its heading and controls beside it, or on a phone above and below it. */
 .bench {
-  --stage: min(100dvh - 6.5rem, 100vw - 27rem, 56rem);
+  --stage: clamp(15rem, min(100dvh - 6.5rem, 100vw - 27rem), 56rem);
   display: grid;
   grid-template: "stage heading" auto "stage controls" auto / var(--stage) 21rem;
   gap: 1rem 3rem;
@@ -54,14 +54,15 @@ h1 { font-size: clamp(1.6rem, 4.5vw, 2.4rem); line-height: 1.1; }
 .bench .stage { grid-area: stage; align-self: center; position: relative; }
 .bench .controls { grid-area: controls; display: grid; gap: 0.9rem; align-content: start; }
 
-/* A phone on its side has barely the height for the buttons. */
-@media (max-height: 500px) and (orientation: landscape) {
+/* A phone on its side has barely the height for the buttons, and a small window barely the width. */
+@media (orientation: landscape) and ((max-height: 500px) or (max-width: 42rem)) {
   :root { font-size: 80%; }
   .bench { row-gap: 0.5rem; padding-block: 0 0.5rem; }
   .bench h1 { font-size: 1.6rem; }
 }
 
-@media (orientation: portrait) {
+/* Under 34rem, even the smaller controls leave no room for a kitchen beside them. */
+@media (orientation: portrait), (max-width: 34rem) {
   .bench {
     --stage: clamp(15rem, 100dvh - 25rem, 100vw - 2rem);
     grid-template: "heading" auto "stage" auto "controls" auto / minmax(0, max(30rem, var(--stage)));
