@@ -93,3 +93,24 @@ test "each square's button lies over the square that it names" {
   expect (button.x - drawn.x).abs() < 4.0 and (button.y - drawn.y).abs() < 4.0
   expect (button.width - drawn.width).abs() < 8.0
 }
+
+test "a kitchen that the browser won't save is still there after it has been tried" {
+  tab = open_quietly("/workshop")
+  tab.set_storage_full(true)
+  tab.click("Row 1, column 1: empty")
+  expect tab.is_visible("Your changes couldn't be saved on this device.")
+  wait(1s)
+  tab.click("Try it")
+  tab.back()
+  expect tab.is_visible("Row 1, column 1: counter")
+}
+
+test "a kitchen that was cleared can be brought back after a look at another screen" {
+  tab = open_quietly("/workshop")
+  tab.click("Clear")
+  tab.click("All kitchens")
+  tab.click("Workshop")
+  expect tab.is_enabled("Undo")
+  tab.click("Undo")
+  expect tab.is_visible("Row 3, column 2: cat")
+}
