@@ -1,4 +1,6 @@
 import test_tabs { BrowserTab, css, open_tab, wait }
+import ../rules/spot { RoomSize, Spot }
+import ../scene/words
 import ./helpers { open_quietly, play, scores }
 
 with test_tabs
@@ -113,4 +115,52 @@ test "a kitchen that was cleared can be brought back after a look at another scr
   expect tab.is_enabled("Undo")
   tab.click("Undo")
   expect tab.is_visible("Row 3, column 2: cat")
+}
+
+type Errand = tap(square: u8) | resize(RoomSize) | clear | undo | look_away
+type Errands = List<Errand> where it.size <= 10
+
+fn is_showing(tab: BrowserTab, expected: Draft) -> Bool {
+  tab.attribute(css(".stage svg.art"), "aria-label") == words.describe(expected.grid(), :south)
+}
+
+test "the workshop shows the latest kitchen, and Undo leads back through the earlier ones" (
+  errands: Errands,
+  is_storage_full: Bool,
+) {
+  set_time_limit(120s)
+  tab = open_quietly("/workshop")
+  tab.set_frame_rate(1)
+  tab.set_storage_full(is_storage_full)
+  var latest = draft.example(), earlier = List<Draft>()
+  for errand in errands {
+    var next = copy latest
+    match errand {
+      :tap(square) => {
+        spot = Spot { x: Int(square) % next.size, y: Int(square) / next.size % next.size }
+        tab.click(css("[aria-label^='Row {spot.y + 1}, column {spot.x + 1}:']"))
+        next.paint(spot, :counter)
+      }
+      :resize(size) => {
+        tab.type("Size", "{size} × {size}")
+        next.size = size
+      }
+      :clear => {
+        tab.click("Clear")
+        next = Draft(next.size)
+      }
+      :undo => {
+        next = earlier.pop() else continue
+        tab.click("Undo")
+      }
+      :look_away => {
+        tab.click("All kitchens")
+        tab.click("Workshop")
+      }
+    }
+
+    if errand != :undo and next != latest { earlier.push(latest) }
+    latest = next
+    expect is_showing(tab, latest) and tab.is_disabled("Undo") == earlier.is_empty()
+  }
 }
