@@ -1,5 +1,8 @@
-// What the browser remembers between visits.
+// What the browser remembers between visits. The slots are here and not in the screens, so that a
+// value that couldn't be saved still lasts until the page is closed.
 import storage
+import extra/undo
+import ./rules/draft { Draft }
 import ./rules/progress { Progress }
 
 live progress_slot = storage.slot("progress", Progress())
@@ -13,3 +16,21 @@ live muted_slot = storage.slot("muted", false)
 pub live is_muted = @muted_slot.value
 
 pub fn toggle_sound() { @muted_slot.set(not @is_muted) }
+
+var draft_history = undo.History<Draft>.new()
+
+live draft_slot = storage.slot("draft", draft.example(), on.outside_change: @draft_history.clear())
+
+pub live built = @draft_slot.value
+pub live can_undo_building = @draft_history.can_undo()
+
+pub fn build(make_change: fn(edit Draft)) {
+  var changed = copy @built
+  @draft_history.change(edit changed, make_change)
+  @draft_slot.set(changed)
+}
+
+pub fn undo_building() {
+  var earlier = copy @built
+  if @draft_history.undo(edit earlier) { @draft_slot.set(earlier) }
+}

@@ -2,34 +2,18 @@
 import browser
 import icons { Icon }
 import router
-import storage
-import extra/undo
 import widgets/toasts
 import ../art/thing { Badge }
 import ../rules/appraisal { Appraisal, appraise, remark }
 import ../rules/draft { Draft }
 import ../rules/plan { Tile }
 import ../rules/spot { largest_size }
+import ../saved
 import ./blueprint { Blueprint }
 import ./frame { Frame }
 
 pub view Workshop() at "/workshop" {
   var brush = Tile.counter
-  var history = undo.History<Draft>.new()
-
-  live slot = storage.slot("draft", draft.example(), on.outside_change: @history.clear())
-  live current = @slot.value
-
-  fn change(make_change: fn(edit Draft)) {
-    var changed = copy @current
-    @history.change(edit changed, make_change)
-    @slot.set(changed)
-  }
-
-  fn undo_change() {
-    var earlier = copy @current
-    if @history.undo(edit earlier) { @slot.set(earlier) }
-  }
 
   <title>"The workshop · Cats, Toast and Gravity"</title>
   <Frame>
@@ -42,22 +26,29 @@ pub view Workshop() at "/workshop" {
         </p>
       </header>
       <div class="stage">
-        <Blueprint grid={@current.grid()} on.choose={change(it => it.paint(value, @brush))}/>
+        <Blueprint
+          grid={saved.built.grid()}
+          on.choose={saved.build(it => it.paint(value, @brush))}
+        />
       </div>
       <div class="controls">
         <Palette brush={edit @brush}/>
         <div class="tools">
-          <select aria-label="Size" value={@current.size} on.change={change(it => it.size = value)}>
+          <select
+            aria-label="Size"
+            value={saved.built.size}
+            on.change={saved.build(it => it.size = value)}
+          >
             for size in 3..=largest_size { <option value={size}>"{size} × {size}"</option> }
           </select>
-          <button disabled={not @history.can_undo()} on.click={undo_change()}>
+          <button disabled={not saved.can_undo_building} on.click={saved.undo_building()}>
             <Icon name={icons.undo_2}/>"Undo"
           </button>
-          <button on.click={change(it => it = Draft(it.size))}>
+          <button on.click={saved.build(it => it = Draft(it.size))}>
             <Icon name={icons.eraser}/>"Clear"
           </button>
         </div>
-        <Inspection built={@current}/>
+        <Inspection built={saved.built}/>
       </div>
     </main>
     <toasts.ToastList/>

@@ -88,6 +88,16 @@ test "Undo doesn't wipe out what another tab has built" {
   expect second.is_visible("Row 1, column 1: counter")
 }
 
+test "Undo doesn't wipe out what another tab built while this one was on another screen" {
+  first = open_quietly("/workshop")
+  second = open_quietly("/workshop")
+  first.click("Row 1, column 1: empty")
+  first.click("All kitchens")
+  second.click("Row 1, column 2: empty")
+  first.click("Workshop")
+  expect first.is_visible("Row 1, column 2: counter") and first.is_disabled("Undo")
+}
+
 test "each square's button lies over the square that it names" {
   tab = open_quietly("/workshop")
   button = tab.bounding_box("Row 5, column 4: basket")
@@ -129,8 +139,10 @@ test "the workshop shows the latest kitchen, and Undo leads back through the ear
   is_storage_full: Bool,
 ) {
   set_time_limit(120s)
-  tab = open_quietly("/workshop")
-  tab.set_frame_rate(1)
+
+  // This is the other screen that's quickest to draw.
+  tab = open_quietly("/attic")
+  tab.click("Workshop")
   tab.set_storage_full(is_storage_full)
   var latest = draft.example(), earlier = List<Draft>()
   for errand in errands {
@@ -154,7 +166,7 @@ test "the workshop shows the latest kitchen, and Undo leads back through the ear
         tab.click("Undo")
       }
       :look_away => {
-        tab.click("All kitchens")
+        tab.back()
         tab.click("Workshop")
       }
     }
