@@ -1,4 +1,6 @@
+import json
 import test_tabs { BrowserTab, css, open_tab, wait }
+import ../rules/draft
 import ../rules/spot { RoomSize, Spot }
 import ../scene/words
 import ./helpers { open_quietly, play, scores }
@@ -96,6 +98,16 @@ test "Undo doesn't wipe out what another tab built while this one was on another
   second.click("Row 1, column 2: empty")
   first.click("Workshop")
   expect first.is_visible("Row 1, column 2: counter") and first.is_disabled("Undo")
+}
+
+test "a tap keeps what another tab has built, even if this one hasn't heard of it" {
+  tab = open_quietly("/workshop")
+  var theirs = draft.example()
+  theirs.paint(Spot { x: 1, y: 0 }, :plate)
+  tab.store(:local, "draft", json.encode(theirs), is_heard: false)
+  tab.click("Row 1, column 1: empty")
+  tab.reload()
+  expect tab.is_visible("Row 1, column 1: counter") and tab.is_visible("Row 1, column 2: plate")
 }
 
 test "each square's button lies over the square that it names" {
