@@ -142,6 +142,33 @@ test "a kitchen that was cleared can be brought back after a look at another scr
 type Errand = tap(square: u8) | resize(RoomSize) | clear | undo | look_away
 type Errands = List<Errand> where it.size <= 10
 
+// Its Back button leads to the other screen that's quickest to draw.
+fn open_workshop() -> BrowserTab {
+  tab = open_quietly("/attic")
+  tab.click("Workshop")
+  tab
+}
+
+fn spot_of(square: u8, size: RoomSize) -> Spot {
+  Spot { x: Int(square) % size, y: Int(square) / size % size }
+}
+
+fn run_errand(tab: BrowserTab, errand: Errand, shown_size: RoomSize) {
+  match errand {
+    :tap(square) => {
+      spot = spot_of(square, shown_size)
+      tab.click(css("[aria-label^='Row {spot.y + 1}, column {spot.x + 1}:']"))
+    }
+    :resize(size) => tab.type("Size", "{size} × {size}")
+    :clear => tab.click("Clear")
+    :undo => tab.click("Undo")
+    :look_away => {
+      tab.back()
+      tab.click("Workshop")
+    }
+  }
+}
+
 fn is_showing(tab: BrowserTab, expected: Draft) -> Bool {
   tab.attribute(css(".stage svg.art"), "aria-label") == words.describe(expected.grid(), :south)
 }
@@ -151,40 +178,40 @@ test "the workshop shows the latest kitchen, and Undo leads back through the ear
   is_storage_full: Bool,
 ) {
   set_time_limit(120s)
-
-  // This is the other screen that's quickest to draw.
-  tab = open_quietly("/attic")
-  tab.click("Workshop")
+  tab = open_workshop()
   tab.set_storage_full(is_storage_full)
   var latest = draft.example(), earlier = List<Draft>()
   for errand in errands {
     var next = copy latest
     match errand {
-      :tap(square) => {
-        spot = Spot { x: Int(square) % next.size, y: Int(square) / next.size % next.size }
-        tab.click(css("[aria-label^='Row {spot.y + 1}, column {spot.x + 1}:']"))
-        next.paint(spot, :counter)
-      }
-      :resize(size) => {
-        tab.type("Size", "{size} × {size}")
-        next.size = size
-      }
-      :clear => {
-        tab.click("Clear")
-        next = Draft(next.size)
-      }
-      :undo => {
-        next = earlier.pop() else continue
-        tab.click("Undo")
-      }
-      :look_away => {
-        tab.back()
-        tab.click("Workshop")
-      }
+      :tap(square) => next.paint(spot_of(square, next.size), :counter)
+      :resize(size) => next.size = size
+      :clear => next = Draft(next.size)
+      :undo => next = earlier.pop() else continue
+      :look_away => {}
     }
 
+    run_errand(tab, errand, latest.size)
     if errand != :undo and next != latest { earlier.push(latest) }
     latest = next
     expect is_showing(tab, latest) and tab.is_disabled("Undo") == earlier.is_empty()
   }
+}
+
+test "whatever is pressed, a kitchen that another tab saved unheard is at most one Undo away" (
+  size: RoomSize,
+  tile: Tile,
+  errand: Errand,
+) {
+  set_time_limit(120s)
+  tab = open_workshop()
+  tab.click("Row 1, column 1: empty")
+  var theirs = Draft(size)
+  theirs.paint(Spot { x: 1, y: 0 }, tile)
+  tab.store(:local, "draft", json.encode(theirs), is_heard: false)
+
+  run_errand(tab, errand, 5)
+  if tab.is_enabled("Undo") { tab.click("Undo") }
+  tab.reload()
+  expect is_showing(tab, theirs)
 }
