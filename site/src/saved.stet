@@ -24,13 +24,16 @@ live draft_slot = storage.slot("draft", draft.example(), on.outside_change: @dra
 pub live built = @draft_slot.value
 pub live can_undo_building = @draft_history.can_undo()
 
+// These two first catch up with any save of another tab's, which they would otherwise write over.
 pub fn build(make_change: fn(edit Draft)) {
+  @draft_slot.read_again()
   var changed = copy @built
   @draft_history.change(edit changed, make_change)
   @draft_slot.set(changed)
 }
 
 pub fn undo_building() {
+  @draft_slot.read_again()
   var earlier = copy @built
   if @draft_history.undo(edit earlier) { @draft_slot.set(earlier) }
 }

@@ -7,13 +7,18 @@ import ../art/thing { Badge }
 import ../rules/appraisal { Appraisal, appraise, remark }
 import ../rules/draft { Draft }
 import ../rules/plan { Tile }
-import ../rules/spot { largest_size }
+import ../rules/spot { Spot, largest_size }
 import ../saved
 import ./blueprint { Blueprint }
 import ./frame { Frame }
 
 pub view Workshop() at "/workshop" {
   var brush = Tile.counter
+
+  // Another tab may have made the room smaller since this one was drawn.
+  fn paint(spot: Spot) {
+    saved.build(it => if spot.is_inside(it.size) { it.paint(spot, @brush) })
+  }
 
   <title>"The workshop · Cats, Toast and Gravity"</title>
   <Frame>
@@ -26,10 +31,7 @@ pub view Workshop() at "/workshop" {
         </p>
       </header>
       <div class="stage">
-        <Blueprint
-          grid={saved.built.grid()}
-          on.choose={saved.build(it => it.paint(value, @brush))}
-        />
+        <Blueprint grid={saved.built.grid()} on.choose={paint(value)}/>
       </div>
       <div class="controls">
         <Palette brush={edit @brush}/>
