@@ -65,3 +65,17 @@ test "a kitchen whose game is over can't be twisted" {
   twist(tab, 0.9, 0.3)
   expect room_transform(tab) == "rotate(270.0)"
 }
+
+test "a drag whose release never reaches the page ends there, and the next click makes no turn" {
+  tab = open_tab("/kitchens/feet-first")
+  tab.set_frame_rate(10)
+  twist(tab, 0.1, 0.3)
+
+  // This is all that the page is told when something else, such as a menu, takes the release.
+  tab.fire_event(css(".turntable"), "lostpointercapture")
+  wait(1s)
+  expect room_transform(tab) == "rotate(0.0)"
+  tab.pointer_up()
+  tab.click(css(".turntable"))
+  expect scores(tab)[0] == "0 par 3"
+}
