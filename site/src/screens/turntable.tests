@@ -79,3 +79,22 @@ test "a drag whose release never reaches the page ends there, and the next click
   tab.click(css(".turntable"))
   expect scores(tab)[0] == "0 par 3"
 }
+
+test "however a drag ends, the kitchen comes to rest square, and turns only if it was let go" {
+  ending = each("pointerup", "pointercancel", "lostpointercapture")
+  distance = each(-0.3, 0.06, 0.3)
+  tab = open_tab("/kitchens/feet-first")
+  tab.set_frame_rate(10)
+  twist(tab, 0.1, distance)
+  if ending == "pointerup" { tab.pointer_up() } else { tab.fire_event(css(".turntable"), ending) }
+
+  // The pointer goes on moving, and the kitchen mustn't follow it.
+  tab.hover("Hint")
+  wait(2s)
+  expect room_transform(tab)
+    == match (ending == "pointerup" and distance.abs() > 0.1, distance > 0.0) {
+      (false, _) => "rotate(0.0)"
+      (true, true) => "rotate(90.0)"
+      (true, false) => "rotate(270.0)"
+    }
+}
