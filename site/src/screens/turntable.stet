@@ -27,6 +27,13 @@ pub view Turntable(scene: Scene, is_locked: Bool, on.release: Release) {
     @twist = 0.0
   }
 
+  // A mouse's release can go to something else, such as a menu, and then all that the page hears is
+  // that it has lost the pointer. A finger is always either lifted or canceled.
+  fn abandon(event: PointerEvent) {
+    @pointers.cancel(event)
+    let_go(none)
+  }
+
   <div
     class="turntable"
     class.locked={is_locked}
@@ -36,10 +43,8 @@ pub view Turntable(scene: Scene, is_locked: Bool, on.release: Release) {
       @pointers.lift(event)
       if @pointers.count() == 0 { let_go(turn_for(@twist)) }
     }
-    on.pointercancel={
-      @pointers.cancel(event)
-      let_go(none)
-    }
+    on.pointercancel={abandon(event)}
+    on.lostpointercapture={if not event.touch { abandon(event) }}
   >
     <Picture scene={scene.twisted(@twist)}/>
   </div>
