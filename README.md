@@ -37,7 +37,7 @@ These hold for every kitchen, including any that someone builds. The claims are 
 
 - It never loses or duplicates a cat, a slice or a utensil, and it always ends, without a panic. A turn to the right makes the wall on the right the floor, and one to the left the wall on the left.
 - Counters, baskets and plates stay put. A cat in its basket and a slice on its plate stay there, however many turns follow.
-- Every piece keeps to its lane, and none gets past a counter, a basket or a plate.
+- Every piece keeps to its lane, and none gets past a counter, a basket or a plate, or past a pair that has no utensil above it. In any step but a knock, one piece moves, and only to the very next square down.
 - Between moves nothing loose is in the air, or lying on something that it should have stuck to or dropped into.
 - In each step of a fall, a pair forms exactly when its toast comes down on its cat from the next square, and parts exactly when a utensil drops on it through an empty square. Over a whole turn, no pair appears, moves or vanishes without such a step at its square, and a pair with no utensil above it keeps its square.
 

@@ -2,7 +2,8 @@
 import ./gravity { Beat, events_of, explains_pairs, is_settled, settle }
 import ./grid { Grid }
 import ./laws {
-  has_same_pieces, is_lawful, keeps_fixtures, keeps_lanes, passes_no_fixture, spares_pairs,
+  has_same_pieces, is_lawful, keeps_fixtures, keeps_lanes, passes_no_fixture, passes_no_pair,
+  spares_pairs,
 }
 import ./spot { Side, Spot, Turn, floor_after }
 import ./square { Square }
@@ -34,6 +35,7 @@ pub fn Kitchen.turn(edit self, turn: Turn) -> List<Beat> {
   claim passes_no_fixture(old @grid, @grid, @floor)
   claim explains_pairs(events_of(result), old @grid, @grid)
   claim spares_pairs(old @grid, @grid, @floor)
+  claim passes_no_pair(old @grid, @grid, @floor)
 
   // The beats are what the player is shown, so they have to lead to the same place.
   claim identical(@grid, result.last()?.after else old @grid)

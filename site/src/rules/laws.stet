@@ -31,6 +31,15 @@ pub spec fn passes_no_fixture(before: Grid, after: Grid, floor: Side) -> Bool {
   }
 }
 
+// A pair is a platform. Nothing gets past one, unless there's a utensil above it to part it.
+pub spec fn passes_no_pair(before: Grid, after: Grid, floor: Side) -> Bool {
+  every spot: Spot {
+    if before.at(spot) is :pair(_, _) and not has_utensil_from(before, spot, floor) {
+      has_same_below(before, after, spot.lane(floor), spot.height(floor, before.size), floor)
+    }
+  }
+}
+
 spec fn has_same_below(before: Grid, after: Grid, lane: Int, height: Int, floor: Side) -> Bool {
   every piece: Piece {
     after.count_below(piece, lane, height, floor) == before.count_below(piece, lane, height, floor)
@@ -69,5 +78,6 @@ pub spec fn is_lawful(before: Grid, after: Grid, floor: Side) -> Bool {
     and keeps_lanes(before, after, floor)
     and passes_no_fixture(before, after, floor)
     and spares_pairs(before, after, floor)
+    and passes_no_pair(before, after, floor)
     and lifts_no_utensil(before, after, floor)
 }

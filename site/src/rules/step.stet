@@ -1,7 +1,7 @@
 // The smallest thing that gravity does, which is to move one piece one step. Nothing else moves a
 // piece, and only this file can make an Event.
 import ./grid { Grid }
-import ./laws { is_lawful }
+import ./laws { is_lawful, passes_no_fixture, passes_no_pair }
 import ./spot { Side, Spot }
 import ./square { Piece, Square }
 
@@ -66,6 +66,16 @@ pub fn nudge(edit grid: Grid, spot: Spot, floor: Side) -> Event? {
       and (before.at(event.to) is :pair(_, _)) == (event.what == :knock)
   }
 
+  // Nothing jumps. In any step but a knock, one piece goes to the very next square down.
+  claim if result is some(event) and event.what != :knock {
+    event.from == spot
+      and event.to == spot.toward(floor)
+      and grid.at(spot) == :empty
+      and every other: Spot {
+        other == spot or other == event.to or grid.at(other) == before.at(other)
+      }
+  }
+
   :loose(piece) = grid.at(spot) else return none
   below = spot.toward(floor)
   beyond = below.toward(floor)
@@ -75,12 +85,16 @@ pub fn nudge(edit grid: Grid, spot: Spot, floor: Side) -> Event? {
   if (piece, grid.at(below), grid.at(beyond)) is (:utensil(_), :empty, :pair(cat, toast)) {
     grid.put(below, :loose(:cat(cat)))
     grid.put(beyond, :loose(:toast(toast)))
+    prove passes_no_fixture(before, grid, floor)
+    prove passes_no_pair(before, grid, floor)
     return Event { what: :knock, from: spot, to: beyond }
   }
 
   (what, joined) = try arrival(piece, grid.at(below))
   grid.put(spot, :empty)
   grid.put(below, joined)
+  prove passes_no_fixture(before, grid, floor)
+  prove passes_no_pair(before, grid, floor)
   Event { what, from: spot, to: below }
 }
 
