@@ -53,7 +53,7 @@ These hold for every kitchen, including any that someone builds. The claims are 
 
 - A route that the solver gives wins without buttering the floor on the way, and no route is shorter. When it says that there's none, there's none of any length. It always ends, and gives up only if play can lead to more than 4,000 positions.
 - A hint to turn counts the fewest turns that win, and its turn leaves one fewer. "Undo 3 turns" leads to the latest position that can still be won. If the solver gave up on that position, the hint is "Undo at least 3 turns", and every later one is lost. A hint that the kitchen can't be won at all is true.
-- When the workshop gives a par, or says that a kitchen can't be won or is over before it starts, that's true. A kitchen that it calls playable isn't over yet.
+- When the workshop gives a par, or says that a kitchen can't be won, is over before it starts, or has too few baskets or plates, that's true. A kitchen that it calls playable isn't over yet, and it refuses none that's unfinished and can be won.
 - A link's code can always be read back, and gives a room of the same size with the same tile in every square. Painting a square changes no other, and no two pieces in a plan get the same number.
 
 **The picture**
@@ -66,7 +66,7 @@ The proofs stop at the values that the screens are given. They don't cover the w
 
 - Exactly where in its lane each piece lands. Generated kitchens are compared with a separate, slow version of the game, in model.tests, which really turns the room and drops one piece at a time.
 - Each level's par, which is written by hand and is behind "Nobody could do it in fewer". All 24 are compared with the solver, and with the slow version's own search, which has no limit on turns. No level has enough positions for the solver to give up, though a homemade kitchen can.
-- When a kitchen has too few baskets or plates, how many stars a win earns, and that no level's id changes.
+- That every kitchen with too few baskets or plates is refused for it, how many stars a win earns, and that no level's id changes.
 - Everything on the page: the drawing, the animation, the controls, the wording, saving, the workshop's Undo, and getting a code into an address and out again. The tests check which noises a fall asks for, and that the browser accepts them, but nobody has listened to them.
 
 Two things are checked at run time: that a draft from the browser's storage has a legal size and all its tiles, and that a square that's painted is in the room.

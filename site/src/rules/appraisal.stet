@@ -1,8 +1,7 @@
 // Whether a kitchen that someone has built makes a puzzle.
-import ./grid { Grid }
-import ./kitchen { Kitchen }
+import ./grid { Grid, homes_are_limited }
+import ./kitchen { Kitchen, Route, nothing_is_lost }
 import ./solver
-import ./square { Square }
 
 pub table Appraisal  | is_playable: Bool {
   no_guests          | false
@@ -22,17 +21,23 @@ pub fn appraise(grid: Grid) -> Appraisal {
     :impossible => not start.can_be_won()
     :too_tangled => solver.is_tangled(start)
     :buttered_already => start.verdict() == :buttered
-    :won_already | :no_guests => start.verdict() == :won
-    :too_few_baskets | :too_few_plates => true
+    :won_already => start.verdict() == :won
+    :no_guests => grid.cat_count() + grid.slice_count() == 0
+    :too_few_baskets => grid.baskets() < grid.cat_count()
+    :too_few_plates => grid.plates() < grid.slice_count()
   }
 
   // Nobody is handed a game that's already over.
   claim if result.is_playable { start.verdict() == :playing }
 
+  // Nor is anyone refused a puzzle that works.
+  claim if start.verdict() == :playing and start.can_be_won() { result.is_playable }
+
+  proof winning_takes_homes(grid)
   (cats, slices) = (grid.cats().total, grid.slices().total)
   if cats + slices == 0 { return :no_guests }
-  if count(grid, :basket(none)) < cats { return :too_few_baskets }
-  if count(grid, :plate(none)) < slices { return :too_few_plates }
+  if grid.baskets() < cats { return :too_few_baskets }
+  if grid.plates() < slices { return :too_few_plates }
 
   kitchen = Kitchen(grid)
   if kitchen.verdict() == :buttered { return :buttered_already }
@@ -44,7 +49,17 @@ pub fn appraise(grid: Grid) -> Appraisal {
   }
 }
 
-fn count(grid: Grid, square: Square) -> Int { grid.spots().count(spot => grid.at(spot) == square) }
+proof fn winning_takes_homes(grid: Grid) {
+  spec start = Kitchen(grid)
+  claim every route: Route {
+    if start.is_won_by(route.turns) {
+      grid.cat_count() <= grid.baskets() and grid.slice_count() <= grid.plates()
+    }
+  } by {
+    nothing_is_lost(start, route.turns)
+    homes_are_limited(grid, start.after(route.turns).grid)
+  }
+}
 
 pub fn Appraisal.par(self) -> Int? {
   if self is :winnable(par) { par } else { none }

@@ -109,6 +109,21 @@ pub fn Grid.spots(self) -> List<Spot> {
   everywhere.filter(spot => spot.is_inside(@size))
 }
 
+pub fn Grid.baskets(self) -> Int { @squares.count(square => square is :basket(_)) }
+
+pub fn Grid.plates(self) -> Int { @squares.count(square => square is :plate(_)) }
+
+// However things fall, no more can get home than there are baskets and plates for.
+pub proof fn homes_are_limited(before: Grid, after: Grid) {
+  require every spot: Spot { before.at(spot).may_become(after.at(spot)) }
+  claim after.cats().home <= before.baskets() and after.slices().home <= before.plates()
+
+  prove every index in 0..capacity {
+    before.at(spot_of(index)) == before.squares[index]
+      and after.at(spot_of(index)) == after.squares[index]
+  }
+}
+
 pub data Tally { home: Int, total: Int }
 
 pub fn Grid.cats(self) -> Tally {
