@@ -64,7 +64,7 @@ The proofs stop at the values that the screens are given. They don't cover the w
 
 ## What's only tested
 
-- Exactly where in its lane each piece lands. Generated kitchens are compared with a separate, slow version of the game, in model.tests, which really turns the room and drops one piece at a time.
+- Exactly where in its lane each piece lands. Generated kitchens are compared with a separate, slow version of the game, in model.tests, which really turns the room and drops one piece at a time. So are all 16,777,216 lanes of eight squares, in a room that's the right way up.
 - Each level's par, which is written by hand and is behind "Nobody could do it in fewer". All 24 are compared with the solver, and with the slow version's own search, which has no limit on turns. No level has enough positions for the solver to give up, though a homemade kitchen can.
 - That every kitchen with too few baskets or plates is refused for it, how many stars a win earns, and that no level's id changes.
 - Everything on the page: the drawing, the animation, the controls, the wording, saving, the workshop's Undo, and getting a code into an address and out again. The tests check which noises a fall asks for, and that the browser accepts them, but nobody has listened to them.

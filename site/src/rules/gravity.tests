@@ -1,5 +1,6 @@
 import ./helpers { Sketch, grid_of, picture }
 import ./model { drop_lane, lane_of }
+import ./square { Square }
 
 fn settled(text: Str, floor: Side) -> Text {
   var grid = grid_of(text)
@@ -44,5 +45,29 @@ test "falling together ends the same as dropping one piece at a time" (
     expected = List.filled_by(grid.size, lane => drop_lane(lane_of(grid, lane, floor)))
     _ = settle(edit grid, floor)
     expect List.filled_by(grid.size, lane => lane_of(grid, lane, floor)) == expected
+  }
+}
+
+// The number's digits in base 8 say what's in each square, from the floor up.
+fn lane_numbered(number: Int, size: Int) -> List<Square> {
+  List.filled_by(size, up => {
+    kinds: List<Square> = [
+      :empty, :counter, :basket(none), :plate(none), :pair(up, up),
+      :loose(:cat(up)), :loose(:toast(up)), :loose(:utensil(up)),
+    ]
+
+    kinds[number / 8.pow(up) % 8]
+  })
+}
+
+test "every lane that the largest room can have ends as the slow model says" {
+  set_time_limit(120s)
+  size = largest_size
+  for first in 0..8.pow(size) by size {
+    lanes = List.filled_by(size, x => lane_numbered(first + x, size))
+    var grid = Grid(size)
+    for spot in grid.spots() { grid.put(spot, lanes[spot.x][size - 1 - spot.y]) }
+    _ = settle(edit grid, :south)
+    for x, lane in lanes { expect lane_of(grid, x, :south) == drop_lane(lane) }
   }
 }
