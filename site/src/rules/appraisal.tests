@@ -35,6 +35,12 @@ test "a kitchen lacks baskets or plates just when its plan does, and then it can
   expect appraisal.par() == if fewest == 0 { none } else { fewest }
 }
 
+test "a crowd of cats with one basket is refused, and the slow version finds no way to win" {
+  grid = grid_of("ccXB u__u cX_c uXuc")
+  expect appraise(grid) == :too_few_baskets
+  expect room_of(Kitchen(grid).grid, :south).fewest_turns() is none
+}
+
 test remark {
   :too_few_plates => "Every slice needs a plate."
   :won_already    => "Everyone would be home before the first turn."
