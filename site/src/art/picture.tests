@@ -23,6 +23,12 @@ test "each cat and slice is drawn once, whether it's loose, hovering or home" {
   expect tab.count(css("[data-thing='toast on plate'] .toast-slice")) == 1
 }
 
+test "baskets and plates stand in cubbyholes of their own colors" {
+  tab = open_quietly("/kitchens/piggyback")
+  expect tab.count(css("[data-thing=basket] .for-cat")) == 2
+  expect tab.count(css("[data-thing=plate] .for-toast")) == 1
+}
+
 test "an undo is shown backward, from where the cat had landed" {
   tab = open_quietly("/kitchens/feet-first")
   play(tab, "R")

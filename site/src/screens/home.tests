@@ -1,4 +1,5 @@
 import test_tabs { BrowserTab, css, open_tab }
+import ../scene/words
 import ./helpers { open_quietly, play }
 
 with test_tabs
@@ -12,6 +13,16 @@ test "a newcomer is sent to the first kitchen" {
   expect tab.count(css("li")) == levels.all.size and stars_of(tab, "feet-first") == "0 of 3 stars"
   tab.click("Play")
   expect tab.address() == "/kitchens/feet-first"
+}
+
+test "each card has its own kitchen's number, title and picture" {
+  tab = open_tab("/")
+  for index, level in levels.all {
+    card = "li a[href='/kitchens/{level.id}']"
+    expect tab.texts(css("{card} strong")) == ["{index + 1}. {level.title}"]
+    expect tab.attribute(css("{card} svg.art"), "aria-label")
+      == words.describe(level.kitchen().grid, :south)
+  }
 }
 
 test "the best win is kept after a reload, and a slower one doesn't replace it" {

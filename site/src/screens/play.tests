@@ -27,6 +27,19 @@ test "a win gives the score, takes no more turns, and leads on to the next kitch
   expect tab.is_disabled("Undo")
 }
 
+test "a finished game can be started again" {
+  tab = open_quietly("/kitchens/feet-first")
+  play(tab, "RLR")
+  tab.click(each("Play again", "Restart"))
+  expect scores(tab) == ["0 par 3", "0 of 1"] and tab.is_enabled("Turn left")
+}
+
+test "each count on the scoreboard is under its own name" {
+  tab = open_quietly("/kitchens/club-sandwich")
+  expect tab.texts(css(".scoreboard dt")) == ["Turns", "Cats", "Toast"]
+  expect scores(tab) == ["0 par 15", "0 of 1", "0 of 3"]
+}
+
 test "a slower win says how few turns it takes" {
   tab = open_quietly("/kitchens/feet-first")
   play(tab, "RLLRR")
@@ -182,11 +195,13 @@ test "the last kitchen can be won by its hints, and leads back to the list" {
   expect tab.texts(css(".total")) == ["3 of 72 stars"] and tab.is_visible("Next up: Feet First")
 }
 
-test "every kitchen is played against its own par" {
+test "every kitchen has its own number, tip and par" {
   tab = open_quietly("/kitchens/feet-first")
-  for level in levels.all {
+  for index, level in levels.all {
     tab.visit("/kitchens/{level.id}")
     expect tab.texts(css("h1")) == [level.title] and scores(tab)[0] == "0 par {level.par}"
+    expect tab.texts(css(".heading p"))
+      == ["{level.meal.title} · Kitchen {index + 1} of 24", level.tip]
   }
 }
 
