@@ -11,6 +11,15 @@ Turn it with the buttons, with ← and →, or by dragging it round. Z undoes, R
 
 It's written in Stet, whose pages are experimental, and has been tried only in Chromium. It needs Node 22.15 or later to build. Serve it at the top of a site, from a host that answers unknown paths with index.html, since each kitchen has its own address.
 
+## Open questions
+
+SPEC.md doesn't settle these, so they're for the owner.
+
+1. **Should a game in progress be kept?** Today a reload, or a stray tap on Workshop, throws it away, even 20 turns in. Keeping it would mean that a kitchen reopens where it was left, and not at its start.
+2. **Does toast have to fall before it "lands"?** Today it sticks when a turn merely leaves it on top of a cat, though a utensil has to drop a square to knock. If toast had to drop too, Full House couldn't be won, and Zoomies' par would be 16.
+3. **Should the solver try harder on homemade kitchens?** It tells one cat, slice or utensil from another, so it gives up on some small ones. /homemade/uooou-coooX-oooou-ooooX-ouoXB has one cat and only 311 arrangements, and gets no verdict and no hints. It gives up on about a quarter of random kitchens that are as full as the last levels. Taking pieces of a kind as alike would nearly halve that, but needs a new proof. A higher limit needs none, but the page stands still during a search, now for up to a sixth of a second on a desktop computer.
+4. **Should someone who asks for less motion hear the falls?** Their noises are timed by the animation, so today that person hears only the win and the splat. They could be played together as the turn is made.
+
 ## The rules
 
 SPEC.md gives these:
@@ -27,7 +36,9 @@ Where it's silent, the game decides:
 - When a pair is struck, the utensil bounces back a square, the cat leaps into the gap, and the toast keeps the pair's square. Then all three fall, toast first.
 - A basket takes any one cat for good, and a plate any one slice. Everything else rests on top of them, so toast can't stick to a cat that's in its basket.
 - Par is the fewest turns that win. Par earns three stars, up to four turns more earns two, and any other win earns one. Hints and undos cost nothing, Undo has no limit and can take back a restart, and every kitchen is open from the start.
-- The browser keeps your best scores, the sound switch and your workshop's kitchen. It doesn't keep a game in progress, or scores for homemade kitchens.
+- The browser keeps your best scores, the sound switch and your workshop's kitchen. It doesn't keep a game in progress, or scores for homemade kitchens. If it refuses to save, the page says so, and keeps them until it's closed or reloaded.
+- Every tab's workshop has the same kitchen. Undo there goes back up to 1,000 changes, and outlasts a visit to another screen, but not a reload or a change from another tab.
+- A drag turns the kitchen only when it's let go. One that's interrupted swings back.
 
 ## What's proved
 
@@ -51,7 +62,7 @@ These hold for every kitchen, including any that someone builds. The claims are 
 
 **The solver, hints and the workshop**
 
-- A route that the solver gives wins without buttering the floor on the way, and no route is shorter. When it says that there's none, there's none of any length. It always ends, and gives up only if play can lead to more than 4,000 positions.
+- A route that the solver gives wins without buttering the floor on the way, and no route is shorter. When it says that there's none, there's none of any length. It always ends, and gives up only if play can lead to more than 4,000 positions, where swapping two cats, slices or utensils makes a new one.
 - A hint to turn counts the fewest turns that win, and its turn leaves one fewer. "Undo 3 turns" leads to the latest position that can still be won. If the solver gave up on that position, the hint is "Undo at least 3 turns", and every later one is lost. A hint that the kitchen can't be won at all is true.
 - When the workshop gives a par, or says that a kitchen can't be won, is over before it starts, or has too few baskets or plates, that's true. A kitchen that it calls playable isn't over yet, and it refuses none that's unfinished and can be won.
 - A link's code can always be read back, and gives a room of the same size with the same tile in every square. Painting a square changes no other, and no two pieces in a plan get the same number.
@@ -67,7 +78,7 @@ The proofs stop at the values that the screens are given. They don't cover the w
 - Exactly where in its lane each piece lands. Generated kitchens are compared with a separate, slow version of the game, in model.tests, which really turns the room and drops one piece at a time. So are all 16,777,216 lanes of eight squares, in a room that's the right way up.
 - Each level's par, which is written by hand and is behind "Nobody could do it in fewer". All 24 are compared with the solver, and with the slow version's own search, which has no limit on turns. No level has enough positions for the solver to give up, though a homemade kitchen can.
 - That every kitchen with too few baskets or plates is refused for it, how many stars a win earns, and that no level's id changes.
-- Everything on the page: the drawing, the animation, the controls, the wording, saving, the workshop's Undo, and getting a code into an address and out again. The tests check which noises a fall asks for, and that the browser accepts them, but nobody has listened to them.
+- Everything on the page: the drawing, the animation, the controls, the wording, saving, the workshop's Undo, and getting a code into an address and out again. The tests check which noises a fall asks for, and that the browser accepts them, but nobody has listened to them, and no test can tell that the switch silences them.
 
 Two things are checked at run time: that a draft from the browser's storage has a legal size and all its tiles, and that a square that's painted is in the room.
 
