@@ -76,6 +76,7 @@ pub fn read(text: Str) -> Grid? {
   var grid = Grid(try RoomSize.of(rows.size))
   var seen = List<Tile>()
   for y, row in rows {
+    // The rows so far were all valid, and are all in the grid.
     invariant every above in 0..y {
       is_row(rows[above], grid.size) and draws_row(rows[above], above, grid)
     }
