@@ -76,14 +76,14 @@ pub fn Room.is_won(self) -> Bool {
   @lanes.all(lane => lane.all(square => square is not :loose(:cat(_) | :toast(_)) | :pair(_, _)))
 }
 
-// Any cat is as good as another, and likewise for the rest. A search that told them apart could take
-// minutes, trying every order that they can be put in.
+// Any cat is as good as another, and likewise for the rest. A search that told them apart could
+// take minutes, trying every order that they can be put in.
 table unnumbered(square: Square) -> Square {
-  :loose(:cat(_)) => :loose(:cat(0))
-  :loose(:toast(_)) => :loose(:toast(0))
+  :loose(:cat(_))     => :loose(:cat(0))
+  :loose(:toast(_))   => :loose(:toast(0))
   :loose(:utensil(_)) => :loose(:utensil(0))
-  :pair(_, _) => :pair(0, 0)
-  else => square
+  :pair(_, _)         => :pair(0, 0)
+  else                => square
 }
 
 // Spreads out a turn at a time, with no limit, until a room is won or there are no new ones.
