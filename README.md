@@ -17,8 +17,8 @@ SPEC.md doesn't settle these, so they're for the owner.
 
 1. **Should a game in progress be kept?** Today a reload, or a stray tap on Workshop, throws it away, even 20 turns in. Keeping it would mean that a kitchen reopens where it was left, and not at its start.
 2. **Does toast have to fall before it "lands"?** Today it sticks when a turn merely leaves it on top of a cat, though a utensil has to drop a square to knock. If toast had to drop too, Full House couldn't be won, and Zoomies' par would be 16.
-3. **Should the solver try harder on homemade kitchens?** It tells one cat, slice or utensil from another, so it gives up on some small ones. /homemade/uooou-coooX-oooou-ooooX-ouoXB has one cat and only 311 arrangements, and gets no verdict and no hints. It gives up on about a quarter of random kitchens that are as full as the last levels. Taking pieces of a kind as alike would nearly halve that, but needs a new proof. A higher limit needs none, but the page stands still during a search, now for up to a sixth of a second on a desktop computer.
-4. **Should someone who asks for less motion hear the falls?** Their noises are timed by the animation, so today that person hears only the win and the splat. They could be played together as the turn is made.
+3. **Should the solver try harder on homemade kitchens?** It tells one cat, slice or utensil from another, so it gives up on some small ones. /homemade/uooou-coooX-oooou-ooooX-ouoXB has one cat and only 311 arrangements, and gets no verdict and no hints. It gives up on about a quarter of random 7 × 7 kitchens with three cats, a slice and three utensils. Taking pieces of a kind as alike would nearly halve that, but needs a new proof. A higher limit needs none, but the page stands still during a search, now for up to a sixth of a second on a desktop computer.
+4. **Should someone who asks for less motion hear the falls?** The noises are timed by the animation, so today that person hears only the win and the splat. They could be played together as the turn is made.
 
 ## The rules
 
