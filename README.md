@@ -11,15 +11,6 @@ Turn it with the buttons, with ← and →, or by dragging it round. Z undoes, R
 
 It's written in Stet, whose pages are experimental, and has been tried only in Chromium. It needs Node 22.15 or later to build. Serve it at the top of a site, from a host that answers unknown paths with index.html, since each kitchen has its own address.
 
-## Open questions
-
-SPEC.md doesn't settle these, so they're for the owner.
-
-1. **Should a game in progress be kept?** Today a reload, or a stray tap on Workshop, throws it away, even 20 turns in. Keeping it would mean that a kitchen reopens where it was left, and not at its start.
-2. **Does toast have to fall before it "lands"?** Today it sticks when a turn merely leaves it on top of a cat, though a utensil has to drop a square to knock. If toast had to drop too, Full House couldn't be won, and Zoomies' par would be 16.
-3. **Should the solver try harder on homemade kitchens?** It tells one cat, slice or utensil from another, so it gives up on some small ones. /homemade/uooou-coooX-oooou-ooooX-ouoXB has one cat and only 311 arrangements, and gets no verdict and no hints. It gives up on about a quarter of random 7 × 7 kitchens with three cats, a slice and three utensils. Taking pieces of a kind as alike would nearly halve that, but needs a new proof. A higher limit needs none, but the page stands still during a search, now for up to a sixth of a second on a desktop computer.
-4. **Should someone who asks for less motion hear the falls?** The noises are timed by the animation, so today that person hears only the win and the splat. They could be played together as the turn is made.
-
 ## The rules
 
 SPEC.md gives these:
@@ -36,9 +27,23 @@ Where it's silent, the game decides:
 - When a pair is struck, the utensil bounces back a square, the cat leaps into the gap, and the toast keeps the pair's square. Then all three fall, toast first.
 - A basket takes any one cat for good, and a plate any one slice. Everything else rests on top of them, so toast can't stick to a cat that's in its basket.
 - Par is the fewest turns that win. Par earns three stars, up to four turns more earns two, and any other win earns one. Hints and undos cost nothing, Undo has no limit and can take back a restart, and every kitchen is open from the start.
-- The browser keeps your best scores, the sound switch and your workshop's kitchen. It doesn't keep a game in progress, or scores for homemade kitchens. If it refuses to save, the page says so, and keeps them until it's closed or reloaded.
+- The solver takes two positions as the same when they differ only in which cat, slice or utensil is which, and tries up to 4,000. In play, each piece keeps its own look.
+- The browser keeps your best scores, your games in progress, the sound switch and your workshop's kitchen. It doesn't keep scores for homemade kitchens. If it refuses to save, the page says so, and keeps them until it's closed or reloaded.
 - Every tab's workshop has the same kitchen. Undo there goes back up to 1,000 changes, and outlasts a visit to another screen, but not a reload or a change from another tab.
 - A drag turns the kitchen only when it's let go. One that's interrupted swings back.
+
+A game in progress:
+
+- One is kept for each of the 24 kitchens, and one for the homemade kitchen in which a turn was last made. An undo or a restart in another homemade kitchen doesn't take its place.
+- A kitchen reopens as it was left, silently and with no animation, and Undo goes back through all its turns. A turn counts once it's made, even if its animation was cut short. Hints aren't kept, and nor is what a restart threw away.
+- A buttered game reopens buttered. One that was won or restarted reopens at its start, and so does one that can't be read or played out, which costs no score.
+- Another tab's moves never change a game that's on screen. For each kitchen, the last turn, undo or restart in any tab decides what's kept. Opening a kitchen isn't a move, and nor is a key that does nothing, such as R before the first turn.
+
+Sound:
+
+- With Sound off, no noise is started. Undo is always silent.
+- Someone who asks for less motion hears all of a turn's noises as it's made, each kind once.
+- Sound is started within the key press, click or release that makes a turn, since a browser may refuse it later.
 
 ## What's proved
 
