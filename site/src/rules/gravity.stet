@@ -2,7 +2,9 @@
 import ./grid { Grid, most_energy }
 import ./laws { is_lawful }
 import ./spot { Side, Spot, in_lane, largest_size }
-import ./step { Event, Happening, is_at_rest, nudge }
+import ./step { Event, Happening, is_at_rest, nudge, nudged, nudges_are_alike }
+
+part gravity_proof
 
 // What happens at one moment of a fall, and how it leaves the kitchen.
 pub data Beat { events: List<Event>, after: Grid }
@@ -44,6 +46,7 @@ pub fn settle(edit grid: Grid, floor: Side) -> List<Beat> {
   claim explains_pairs(events_of(result), old grid, grid)
   claim identical(grid, result.last()?.after else old grid)
   claim every beat in result { is_lawful(old grid, beat.after, floor) }
+  claim grid == fallen(old grid, most_energy + 1, floor)
 
   var beats = List<Beat>()
 
@@ -51,6 +54,8 @@ pub fn settle(edit grid: Grid, floor: Side) -> List<Beat> {
   // whole games can rely on every turn returning.
   for done in 0..most_energy + 1 {
     invariant beats.size == done and done + grid.energy(floor) <= most_energy
+    invariant fallen(grid, most_energy + 1 - done, floor)
+      == fallen(old grid, most_energy + 1, floor)
 
     events = sweep(edit grid, floor)
     if events.is_empty() { break }
@@ -67,9 +72,11 @@ fn sweep(edit grid: Grid, floor: Side) -> List<Event> {
   claim is_progress(result, old grid, grid, floor)
   claim is_lawful(old grid, grid, floor)
   claim explains_pairs(result, old grid, grid)
+  claim grid == swept(old grid, grid.size, floor)
 
   var events = List<Event>()
   for lane in 0..grid.size {
+    invariant grid == swept(old grid, lane, floor)
     invariant if events.is_empty() {
       every spot: Spot { spot.lane(floor) >= lane or is_at_rest(grid, spot, floor) }
     }
@@ -83,6 +90,7 @@ fn sweep(edit grid: Grid, floor: Side) -> List<Event> {
 // The lowest piece goes first, so that a stack falls together. After a collision the rest of the
 // lane waits a beat, so toast never catches a cat that has only paused on its way down.
 fn sweep_lane(edit grid: Grid, lane: Int, floor: Side) -> List<Event> {
+  proved require 0 <= lane < grid.size
   claim result.size <= largest_size
   claim if is_settled(old grid, floor) { result.is_empty() }
   claim if result.is_empty() {
@@ -92,9 +100,12 @@ fn sweep_lane(edit grid: Grid, lane: Int, floor: Side) -> List<Event> {
   claim is_progress(result, old grid, grid, floor)
   claim is_lawful(old grid, grid, floor)
   claim explains_pairs(result, old grid, grid)
+  claim grid == lane_swept(old grid, lane, 0, floor)
 
   var events = List<Event>()
   for height in 0..grid.size {
+    invariant lane_swept(grid, lane, height, floor) == lane_swept(old grid, lane, 0, floor)
+
     // Either something has moved and lost energy, or everything so far was found to be at rest.
     invariant is_progress(events, old grid, grid, floor)
     invariant if events.is_empty() {

@@ -97,6 +97,23 @@ pub fn Grid.put(edit self, spot: Spot, square: Square) {
   @squares[index_of(spot)] = square
 }
 
+pub spec fn Grid.is_like(self, other: Grid) -> Bool {
+  @size == other.size and every spot: Spot { @at(spot).is_like(other.at(spot)) }
+}
+
+pub fn Grid.unnumbered(self) -> Grid {
+  Grid { size: @size, squares: @squares.map(square => square.unnumbered()) }
+}
+
+pub proof fn only_numbers_are_rubbed_out(one: Grid, other: Grid) {
+  claim (one.unnumbered() == other.unnumbered()) == one.is_like(other)
+
+  prove every index in 0..capacity {
+    one.at(spot_of(index)) == one.squares[index]
+      and other.at(spot_of(index)) == other.squares[index]
+  }
+}
+
 // Every spot in the room, in reading order.
 pub fn Grid.spots(self) -> List<Spot> {
   claim every spot: Spot { result.has(spot) == spot.is_inside(@size) }

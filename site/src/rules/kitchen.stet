@@ -1,6 +1,6 @@
 // A kitchen between moves, and the one move that there is.
-import ./gravity { Beat, events_of, explains_pairs, is_settled, settle }
-import ./grid { Grid }
+import ./gravity { Beat, events_of, explains_pairs, fallen, falls_are_alike, is_settled, settle }
+import ./grid { Grid, most_energy, only_numbers_are_rubbed_out }
 import ./laws {
   has_same_pieces, is_lawful, keeps_fixtures, keeps_lanes, passes_no_fixture, passes_no_pair,
   spares_pairs,
@@ -36,6 +36,7 @@ pub fn Kitchen.turn(edit self, turn: Turn) -> List<Beat> {
   claim explains_pairs(events_of(result), old @grid, @grid)
   claim spares_pairs(old @grid, @grid, @floor)
   claim passes_no_pair(old @grid, @grid, @floor)
+  claim @grid == fallen(old @grid, most_energy + 1, @floor)
 
   // The beats are what the player is shown, so they have to lead to the same place.
   claim identical(@grid, result.last()?.after else old @grid)
@@ -43,6 +44,40 @@ pub fn Kitchen.turn(edit self, turn: Turn) -> List<Beat> {
 
   @floor = floor_after(@floor, turn)
   settle(edit @grid, @floor)
+}
+
+// A kitchen, without regard to which cat, slice or utensil is which.
+pub type Position { grid: Grid, floor: Side }
+
+pub fn Kitchen.position(self) -> Position { Position { grid: @grid.unnumbered(), floor: @floor } }
+
+// Whether they differ at most in which cat, slice or utensil is which.
+pub spec fn Kitchen.is_like(self, other: Kitchen) -> Bool {
+  @floor == other.floor and @grid.is_like(other.grid)
+}
+
+pub proof fn positions_ignore_only_numbers(one: Kitchen, other: Kitchen) {
+  claim (one.position() == other.position()) == one.is_like(other)
+
+  only_numbers_are_rubbed_out(one.grid, other.grid)
+}
+
+// Which piece is which makes no difference to a game, so a search needs only one kitchen for each
+// position.
+pub proof fn positions_play_alike(one: Kitchen, other: Kitchen, turn: Turn) {
+  require one.position() == other.position()
+  claim one.turned(turn).position() == other.turned(turn).position()
+
+  positions_ignore_only_numbers(one, other)
+  falls_are_alike(one.grid, other.grid, most_energy + 1, floor_after(one.floor, turn))
+  positions_ignore_only_numbers(one.turned(turn), other.turned(turn))
+}
+
+pub proof fn positions_end_alike(one: Kitchen, other: Kitchen) {
+  require one.position() == other.position()
+  claim one.verdict() == other.verdict()
+
+  positions_ignore_only_numbers(one, other)
 }
 
 // Where these turns lead.

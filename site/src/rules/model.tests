@@ -83,6 +83,8 @@ table unnumbered(square: Square) -> Square {
   :loose(:toast(_))   => :loose(:toast(0))
   :loose(:utensil(_)) => :loose(:utensil(0))
   :pair(_, _)         => :pair(0, 0)
+  :basket(some(_))    => :basket(0)
+  :plate(some(_))     => :plate(0)
   else                => square
 }
 
@@ -104,4 +106,22 @@ pub fn Room.fewest_turns(self) -> Int? {
   }
 
   none
+}
+
+// How many unfinished positions play can lead to, not counting any beyond `most`. A room that looks
+// the same when it's turned still has a different wall for its floor.
+pub fn Room.position_count(self, most: Int) -> Int {
+  var waiting: List<(Room, Int)> = [(self, 0)]
+  var seen = Set<(Room, Int)>()
+  while seen.size < most and waiting.pop() is some((room, quarters)) {
+    if room.is_won() or room.is_buttered() { continue }
+    if not seen.add((Room { lanes: room.lanes.map(lane => lane.map(unnumbered)) }, quarters)) {
+      continue
+    }
+
+    waiting.push((room.turned(:left), (quarters + 3) % 4))
+    waiting.push((room.turned(:right), (quarters + 1) % 4))
+  }
+
+  seen.size
 }

@@ -1,5 +1,8 @@
 // Finds the shortest way to win a kitchen, for hints and for the workshop.
-import ./kitchen { Kitchen, Route }
+import ./kitchen {
+  Kitchen, Position, Route, positions_end_alike, positions_ignore_only_numbers,
+  positions_play_alike,
+}
 import ./spot { Turn }
 
 part solver_proof
@@ -25,15 +28,19 @@ pub fn solve(start: Kitchen, limit: Int = most_positions) -> Answer {
     :playing => {}
   }
 
-  var seen = Set<Kitchen>(), next = 0
+  var seen = Set<Position>(), next = 0
   var attempts: List<Attempt> = [Attempt { kitchen: start, turns: [] }]
-  seen.add(start)
+  seen.add(start.position())
   while next < attempts.size {
     invariant is_search(start, attempts, next)
     invariant lists_once(attempts, seen)
     decreases limit - next + 1
 
-    if attempts.size > limit { return :too_tangled }
+    if attempts.size > limit {
+      proof listed_are_different(attempts, seen)
+      return :too_tangled
+    }
+
     spec depth = attempts[next].turns.size
     spec known = attempts
     proof none_is_won_within(start, attempts, next, depth)
@@ -49,11 +56,14 @@ pub fn solve(start: Kitchen, limit: Int = most_positions) -> Answer {
         turns: attempts[next].turns + [turn],
       }
 
+      spec reached = attempt.kitchen
       match attempt.kitchen.verdict() {
         :won => return :route(attempt.turns)
-        :playing if seen.add(attempt.kitchen) => attempts.push(attempt)
+        :playing if seen.add(attempt.kitchen.position()) => attempts.push(attempt)
         else => {}
       }
+
+      prove if reached.verdict() == :playing { has_reached(attempts, reached, depth + 1) }
     }
 
     next += 1
@@ -70,7 +80,8 @@ pub spec fn is_tangled(kitchen: Kitchen) -> Bool {
   has_more_positions_than(kitchen, most_positions)
 }
 
-// Whether play can lead to more than this many different kitchens that are still unfinished.
+// Whether play can lead to more than this many unfinished kitchens, any two of which differ in more
+// than which piece is which.
 spec fn has_more_positions_than(start: Kitchen, limit: Int) -> Bool {
   any attempts: List<Attempt> {
     attempts.size > limit
@@ -87,6 +98,8 @@ spec fn is_real(start: Kitchen, attempt: Attempt) -> Bool {
 
 spec fn are_different(attempts: [Attempt]) -> Bool {
   every later in 0..attempts.size {
-    every earlier in 0..later { attempts[earlier].kitchen != attempts[later].kitchen }
+    every earlier in 0..later {
+      not attempts[earlier].kitchen.is_like(attempts[later].kitchen)
+    }
   }
 }

@@ -25,6 +25,30 @@ test "it gives up, and doesn't guess, once it has seen too many positions" {
   expect solve(Kitchen(grid_of("__B ___ c__")), limit: 2) == :too_tangled
 }
 
+test "three cats and three utensils in a small kitchen aren't too tangled" {
+  start = Kitchen(grid_of("_u_uc _ccB_ _XX_u X___B _B___"))
+  expect room_of(start.grid, :south).position_count(most_positions) == 1854
+  :route(turns) = solve(start) else panic("there's no route")
+  expect turns.size == 23 and turns[0] == :right
+}
+
+test "the limit counts each arrangement once, whichever utensil is which" {
+  start = Kitchen(grid_of("u___u c___X ____u ____X _u_XB"))
+  expect room_of(start.grid, :south).position_count(most_positions) == 311
+  expect solve(start, limit: 311) == :impossible and solve(start, limit: 310) == :too_tangled
+}
+
+test "it gives up on a lost kitchen just when a separate count is over the limit" (seed: u64) {
+  var letters = List<u8>(), dice = random.new(seed)
+  letters.extend("ccttuuBBPPXXX____________")
+  dice.shuffle(edit letters)
+  start = Kitchen(grid_of(letters.chunks(5).map(row => row.utf8_lossy()).join(" ")))
+
+  count = room_of(start.grid, :south).position_count(500)
+  if count < 500 { expect solve(start, limit: count) != :too_tangled }
+  if count > 0 { expect solve(start, limit: count - 1) != :impossible }
+}
+
 // The slow way, which tries every sequence of turns and remembers nothing.
 fn can_win_within(kitchen: Kitchen, turns: Int) -> Bool {
   if kitchen.verdict() != :playing or turns == 0 { return kitchen.verdict() == :won }

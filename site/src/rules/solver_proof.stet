@@ -1,18 +1,34 @@
 // Why the solver misses nothing: whatever a player could reach in so many turns, it has listed.
 part of solver
 
-spec fn lists_once(attempts: [Attempt], seen: Set<Kitchen>) -> Bool {
-  are_different(attempts)
-    and every attempt in attempts { seen.has(attempt.kitchen) }
-    and every kitchen in seen {
-      any attempt in attempts { attempt.kitchen == kitchen }
+spec fn lists_once(attempts: [Attempt], seen: Set<Position>) -> Bool {
+  every later in 0..attempts.size {
+    every earlier in 0..later {
+      attempts[earlier].kitchen.position() != attempts[later].kitchen.position()
     }
+  }
+    and every attempt in attempts { seen.has(attempt.kitchen.position()) }
+    and every position in seen {
+      any attempt in attempts { attempt.kitchen.position() == position }
+    }
+}
+
+proof fn listed_are_different(attempts: [Attempt], seen: Set<Position>) {
+  require lists_once(attempts, seen)
+  claim every later in 0..attempts.size {
+    every earlier in 0..later {
+      not attempts[earlier].kitchen.is_like(attempts[later].kitchen)
+    }
+  } by {
+    positions_ignore_only_numbers(attempts[earlier].kitchen, attempts[later].kitchen)
+  }
 }
 
 // The attempts are real, they're in order of length, and both turns have been tried from each one
 // before `next`.
 spec fn is_search(start: Kitchen, attempts: [Attempt], next: Int) -> Bool {
   0 <= next <= attempts.size
+    and start.verdict() == :playing
     and has_reached(attempts, start, 0)
     and every attempt in attempts { is_real(start, attempt) }
     and every later in 0..attempts.size {
@@ -26,7 +42,9 @@ spec fn is_search(start: Kitchen, attempts: [Attempt], next: Int) -> Bool {
 }
 
 spec fn has_reached(attempts: [Attempt], kitchen: Kitchen, within: Int) -> Bool {
-  any attempt in attempts { attempt.kitchen == kitchen and attempt.turns.size <= within }
+  any attempt in attempts {
+    attempt.kitchen.position() == kitchen.position() and attempt.turns.size <= within
+  }
 }
 
 // The turn doesn't win, and if it leaves anything to play for, that's on the list.
@@ -53,8 +71,20 @@ proof fn none_is_won_within(start: Kitchen, attempts: [Attempt], next: Int, dept
 proof fn is_covered(start: Kitchen, attempts: [Attempt], next: Int, turns: [Turn]) {
   require is_search(start, attempts, next) and start.allows(turns)
   require next == attempts.size or turns.size <= attempts[next].turns.size
+  claim start.after(turns).verdict() != :won
   claim start.after(turns).verdict() == :buttered
     or has_reached(attempts, start.after(turns), turns.size)
 
-  if not turns.is_empty() { is_covered(start, attempts, next, turns[..turns.size - 1]) }
+  if turns.last() is some(turn) {
+    earlier = turns[..turns.size - 1]
+    before = start.after(earlier)
+    is_covered(start, attempts, next, earlier)
+    if attempts.find_where(
+      attempt => attempt.kitchen.position() == before.position()
+        and attempt.turns.size <= earlier.size
+    ) is some(index) {
+      positions_play_alike(attempts[index].kitchen, before, turn)
+      positions_end_alike(attempts[index].kitchen.turned(turn), before.turned(turn))
+    }
+  }
 }

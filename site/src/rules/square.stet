@@ -14,6 +14,32 @@ pub type Square =
   | basket(cat: Int?)
   | plate(toast: Int?)
 
+// Whether they differ at most in which cat, slice or utensil they hold.
+pub spec fn Square.is_like(self, other: Square) -> Bool {
+  match self {
+    :loose(:cat(_)) => other is :loose(:cat(_))
+    :loose(:toast(_)) => other is :loose(:toast(_))
+    :loose(:utensil(_)) => other is :loose(:utensil(_))
+    :pair(_, _) => other is :pair(_, _)
+    :basket(some(_)) => other is :basket(some(_))
+    :plate(some(_)) => other is :plate(some(_))
+    else => other == self
+  }
+}
+
+// The square with every piece's number rubbed out.
+pub fn Square.unnumbered(self) -> Square {
+  match self {
+    :loose(:cat(_)) => :loose(:cat(0))
+    :loose(:toast(_)) => :loose(:toast(0))
+    :loose(:utensil(_)) => :loose(:utensil(0))
+    :pair(_, _) => :pair(0, 0)
+    :basket(some(_)) => :basket(0)
+    :plate(some(_)) => :plate(0)
+    :empty | :wall | :counter | :basket(none) | :plate(none) => self
+  }
+}
+
 pub spec fn Square.holds(self, piece: Piece) -> Bool {
   match self {
     :loose(own) => piece == own

@@ -98,6 +98,21 @@ pub fn nudge(edit grid: Grid, spot: Spot, floor: Side) -> Event? {
   Event { what, from: spot, to: below }
 }
 
+pub spec fn nudged(grid: Grid, spot: Spot, floor: Side) -> (Grid, Event?) {
+  var after = grid
+  event = nudge(edit after, spot, floor)
+  (after, event)
+}
+
+// A step doesn't depend on which cat, slice or utensil is which.
+pub proof fn nudges_are_alike(one: Grid, other: Grid, spot: Spot, floor: Side) {
+  require one.is_like(other)
+  claim nudged(one, spot, floor).0.is_like(nudged(other, spot, floor).0)
+  claim nudged(one, spot, floor).1 == nudged(other, spot, floor).1
+
+  unfold nudge
+}
+
 // What a square becomes when a piece drops into it, or none if the piece stays on top.
 table arrival(piece: Piece, square: Square) -> (Happening, Square)? {
   _             | :empty            => (:fall, :loose(piece))

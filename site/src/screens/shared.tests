@@ -28,7 +28,7 @@ test "a hint makes no promise about a kitchen that the solver gave up on" {
   // It can't be won, but it takes more positions than the solver tries to find that out.
   set_time_limit(120s)
   tab = open_quietly(
-    "/homemade/oXBooBoo-XoXuXooo-XooPoooX-XXPcoooc-oooXotoX-ooooXooo-uooooooo-uuXooXoo"
+    "/homemade/ooXoXooo-oooutooX-oXoooooX-XXcooooo-ooooooXP-oooooXXo-uooXoooo-ouXcBuBo"
   )
 
   expect tab.has_text(css(".tip"), "This kitchen is too tangled to tell whether it can be won.")
@@ -38,4 +38,12 @@ test "a hint makes no promise about a kitchen that the solver gave up on" {
   expect tab.texts(css(".advised")) == ["Undo"]
   tab.click("Undo")
   expect tab.texts(css(".advice")) == ["This kitchen is too tangled for hints just now."]
+}
+
+test "a small kitchen with three cats and three utensils has a par and hints" {
+  set_time_limit(120s)
+  tab = open_quietly("/homemade/ououc-occBo-oXXou-XoooB-oBooo")
+  expect tab.has_text(css(".tip"), "It can be won in 23 turns.")
+  tab.click("Hint")
+  expect tab.texts(css(".advice")) == ["Turn right. You're 23 turns from done."]
 }

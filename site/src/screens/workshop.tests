@@ -32,6 +32,23 @@ test "a kitchen is built, judged at each step, played, and still there afterward
   expect tab.is_visible("Row 1, column 1: cat") and tab.value("Size") == "3"
 }
 
+test "a small kitchen with four utensils is given a verdict" {
+  set_time_limit(120s)
+  tab = open_quietly("/workshop")
+  tab.click("Clear")
+  for (thing, row, column) in [
+    ("Utensil", 1, 1), ("Utensil", 1, 5), ("Utensil", 3, 5), ("Utensil", 5, 2), ("Cat", 2, 1),
+    ("Counter", 2, 5), ("Counter", 4, 5), ("Counter", 5, 4), ("Basket", 5, 5),
+  ] {
+    tab.click(thing)
+    tab.click("Row {row}, column {column}: empty")
+  }
+
+  expect remark_of(tab) == ["There's no way to win this kitchen."]
+  tab.click("Try it")
+  expect tab.address() == "/homemade/uooou-coooX-oooou-ooooX-ouoXB"
+}
+
 test "a second tap takes a thing away, and Undo brings back even a cleared kitchen" {
   tab = open_quietly("/workshop")
   tab.click("Row 4, column 2: counter")
