@@ -4,5 +4,11 @@ import ./screens/home
 import ./screens/level
 import ./screens/shared
 import ./screens/workshop
+import ./sound { Speaker, WebAudio }
+
+with Speaker = WebAudio {}
+
+// No screen can make a noise except by `play`, which minds the Sound switch.
+claim never uses Speaker.sound except [sound.play]
 
 view Elsewhere() at else { <NotFound/> }

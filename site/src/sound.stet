@@ -8,11 +8,29 @@ type Wave = soft | round | reedy
 // A tone starts `after` seconds in, and slides through its pitches as it fades.
 data Tone { wave: Wave, pitches: List<F64>, seconds: F64, volume: F64 = 0.15, after: F64 = 0.0 }
 
+// Every noise goes through this, so that a test can listen.
+pub port Speaker {
+  sound(cue: Cue)
+}
+
+pub fn play(cue: Cue) {
+  claim if old saved.is_muted { Speaker.sound never called }
+  claim if not old saved.is_muted { Speaker.sound(cue) called and Speaker.sound.calls.size == 1 }
+
+  if saved.is_muted { return }
+  Speaker.sound(cue)
+}
+
+pub data WebAudio {}
+
+pub WebAudio is Speaker {
+  fn sound(self, cue: Cue) { start_tones(cue) }
+}
+
 // A browser allows sound only after a click or a key press, so this is made for the first noise.
 var audio: AudioContext? = none
 
-pub fn play(cue: Cue) {
-  if saved.is_muted { return }
+fn start_tones(cue: Cue) {
   if @audio is none and window.supports("AudioContext") { @audio = AudioContext() }
   context = @audio else return
   for tone in tones_of(cue) { start(context, tone) }
