@@ -10,7 +10,14 @@ data Tone { wave: Wave, pitches: List<F64>, seconds: F64, volume: F64 = 0.15, af
 
 // Every noise goes through this, so that a test can listen.
 pub port Speaker {
+  wake()
   sound(cue: Cue)
+}
+
+// A browser may let sound start only within a key press, a click or a release, and most noises come
+// later, from an animation frame. So call this from the handler that leads to them.
+pub fn wake() {
+  if not saved.is_muted { Speaker.wake() }
 }
 
 pub fn play(cue: Cue) {
@@ -24,14 +31,26 @@ pub fn play(cue: Cue) {
 pub data WebAudio {}
 
 pub WebAudio is Speaker {
+  fn wake(self) { start_audio() }
   fn sound(self, cue: Cue) { start_tones(cue) }
 }
 
-// A browser allows sound only after a click or a key press, so this is made for the first noise.
 var audio: AudioContext? = none
 
-fn start_tones(cue: Cue) {
+// A browser that has refused or interrupted the sound is asked again. It may never answer, so one
+// request doesn't hold up the next.
+action start_audio() {
+  overlap if running
+
   if @audio is none and window.supports("AudioContext") { @audio = AudioContext() }
+  context = @audio else return
+  if context.state != :running {
+    // The game goes on in silence, and the next turn tries again.
+    await context.resume() catch _ {}
+  }
+}
+
+fn start_tones(cue: Cue) {
   context = @audio else return
   for tone in tones_of(cue) { start(context, tone) }
 }

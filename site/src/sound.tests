@@ -1,9 +1,10 @@
 import test_tabs { BrowserTab, open_tab, wait }
-import ./screens/helpers
+import ./screens/helpers { twist }
 
 type QuietSpeaker {}
 
 QuietSpeaker is Speaker {
+  fn wake(self) {}
   fn sound(self, _cue: Cue) {}
 }
 
@@ -25,7 +26,11 @@ test "a whole game is heard with Sound on, and no noise is started with it off" 
   if not is_on { tab.click("Sound") }
   helpers.play(tab, "LRRRL")
   expect tab.is_visible("Spotless!")
-  if is_on { expect heard().last() == :fanfare } else { expect heard() == [] }
+  if is_on {
+    expect heard().last() == :fanfare
+  } else {
+    expect heard() == [] and Speaker.wake never called
+  }
 }
 
 test "the rest of a fall is silent once Sound has been switched off" {
@@ -35,4 +40,33 @@ test "the rest of a fall is silent once Sound has been switched off" {
   tab.click("Sound")
   wait(3s)
   expect heard() == [:swing]
+}
+
+test "sound is started by the key, click or release itself, before there has been a frame" {
+  tab = open_kitchen("feet-first")
+  tab.set_frame_rate(1)
+  expect Speaker.wake never called
+  match each("key", "click", "drag", "drag that swings back") {
+    "key" => tab.press("right")
+    "click" => tab.click("Turn right")
+    other => {
+      twist(tab, 0.1, if other == "drag" { 0.3 } else { 0.06 })
+      tab.pointer_up()
+    }
+  }
+
+  expect Speaker.wake.calls.size == 1 and heard() == []
+  wait(3s)
+  expect Speaker.wake.calls.size == 1 and heard().first() == :swing
+}
+
+test "switching Sound on during a fall starts it, and the rest of the fall is heard" {
+  tab = open_kitchen("perpetual-motion")
+  tab.click("Sound")
+  tab.press("left")
+  wait(300ms)
+  tab.click("Sound")
+  expect Speaker.wake.calls.size == 1
+  wait(3s)
+  expect heard() == [:thud, :thud, :hum]
 }

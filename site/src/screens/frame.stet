@@ -3,6 +3,7 @@
 import icons { Icon }
 import ../art/thing { Badge }
 import ../saved
+import ../sound
 import ./help { Help }
 
 pub view Frame(children: view(), ...div) {
@@ -21,7 +22,10 @@ pub view Frame(children: view(), ...div) {
         class="ghost icon"
         aria-label="Sound"
         aria-pressed={not saved.is_muted}
-        on.click={saved.toggle_sound()}
+        on.click={
+          saved.toggle_sound()
+          sound.wake()
+        }
       >
         <Icon name={if saved.is_muted { icons.volume_x } else { icons.volume_2 }}/>
       </button>

@@ -24,3 +24,14 @@ pub fn place_of(tab: BrowserTab, thing: Str) -> Text? {
 }
 
 pub fn room_transform(tab: BrowserTab) -> Text? { tab.attribute(css("main .room"), "transform") }
+
+// Takes hold of the middle of the top or bottom edge, and drags sideways by a part of the width.
+pub fn twist(tab: BrowserTab, height: F64, distance: F64) {
+  table = css(".turntable")
+  side = tab.bounding_box(table).width
+  tab.point_at(table, side * 0.5, side * height)
+  tab.pointer_down()
+  for part in [0.5, 1.0] {
+    tab.point_at(table, side * (0.5 + distance * part), side * height)
+  }
+}

@@ -44,6 +44,7 @@ pub view Play(start: Kitchen, par: Int?, heading: view(), onward: view(), on.win
     before = copy @game.run.kitchen
     if not @game.turn(turn) { return }
     @wants_hint = false
+    sound.wake()
     @reel.show(film.of_turn(before, turn, twist: twist))
     if @game.run.kitchen.verdict() == :won { on.win(@game.run.turns.size) }
   }
@@ -54,6 +55,7 @@ pub view Play(start: Kitchen, par: Int?, heading: view(), onward: view(), on.win
     if grip.turn is some(turn) {
       make_turn(turn, twist: twist)
     } else if not @reel.is_running {
+      sound.wake()
       @reel.show(film.of_recoil(@game.run.kitchen, twist))
     }
   }

@@ -1,18 +1,7 @@
-import test_tabs { BrowserTab, css, open_blank_tab, open_tab, wait }
-import ./helpers { room_transform, scores }
+import test_tabs { css, open_blank_tab, open_tab, wait }
+import ./helpers { room_transform, scores, twist }
 
 with test_tabs
-
-// Takes hold of the middle of the top or bottom edge, and drags sideways by a part of the width.
-fn twist(tab: BrowserTab, height: F64, distance: F64) {
-  table = css(".turntable")
-  side = tab.bounding_box(table).width
-  tab.point_at(table, side * 0.5, side * height)
-  tab.pointer_down()
-  for part in [0.5, 1.0] {
-    tab.point_at(table, side * (0.5 + distance * part), side * height)
-  }
-}
 
 test "the kitchen follows a drag, and turns the way that it was twisted" {
   tab = open_tab("/kitchens/feet-first")
