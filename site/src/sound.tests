@@ -70,3 +70,42 @@ test "switching Sound on during a fall starts it, and the rest of the fall is he
   wait(3s)
   expect heard() == [:thud, :thud, :hum]
 }
+
+test "with less motion, a turn's noises come at once, each kind once, and Undo makes none" {
+  tab = open_kitchen("perpetual-motion", has_less_motion: true)
+  tab.press("left")
+  expect heard() == [:swing, :thud, :hum]
+  tab.click("Undo")
+  wait(3s)
+  expect heard() == [:swing, :thud, :hum]
+}
+
+test "with less motion, every turn of a game is heard, and its ending once" {
+  tab = open_kitchen("perpetual-motion", has_less_motion: true)
+  helpers.play(tab, "LRRRL")
+  expect heard() == [
+    :swing, :thud, :hum, :swing, :thud, :swing, :thud, :swing, :thud, :clang, :ding, :swing, :thud,
+    :meow, :fanfare,
+  ]
+}
+
+test "with less motion, a drag that makes no turn makes no noise" {
+  tab = open_kitchen("feet-first", has_less_motion: true)
+  twist(tab, 0.1, 0.06)
+  tab.pointer_up()
+  wait(1s)
+  expect heard() == []
+}
+
+test "Undo is silent even when it brings back a game that was over" {
+  (turns, ending, words) =
+    each(("L", Cue.splat, "Butter on the floor!"), ("RLR", Cue.fanfare, "Spotless!"))
+  tab = open_kitchen("butter-side-down", has_less_motion: each(false, true))
+  helpers.play(tab, turns)
+  before = heard()
+  expect before.last() == ending and before.count(cue => cue == ending) == 1
+  tab.click("Restart")
+  tab.click("Undo")
+  wait(1s)
+  expect tab.is_visible(words) and heard() == before
+}

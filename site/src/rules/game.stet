@@ -3,6 +3,9 @@ import ./kitchen { Kitchen, nothing_is_lost }
 import ./laws { has_same_pieces, keeps_fixtures }
 import ./spot { Turn }
 
+// What a player can do to a game.
+pub type Move = turn | undo | restart
+
 // The turns since the last restart. `earlier` has the kitchen as it was before each of them.
 pub type Run {
   pub readonly start: Kitchen,

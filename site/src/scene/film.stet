@@ -63,6 +63,13 @@ pub fn Film.cues_between(self, from_ms: F64, to_ms: F64) -> List<Cue> {
   cues
 }
 
+// Each kind of noise that a turn makes, for when its film isn't shown. A recoil isn't a turn.
+pub fn Film.cues_at_once(self) -> List<Cue> {
+  if @new_floor == @old_floor { return [] }
+  heard = @cues_between(0.0, @ms())
+  Cue.all.filter(cue => heard.has(cue))
+}
+
 pub fn Film.scene_at(self, ms: F64) -> Scene {
   var left = if @is_rewound { @forward_ms() - ms * rewind_speed } else { ms }
   var index = 0

@@ -63,3 +63,19 @@ test "each noise comes once, in order, however the time is cut into frames" (fra
 
   expect cues == [:swing, :thud, :hum, :clang]
 }
+
+test "a turn's noises at once are those that its frames ask for, with none twice" (
+  sketch: Sketch,
+  turn: Turn,
+) {
+  before = Kitchen(sketch.grid())
+  film = of_turn(before, turn)
+  var heard = Set<Cue>(), ms = 0.0
+  while ms < film.ms() {
+    for cue in film.cues_between(ms, ms + 16.0) { heard.add(cue) }
+    ms += 16.0
+  }
+
+  expect Set.of(film.cues_at_once()) == heard and film.cues_at_once().size == heard.size
+  expect of_undo(before, turn).cues_at_once() == []
+}

@@ -11,7 +11,11 @@ pub helper projector(on.cue: Cue) {
   pub live scene = @films.first().map(film => film.scene_at(@elapsed))
 
   pub fn show(take film: Film) {
-    if not Window.matches_media("(prefers-reduced-motion: reduce)") { @films.push(film) }
+    if Window.matches_media("(prefers-reduced-motion: reduce)") {
+      for cue in film.cues_at_once() { on.cue(cue) }
+    } else {
+      @films.push(film)
+    }
   }
 
   pub fn cut() {

@@ -1,6 +1,6 @@
 // Playing one kitchen.
 import widgets/shortcuts
-import ../rules/game { Game }
+import ../rules/game { Game, Move }
 import ../rules/hint { hint_for }
 import ../rules/kitchen { Kitchen, Verdict }
 import ../rules/spot { Turn }
@@ -19,6 +19,7 @@ import ./turntable { Release, Turntable }
 // given the number of turns.
 pub view Play(start: Kitchen, par: Int?, heading: view(), onward: view(), on.win: Int) {
   var game = Game(start)
+  var last_move: Move? = none
   var wants_hint = false
   var listener = shortcuts.Listener()
 
@@ -33,6 +34,8 @@ pub view Play(start: Kitchen, par: Int?, heading: view(), onward: view(), on.win
   task sound_the_ending {
     restart on @verdict
 
+    // Undoing a restart can bring back an ending too, and that's silent.
+    if @last_move != :turn { return }
     match @verdict {
       :won => sound.play(:fanfare)
       :buttered => sound.play(:splat)
@@ -43,6 +46,7 @@ pub view Play(start: Kitchen, par: Int?, heading: view(), onward: view(), on.win
   fn make_turn(turn: Turn, twist: F64 = 0.0) {
     before = copy @game.run.kitchen
     if not @game.turn(turn) { return }
+    @last_move = :turn
     @wants_hint = false
     sound.wake()
     @reel.show(film.of_turn(before, turn, twist: twist))
@@ -64,6 +68,7 @@ pub view Play(start: Kitchen, par: Int?, heading: view(), onward: view(), on.win
     if not @game.can_undo() { return }
     last_turn = @game.run.turns.last()
     @game.undo()
+    @last_move = :undo
 
     // With no turn to take back, it was a restart that was undone.
     if last_turn is some(turn) {
@@ -75,6 +80,7 @@ pub view Play(start: Kitchen, par: Int?, heading: view(), onward: view(), on.win
 
   fn restart() {
     @game.restart()
+    @last_move = :restart
     @wants_hint = false
     @reel.cut()
   }
