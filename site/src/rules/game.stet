@@ -1,5 +1,5 @@
 // One person's go at one kitchen.
-import ./kitchen { Kitchen, nothing_is_lost }
+import ./kitchen { Kitchen, is_unfinished_on_the_way, nothing_is_lost }
 import ./laws { has_same_pieces, keeps_fixtures }
 import ./spot { Turn }
 
@@ -57,6 +57,29 @@ pub fn Game.new(start: Kitchen) -> Game {
   claim result.run.turns == [] and not result.can_undo()
 
   Game { run: Run(start), abandoned: [] }
+}
+
+// Picks a game up from its turns. One that they win, or that they can't all be made in, is back at
+// its start.
+pub fn Game.resume(start: Kitchen, turns: [Turn]) -> Game {
+  claim identical(result.run.start, start) and result.abandoned.is_empty()
+  claim result.run.kitchen.verdict() != :won or start.verdict() == :won
+  claim if start.allows(turns) and not start.is_won_by(turns) {
+    result.run.turns == turns
+  } else {
+    result.run.turns == []
+  }
+
+  var game = Game(start)
+  for made, turn in turns {
+    invariant identical(game.run.start, start) and game.abandoned.is_empty()
+    invariant game.run.turns == turns[..made]
+
+    proof is_unfinished_on_the_way(start, turns, made)
+    if not game.turn(turn) { return Game(start) }
+  }
+
+  if game.run.kitchen.verdict() == :won { Game(start) } else { game }
 }
 
 // Returns false if the game is over.
@@ -128,4 +151,13 @@ pub fn undoes_a_restart(game: Game) -> ProofOnly<Bool> {
   later.restart()
   if not game.run.turns.is_empty() { later.undo() }
   proof_only(identical(later, game))
+}
+
+// Nor is this. It says that a game's turns are all that has to be kept: unless it was won, the same
+// pieces come back, with every earlier kitchen for Undo.
+pub fn resumes_exactly(game: Game) -> ProofOnly<Bool> {
+  claim if game.run.kitchen.verdict() != :won { result }
+
+  resumed = Game.resume(game.run.start, game.run.turns)
+  proof_only(identical(resumed.run, game.run))
 }

@@ -31,6 +31,23 @@ test "every turn can be undone, however long the game has been" {
   }
 }
 
+test "a game resumes where its turns lead, even to butter, and all of them can be undone" {
+  var game = Game.resume(Kitchen(grid_of("t__ X__ __P")), [:right])
+  expect game.run.turns == [:right] and game.run.kitchen.verdict() == :buttered
+  game.undo()
+  expect picture(game.run.kitchen.grid) == "t__ X__ __P" and not game.can_undo()
+}
+
+test "turns that win, or that go on past the end, resume at the start" {
+  winnable = Kitchen(grid_of("__B ___ c__"))
+  expect Game.resume(winnable, [:right]).run.turns == [:right]
+  expect Game.resume(winnable, [:right, :right]) == Game(winnable)
+  expect Game.resume(winnable, [:right, :right, :left]) == Game(winnable)
+
+  slippery = Kitchen(grid_of("t__ X__ __P"))
+  expect Game.resume(slippery, [:right, :left]) == Game(slippery)
+}
+
 type Press = turn(Turn) | undo | restart
 
 // The model keeps the turns as they stood before each press that did something, and nothing else.
