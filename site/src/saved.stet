@@ -3,6 +3,9 @@
 import storage
 import extra/undo
 import ./rules/draft { Draft }
+import ./rules/game { Game, Move, Run }
+import ./rules/kept { Kept, Place }
+import ./rules/kitchen { Kitchen }
 import ./rules/progress { Progress }
 
 live progress_slot = storage.slot("progress", Progress())
@@ -10,6 +13,17 @@ live progress_slot = storage.slot("progress", Progress())
 pub live progress = @progress_slot.value
 
 pub fn record_win(id: Str, turns: Int) { @progress_slot.change(it => it.record(id, turns)) }
+
+pub helper kept_game(place: Place) {
+  live slot = storage.slot(place.storage_key(), Kept(place))
+
+  pub fn reopen(start: Kitchen) -> Game { @slot.value.reopen(place, start) }
+
+  pub fn keep(move: Move, run: Run) {
+    @slot.read_again()
+    if @slot.value.after(move, place, run) is some(latest) { @slot.set(latest) }
+  }
+}
 
 live muted_slot = storage.slot("muted", false)
 

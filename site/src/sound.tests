@@ -109,3 +109,12 @@ test "Undo is silent even when it brings back a game that was over" {
   wait(1s)
   expect tab.is_visible(words) and heard() == before
 }
+
+test "a game reopens in silence, even a buttered one" {
+  tab = open_kitchen("butter-side-down")
+  helpers.play(tab, "RR")
+  before = heard()
+  tab.reload()
+  wait(3s)
+  expect tab.is_visible("Butter on the floor!") and before.last() == :splat and heard() == before
+}

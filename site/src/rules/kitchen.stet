@@ -99,7 +99,9 @@ pub proof fn is_unfinished_on_the_way(kitchen: Kitchen, turns: [Turn], made: Int
   require 0 <= made < turns.size
   claim if kitchen.allows(turns) { kitchen.after(turns[..made]).verdict() == :playing }
 
-  if made < turns.size - 1 { is_unfinished_on_the_way(kitchen, turns[..turns.size - 1], made) }
+  if made < turns.size - 1 {
+    is_unfinished_on_the_way(kitchen, turns[..turns.size - 1], made)
+  }
 }
 
 pub spec fn Kitchen.is_won_by(self, turns: [Turn]) -> Bool {

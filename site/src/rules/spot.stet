@@ -1,5 +1,6 @@
 // Places and directions. They belong to the kitchen and turn with it, so a turn moves nothing: it
 // only changes which wall is down.
+import json { Json }
 
 pub const largest_size = 8
 
@@ -12,6 +13,7 @@ pub type Side = south | east | north | west
 
 // A turn to the right is clockwise.
 pub type Turn = left | right
+pub Turn is Json
 
 pub table floor_after(floor: Side, turn: Turn) -> Side {
   :south | :right => :east

@@ -13,7 +13,12 @@ pub view LevelScreen(id: Text) at "/kitchens/{id}" {
 
 view Numbered(level: Level, index: Int) {
   <title>"{level.title} · Cats, Toast and Gravity"</title>
-  <Play start={level.kitchen()} par={level.par} on.win={saved.record_win(level.id, value)}>
+  <Play
+    place={:level(level.id)}
+    start={level.kitchen()}
+    par={level.par}
+    on.win={saved.record_win(level.id, value)}
+  >
     view heading() {
       <p class="eyebrow">"{level.meal.title} · Kitchen {index + 1} of {levels.all.size}"</p>
       <h1>{level.title}</h1>

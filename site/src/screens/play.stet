@@ -1,9 +1,11 @@
 // Playing one kitchen.
 import widgets/shortcuts
-import ../rules/game { Game, Move }
+import ../rules/game { Move }
 import ../rules/hint { hint_for }
+import ../rules/kept { Place }
 import ../rules/kitchen { Kitchen, Verdict }
 import ../rules/spot { Turn }
+import ../saved
 import ../scene/film
 import ../scene/projector { projector }
 import ../scene/scene
@@ -17,8 +19,18 @@ import ./turntable { Release, Turntable }
 
 // `heading` introduces the kitchen, and `onward` is what to do after winning it. `on.win` is
 // given the number of turns.
-pub view Play(start: Kitchen, par: Int?, heading: view(), onward: view(), on.win: Int) {
-  var game = Game(start)
+pub view Play(
+  place: Place,
+  start: Kitchen,
+  par: Int?,
+  heading: view(),
+  onward: view(),
+  on.win: Int,
+) {
+  live kept = saved.kept_game(place)
+
+  // What's kept is read only here, so another tab's moves never change the game on screen.
+  var game = @kept.reopen(start)
   var last_move: Move? = none
   var wants_hint = false
   var listener = shortcuts.Listener()
@@ -34,7 +46,7 @@ pub view Play(start: Kitchen, par: Int?, heading: view(), onward: view(), on.win
   task sound_the_ending {
     restart on @verdict
 
-    // Undoing a restart can bring back an ending too, and that's silent.
+    // Reopening a game or undoing a restart can bring back an ending too, and that's silent.
     if @last_move != :turn { return }
     match @verdict {
       :won => sound.play(:fanfare)
@@ -43,10 +55,15 @@ pub view Play(start: Kitchen, par: Int?, heading: view(), onward: view(), on.win
     }
   }
 
+  fn record(move: Move) {
+    @last_move = move
+    @kept.keep(move, @game.run)
+  }
+
   fn make_turn(turn: Turn, twist: F64 = 0.0) {
     before = copy @game.run.kitchen
     if not @game.turn(turn) { return }
-    @last_move = :turn
+    record(:turn)
     @wants_hint = false
     sound.wake()
     @reel.show(film.of_turn(before, turn, twist: twist))
@@ -68,7 +85,7 @@ pub view Play(start: Kitchen, par: Int?, heading: view(), onward: view(), on.win
     if not @game.can_undo() { return }
     last_turn = @game.run.turns.last()
     @game.undo()
-    @last_move = :undo
+    record(:undo)
 
     // With no turn to take back, it was a restart that was undone.
     if last_turn is some(turn) {
@@ -79,8 +96,12 @@ pub view Play(start: Kitchen, par: Int?, heading: view(), onward: view(), on.win
   }
 
   fn restart() {
-    @game.restart()
-    @last_move = :restart
+    // With nothing to restart it isn't a move, and mustn't wipe out what another tab has kept.
+    if not @game.run.turns.is_empty() {
+      @game.restart()
+      record(:restart)
+    }
+
     @wants_hint = false
     @reel.cut()
   }

@@ -1,4 +1,5 @@
 import test_tabs { css, open_tab, role, wait }
+import ../rules/game { Game }
 import ../rules/levels
 import ./helpers { open_quietly, place_of, play, room_transform, scores }
 

@@ -7,15 +7,15 @@ import ./frame { NotFound }
 import ./play { Play }
 
 pub view SharedScreen(code: Text) at "/homemade/{code}" {
-  if grid_from_code(code) is some(grid) { <Homemade grid={grid}/> } else { <NotFound/> }
+  if grid_from_code(code) is some(grid) { <Homemade code={code} grid={grid}/> } else { <NotFound/> }
 }
 
-view Homemade(grid: Grid) {
+view Homemade(code: Text, grid: Grid) {
   live appraisal = appraise(grid)
 
   if @appraisal.is_playable {
     <title>"A homemade kitchen · Cats, Toast and Gravity"</title>
-    <Play start={Kitchen(grid)} par={@appraisal.par()}>
+    <Play place={:homemade(code)} start={Kitchen(grid)} par={@appraisal.par()}>
       view heading() {
         <p class="eyebrow">"From the workshop"</p>
         <h1>"A Homemade Kitchen"</h1>

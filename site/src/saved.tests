@@ -1,0 +1,131 @@
+import test_tabs { BrowserTab, css }
+import ./screens/helpers { open_quietly, play, room_transform, scores }
+
+with test_tabs
+
+const stepping_stone = "/kitchens/stepping-stone"
+const feet_first = "/kitchens/feet-first"
+
+fn turns_of(tab: BrowserTab) -> Int {
+  scores(tab)[0].cut(' ').0.to_int() else panic("the turns aren't a number")
+}
+
+fn narration(tab: BrowserTab) -> Text { tab.texts(css("main > [aria-live]"))[0] }
+
+// Goes there by the page's own links, so that it isn't reloaded.
+fn go_to(tab: BrowserTab, address: Str) {
+  tab.click("All kitchens")
+  tab.click(css("li a[href='{address}']"))
+}
+
+test "a game is picked up after a reload, and starts again once it has been won" {
+  tab = open_quietly(stepping_stone)
+  play(tab, "LRR")
+  (words, room) = (narration(tab), room_transform(tab))
+  tab.reload()
+  expect turns_of(tab) == 3 and narration(tab) == words and room_transform(tab) == room
+  expect words.contains("Row 2: hovering pair at 2.")
+  expect words.contains("Row 5: counter at 1, utensil at 3,")
+
+  play(tab, "LLRL")
+  expect tab.is_visible("Done in 7 turns. Nobody could do it in fewer.")
+  expect tab.attribute(css(".verdict .stars"), "aria-label") == "3 of 3 stars"
+  tab.reload()
+  expect turns_of(tab) == 0 and tab.is_disabled("Undo")
+  tab.visit("/")
+  expect tab.texts(css(".total")) == ["3 of 72 stars"]
+}
+
+test "each kitchen keeps its own game, and Undo goes back through all of it" {
+  tab = open_quietly(stepping_stone)
+  start = narration(tab)
+  play(tab, "LRR")
+  tab.click("Workshop")
+  go_to(tab, feet_first)
+  play(tab, "R")
+  go_to(tab, stepping_stone)
+  expect turns_of(tab) == 3
+  for _ in 0..3 { tab.click("Undo") }
+  expect turns_of(tab) == 0 and narration(tab) == start and tab.is_disabled("Undo")
+  go_to(tab, feet_first)
+  expect turns_of(tab) == 1
+}
+
+test "a buttered game reopens buttered, and can be taken back" {
+  tab = open_quietly("/kitchens/butter-side-down")
+  play(tab, "RR")
+  tab.reload()
+  expect tab.is_visible("Butter on the floor!")
+  tab.click("Take it back")
+  expect turns_of(tab) == 1
+  play(tab, "LR")
+  expect tab.is_visible("Done in 3 turns. Nobody could do it in fewer.")
+}
+
+test "the last move is kept as soon as it's made, whatever it was" {
+  (keys, turns) = each(
+    ("right left", 2),
+    ("right left z", 1),
+    ("right left r", 0),
+    ("right left r z", 2),
+    ("right left right", 0),
+    ("right left right z", 2),
+  )
+
+  tab = open_quietly(feet_first)
+  for key in keys.words() { tab.press(key) }
+  tab.reload()
+  expect turns_of(tab) == turns
+}
+
+test "another tab doesn't change a game on screen, but the last move decides what's kept" {
+  first = open_quietly(stepping_stone)
+  second = open_quietly(stepping_stone)
+  play(first, "LR")
+  expect turns_of(second) == 0
+  play(second, "L")
+  expect turns_of(first) == 2
+  first.reload()
+  expect turns_of(first) == 1
+}
+
+test "a key that does nothing doesn't replace what another tab has kept" {
+  first = open_quietly(stepping_stone)
+  second = open_quietly(stepping_stone)
+  play(first, "LR")
+  second.press(each("r", "z", "h"))
+  first.reload()
+  expect turns_of(first) == 2
+}
+
+fn kept_text(id: Str, turns: Str) -> Text {
+  "\{\"place\":\{\"level\":\"{id}\"},\"turns\":[{turns}]}"
+}
+
+test "a game that can't be read or played out opens at the start, and costs nothing else" {
+  tab = open_quietly(stepping_stone)
+  play(tab, "L")
+  tab.visit("/kitchens/butter-side-down")
+  play(tab, "RLR")
+  tab.click("Play again")
+  play(tab, "R")
+  expect tab.stored(:local, "game/butter-side-down") == kept_text("butter-side-down", `"right"`)
+
+  damaged = each(
+    "crumbs",
+    kept_text("butter-side-down", `"right","up"`),
+    kept_text("butter-side-down", `"left","right"`),
+    kept_text("feet-first", `"right"`),
+  )
+
+  tab.store(:local, "game/butter-side-down", damaged)
+  tab.reload()
+  expect turns_of(tab) == 0 and tab.is_disabled("Undo")
+  play(tab, "RL")
+  tab.reload()
+  expect turns_of(tab) == 2
+  tab.visit(stepping_stone)
+  expect turns_of(tab) == 1
+  tab.visit("/")
+  expect tab.texts(css(".total")) == ["3 of 72 stars"]
+}
