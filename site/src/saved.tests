@@ -5,6 +5,8 @@ with test_tabs
 
 const stepping_stone = "/kitchens/stepping-stone"
 const feet_first = "/kitchens/feet-first"
+const homemade = "/homemade/ooB-ooo-coo"
+const other_homemade = "/homemade/ooo-oBo-coo"
 
 fn turns_of(tab: BrowserTab) -> Int {
   scores(tab)[0].cut(' ').0.to_int() else panic("the turns aren't a number")
@@ -128,4 +130,63 @@ test "a game that can't be read or played out opens at the start, and costs noth
   expect turns_of(tab) == 1
   tab.visit("/")
   expect tab.texts(css(".total")) == ["3 of 72 stars"]
+}
+
+test "the next kitchen's game is kept as its own" {
+  tab = open_quietly(feet_first)
+  play(tab, "RLR")
+  tab.click("Next kitchen")
+  play(tab, "R")
+  tab.back()
+  expect turns_of(tab) == 0
+  tab.forward()
+  expect turns_of(tab) == 1
+}
+
+test "a homemade game is kept until a turn is made in another homemade kitchen" {
+  tab = open_quietly(homemade)
+  play(tab, "LL")
+  tab.visit(feet_first)
+  play(tab, "R")
+  tab.visit(other_homemade)
+  expect turns_of(tab) == 0
+  tab.visit(homemade)
+  expect turns_of(tab) == 2
+
+  tab.visit(other_homemade)
+  play(tab, "R")
+  for (address, turns) in [(homemade, 0), (other_homemade, 1), (feet_first, 1)] {
+    tab.visit(address)
+    expect turns_of(tab) == turns
+  }
+}
+
+test "an undo or a restart doesn't take the place of another homemade kitchen's game" {
+  first = open_quietly(homemade)
+  second = open_quietly(other_homemade)
+  play(first, "LL")
+  play(second, "R")
+  for key in each("z", "r", "r z").words() { first.press(key) }
+  first.reload()
+  second.reload()
+  expect turns_of(first) == 0 and turns_of(second) == 1
+}
+
+test "nor does it if the other tab's turn hasn't been heard of" {
+  tab = open_quietly(other_homemade)
+  play(tab, "R")
+  theirs = tab.stored(:local, "homemade-game")
+  tab.visit(homemade)
+  play(tab, "LL")
+  tab.store(:local, "homemade-game", theirs, is_heard: false)
+  tab.click("Undo")
+  tab.visit(other_homemade)
+  expect turns_of(tab) == 1
+}
+
+test "a homemade kitchen has one game, however its address is spelled" {
+  tab = open_quietly(homemade)
+  play(tab, "LL")
+  tab.visit(each("/homemade/__B-___-c__", "/homemade/ooB--ooo-coo-", "/homemade/ooB%20ooo%20coo"))
+  expect turns_of(tab) == 2
 }

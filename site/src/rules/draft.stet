@@ -76,6 +76,11 @@ pub fn Draft.code(self) -> Text {
 
 pub fn grid_from_code(code: Str) -> Grid? { plan.read(code.replace("-", " ").replace("o", "_")) }
 
+// A link that's typed by hand can spell the same kitchen with underscores or extra dashes.
+pub fn usual_spelling(code: Str) -> Text {
+  code.replace("-", " ").words().list().join("-").replace("_", "o")
+}
+
 pub proof fn link_gives_back_the_kitchen(draft: Draft) {
   claim grid_from_code(draft.code()) is some(grid) and draft.is_built_as(grid)
 

@@ -1,13 +1,17 @@
 // The screen for a kitchen that came in a link.
 import ../rules/appraisal { appraise, remark }
-import ../rules/draft { grid_from_code }
+import ../rules/draft { grid_from_code, usual_spelling }
 import ../rules/grid { Grid }
 import ../rules/kitchen { Kitchen }
 import ./frame { NotFound }
 import ./play { Play }
 
 pub view SharedScreen(code: Text) at "/homemade/{code}" {
-  if grid_from_code(code) is some(grid) { <Homemade code={code} grid={grid}/> } else { <NotFound/> }
+  if grid_from_code(code) is some(grid) {
+    <Homemade code={usual_spelling(code)} grid={grid}/>
+  } else {
+    <NotFound/>
+  }
 }
 
 view Homemade(code: Text, grid: Grid) {

@@ -40,10 +40,13 @@ test "a hint makes no promise about a kitchen that the solver gave up on" {
   expect tab.texts(css(".advice")) == ["This kitchen is too tangled for hints just now."]
 }
 
-test "a small kitchen with three cats and three utensils has a par and hints" {
+test "a small kitchen with three cats and three utensils has a par and hints, and is kept" {
   set_time_limit(120s)
   tab = open_quietly("/homemade/ououc-occBo-oXXou-XoooB-oBooo")
   expect tab.has_text(css(".tip"), "It can be won in 23 turns.")
   tab.click("Hint")
   expect tab.texts(css(".advice")) == ["Turn right. You're 23 turns from done."]
+  tab.click("Turn right")
+  tab.reload()
+  expect scores(tab)[0] == "1 par 23"
 }
