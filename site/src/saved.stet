@@ -14,14 +14,40 @@ pub live progress = @progress_slot.value
 
 pub fn record_win(id: Str, turns: Int) { @progress_slot.change(it => it.record(id, turns)) }
 
-pub helper kept_game(place: Place) {
-  live slot = storage.slot(place.storage_key(), Kept(place))
+// A game's slot goes with its screen, so a game that the browser refused to save is held here, by
+// its key. `stored` is the text that it would have replaced.
+data Unsaved { kept: Kept, stored: Text? }
 
-  pub fn reopen(start: Kitchen) -> Game { @slot.value.reopen(place, start) }
+var unsaved_games = Map<Text, Unsaved>()
+
+live other_tabs = storage.watch("", on.outside_change: @unsaved_games.retain(is_latest))
+
+// Whether no other tab has saved a move there since.
+fn is_latest(key: Text, unsaved: Unsaved) -> Bool { Storage.get(:local, key) == unsaved.stored }
+
+pub helper kept_game(place: Place) {
+  live key = place.storage_key()
+  live slot = storage.slot(@key, Kept(place))
+
+  fn latest() -> Kept {
+    if @unsaved_games.get(@key) is some(unsaved) and is_latest(@key, unsaved) {
+      return unsaved.kept
+    }
+
+    @slot.value
+  }
+
+  pub fn reopen(start: Kitchen) -> Game { latest().reopen(place, start) }
 
   pub fn keep(move: Move, run: Run) {
     @slot.read_again()
-    if @slot.value.after(move, place, run) is some(latest) { @slot.set(latest) }
+    kept = latest().after(move, place, run) else return
+    @slot.set(kept)
+    if @slot.has_failed {
+      @unsaved_games[@key] = Unsaved { kept, stored: Storage.get(:local, @key) }
+    } else {
+      _ = @unsaved_games.swap_remove(@key)
+    }
   }
 }
 

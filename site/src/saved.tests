@@ -8,6 +8,13 @@ const feet_first = "/kitchens/feet-first"
 const homemade = "/homemade/ooB-ooo-coo"
 const other_homemade = "/homemade/ooo-oBo-coo"
 
+// These tests don't watch the falls, and are much quicker with few frames.
+fn open(address: Str) -> BrowserTab {
+  tab = open_quietly(address)
+  tab.set_frame_rate(10)
+  tab
+}
+
 fn turns_of(tab: BrowserTab) -> Int {
   scores(tab)[0].cut(' ').0.to_int() else panic("the turns aren't a number")
 }
@@ -21,7 +28,7 @@ fn go_to(tab: BrowserTab, address: Str) {
 }
 
 test "a game is picked up after a reload, and starts again once it has been won" {
-  tab = open_quietly(stepping_stone)
+  tab = open(stepping_stone)
   play(tab, "LRR")
   (words, room) = (narration(tab), room_transform(tab))
   tab.reload()
@@ -39,7 +46,7 @@ test "a game is picked up after a reload, and starts again once it has been won"
 }
 
 test "each kitchen keeps its own game, and Undo goes back through all of it" {
-  tab = open_quietly(stepping_stone)
+  tab = open(stepping_stone)
   start = narration(tab)
   play(tab, "LRR")
   tab.click("Workshop")
@@ -54,7 +61,7 @@ test "each kitchen keeps its own game, and Undo goes back through all of it" {
 }
 
 test "a buttered game reopens buttered, and can be taken back" {
-  tab = open_quietly("/kitchens/butter-side-down")
+  tab = open("/kitchens/butter-side-down")
   play(tab, "RR")
   tab.reload()
   expect tab.is_visible("Butter on the floor!")
@@ -74,15 +81,15 @@ test "the last move is kept as soon as it's made, whatever it was" {
     ("right left right z", 2),
   )
 
-  tab = open_quietly(feet_first)
+  tab = open(feet_first)
   for key in keys.words() { tab.press(key) }
   tab.reload()
   expect turns_of(tab) == turns
 }
 
 test "another tab doesn't change a game on screen, but the last move decides what's kept" {
-  first = open_quietly(stepping_stone)
-  second = open_quietly(stepping_stone)
+  first = open(stepping_stone)
+  second = open(stepping_stone)
   play(first, "LR")
   expect turns_of(second) == 0
   play(second, "L")
@@ -92,8 +99,8 @@ test "another tab doesn't change a game on screen, but the last move decides wha
 }
 
 test "a key that does nothing doesn't replace what another tab has kept" {
-  first = open_quietly(stepping_stone)
-  second = open_quietly(stepping_stone)
+  first = open(stepping_stone)
+  second = open(stepping_stone)
   play(first, "LR")
   second.press(each("r", "z", "h"))
   first.reload()
@@ -105,7 +112,7 @@ fn kept_text(id: Str, turns: Str) -> Text {
 }
 
 test "a game that can't be read or played out opens at the start, and costs nothing else" {
-  tab = open_quietly(stepping_stone)
+  tab = open(stepping_stone)
   play(tab, "L")
   tab.visit("/kitchens/butter-side-down")
   play(tab, "RLR")
@@ -133,7 +140,7 @@ test "a game that can't be read or played out opens at the start, and costs noth
 }
 
 test "the next kitchen's game is kept as its own" {
-  tab = open_quietly(feet_first)
+  tab = open(feet_first)
   play(tab, "RLR")
   tab.click("Next kitchen")
   play(tab, "R")
@@ -144,7 +151,7 @@ test "the next kitchen's game is kept as its own" {
 }
 
 test "a homemade game is kept until a turn is made in another homemade kitchen" {
-  tab = open_quietly(homemade)
+  tab = open(homemade)
   play(tab, "LL")
   tab.visit(feet_first)
   play(tab, "R")
@@ -162,8 +169,8 @@ test "a homemade game is kept until a turn is made in another homemade kitchen" 
 }
 
 test "an undo or a restart doesn't take the place of another homemade kitchen's game" {
-  first = open_quietly(homemade)
-  second = open_quietly(other_homemade)
+  first = open(homemade)
+  second = open(other_homemade)
   play(first, "LL")
   play(second, "R")
   for key in each("z", "r", "r z").words() { first.press(key) }
@@ -173,7 +180,7 @@ test "an undo or a restart doesn't take the place of another homemade kitchen's 
 }
 
 test "nor does it if the other tab's turn hasn't been heard of" {
-  tab = open_quietly(other_homemade)
+  tab = open(other_homemade)
   play(tab, "R")
   theirs = tab.stored(:local, "homemade-game")
   tab.visit(homemade)
@@ -185,8 +192,63 @@ test "nor does it if the other tab's turn hasn't been heard of" {
 }
 
 test "a homemade kitchen has one game, however its address is spelled" {
-  tab = open_quietly(homemade)
+  tab = open(homemade)
   play(tab, "LL")
   tab.visit(each("/homemade/__B-___-c__", "/homemade/ooB--ooo-coo-", "/homemade/ooB%20ooo%20coo"))
   expect turns_of(tab) == 2
+}
+
+const complaint = "Your changes couldn't be saved on this device."
+
+test "games that the browser won't save are reported, and last until a reload" {
+  tab = open(stepping_stone)
+  play(tab, "L")
+  tab.set_storage_full(true)
+  expect not tab.is_visible(complaint)
+  play(tab, "RR")
+  expect tab.is_visible(complaint)
+  go_to(tab, feet_first)
+  play(tab, "RL")
+  go_to(tab, stepping_stone)
+  expect turns_of(tab) == 3
+  go_to(tab, feet_first)
+  expect turns_of(tab) == 2
+  tab.visit(stepping_stone)
+  expect turns_of(tab) == 1
+}
+
+test "once there's room again, the next move saves the whole game" {
+  tab = open(stepping_stone)
+  tab.set_storage_full(true)
+  play(tab, "LR")
+  go_to(tab, stepping_stone)
+  tab.set_storage_full(false)
+  play(tab, "R")
+  tab.reload()
+  expect turns_of(tab) == 3
+}
+
+test "the complaint goes when a later move on that screen is saved" {
+  tab = open(stepping_stone)
+  for is_full in [true, false] {
+    tab.set_storage_full(is_full)
+    tab.press("left")
+    expect tab.is_visible(complaint) == is_full
+  }
+}
+
+test "a game that wasn't saved gives way to another tab's later move" {
+  first = open(stepping_stone)
+  play(first, "L")
+  second = open(stepping_stone)
+  first.set_storage_full(true)
+  play(first, "RR")
+  first.click("Workshop")
+  first.set_storage_full(false)
+
+  // With the undo, what's saved ends up just as it was.
+  (keys, turns) = each(("right", 2), ("right z", 1))
+  for key in keys.words() { second.press(key) }
+  go_to(first, stepping_stone)
+  expect turns_of(first) == turns
 }
