@@ -54,6 +54,10 @@ h1 { font-size: clamp(1.6rem, 4.5vw, 2.4rem); line-height: 1.1; }
 .bench .stage { grid-area: stage; align-self: center; position: relative; }
 .bench .controls { grid-area: controls; display: grid; gap: 0.9rem; align-content: start; }
 
+/* A game that has just been reopened is simply there. These animations are cut to nothing and not
+   turned off, or they would all start at the next move. */
+.as-left { --entrance: 0s; }
+
 /* A phone on its side has barely the height for the buttons, and a small window barely the width. */
 @media (orientation: landscape) and ((max-height: 500px) or (max-width: 42rem)) {
   :root { font-size: 80%; }

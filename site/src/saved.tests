@@ -252,3 +252,14 @@ test "a game that wasn't saved gives way to another tab's later move" {
   go_to(first, stepping_stone)
   expect turns_of(first) == turns
 }
+
+// A test can't see a style's animation, so this looks for the class that cuts them short.
+test "a reopened game has no entrance until its next move, and a new one still has" {
+  tab = open(stepping_stone)
+  expect tab.count(css(".as-left")) == 0
+  play(tab, "LR")
+  tab.reload()
+  expect tab.count(css(".as-left")) == 1
+  tab.press(each("left", "z", "r"))
+  expect tab.count(css(".as-left")) == 0
+}

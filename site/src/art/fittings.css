@@ -25,9 +25,9 @@
 .china { fill: #fff; stroke-width: 2.5; }
 .rim { stroke: #4c86d0; stroke-width: 2.5; }
 .wanted { stroke: var(--ink); stroke-width: 2; stroke-dasharray: 3 4.5; opacity: 0.6; }
-.arriving { animation: arrive 0.35s ease-out; }
+.arriving { animation: arrive var(--entrance, 0.35s) ease-out; }
 
-.splat { fill: var(--butter); transform-origin: 0 50px; animation: splat 0.25s ease-out; }
+.splat { fill: var(--butter); transform-origin: 0 50px; animation: splat var(--entrance, 0.25s) ease-out; }
 
 @keyframes arrive { from { scale: 1.45; } 60% { scale: 0.92; } }
 @keyframes splat { from { scale: 0.3; } }

@@ -29,7 +29,7 @@ dd small { font-size: 0.85rem; font-weight: 500; }
   background: var(--card);
   box-shadow: 0 0.5rem 0 rgb(59 42 38 / 0.25);
   text-align: center;
-  animation: appear 0.3s cubic-bezier(0.3, 1.5, 0.6, 1);
+  animation: appear var(--entrance, 0.3s) cubic-bezier(0.3, 1.5, 0.6, 1);
 }
 
 .verdict h2 { font-size: clamp(1.3rem, 4vw, 1.9rem); }

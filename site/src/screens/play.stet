@@ -40,6 +40,8 @@ pub view Play(
   live shown = @reel.scene else scene.still(@game.run.kitchen)
   live narration = words.describe(@game.run.kitchen.grid, @game.run.kitchen.floor)
 
+  live is_as_left = @last_move is none and not @game.run.turns.is_empty()
+
   // The ending isn't given away before it has been seen.
   live verdict = if @reel.is_running { Verdict.playing } else { @game.run.kitchen.verdict() }
 
@@ -124,7 +126,7 @@ pub view Play(
   <Frame on.keydown={press(event)}>
     <main class="bench">
       <header class="heading">heading()</header>
-      <div class="stage">
+      <div class="stage" class.as-left={@is_as_left}>
         <Turntable scene={@shown} is_locked={@verdict != :playing} on.release={release(value)}/>
         match @verdict {
           :won => <Won turns={@game.run.turns.size} par={par} on.restart={restart()}>onward()</Won>
