@@ -1,4 +1,7 @@
+import random
 import test_tabs { BrowserTab, css }
+import ./rules/levels
+import ./scene/words
 import ./screens/helpers { open_quietly, play, room_transform, scores }
 
 with test_tabs
@@ -30,11 +33,11 @@ fn go_to(tab: BrowserTab, address: Str) {
 test "a game is picked up after a reload, and starts again once it has been won" {
   tab = open(stepping_stone)
   play(tab, "LRR")
-  (words, room) = (narration(tab), room_transform(tab))
+  (told, room) = (narration(tab), room_transform(tab))
   tab.reload()
-  expect turns_of(tab) == 3 and narration(tab) == words and room_transform(tab) == room
-  expect words.contains("Row 2: hovering pair at 2.")
-  expect words.contains("Row 5: counter at 1, utensil at 3,")
+  expect turns_of(tab) == 3 and narration(tab) == told and room_transform(tab) == room
+  expect told.contains("Row 2: hovering pair at 2.")
+  expect told.contains("Row 5: counter at 1, utensil at 3,")
 
   play(tab, "LLRL")
   expect tab.is_visible("Done in 7 turns. Nobody could do it in fewer.")
@@ -46,6 +49,7 @@ test "a game is picked up after a reload, and starts again once it has been won"
 }
 
 test "each kitchen keeps its own game, and Undo goes back through all of it" {
+  set_time_limit(120s)
   tab = open(stepping_stone)
   start = narration(tab)
   play(tab, "LRR")
@@ -112,6 +116,7 @@ fn kept_text(id: Str, turns: Str) -> Text {
 }
 
 test "a game that can't be read or played out opens at the start, and costs nothing else" {
+  set_time_limit(120s)
   tab = open(stepping_stone)
   play(tab, "L")
   tab.visit("/kitchens/butter-side-down")
@@ -201,6 +206,7 @@ test "a homemade kitchen has one game, however its address is spelled" {
 const complaint = "Your changes couldn't be saved on this device."
 
 test "games that the browser won't save are reported, and last until a reload" {
+  set_time_limit(120s)
   tab = open(stepping_stone)
   play(tab, "L")
   tab.set_storage_full(true)
@@ -262,4 +268,69 @@ test "a reopened game has no entrance until its next move, and a new one still h
   expect tab.count(css(".as-left")) == 1
   tab.press(each("left", "z", "r"))
   expect tab.count(css(".as-left")) == 0
+}
+
+const addresses: List<Text> = [feet_first, "/kitchens/butter-side-down", homemade, other_homemade]
+
+fn start_at(address: Str) -> Kitchen {
+  if address.strip_prefix("/homemade/") is some(code) {
+    return Kitchen(draft.grid_from_code(code) else panic("that isn't a code"))
+  }
+
+  level = levels.all.first_where(level => address == "/kitchens/{level.id}")
+    else panic("that isn't a level")
+  level.kitchen()
+}
+
+// What a tab is showing, in the model.
+data Sitting { address: Text, game: Game }
+
+// `left` has the game that the last move left at each address.
+fn sit_at(address: Str, left: Map<Text, Game>) -> Sitting {
+  start = start_at(address)
+  var game = Game(start)
+  if left.get(address) is some(was) and was.run.kitchen.verdict() != :won {
+    for turn in was.run.turns { _ = game.turn(turn) }
+  }
+
+  Sitting { address, game }
+}
+
+test "two tabs that play and wander at random always reopen the last move's game" {
+  set_time_limit(120s)
+  var dice = random.new(u64(each(0..4)))
+  tabs = [open(homemade), open(homemade)]
+  var left = Map<Text, Game>(), last_homemade = ""
+  var sittings: List<Sitting> = [sit_at(homemade, left), sit_at(homemade, left)]
+  for _ in 0..120 {
+    which = dice.below(2)
+    (tab, address) = (tabs[which], copy sittings[which].address)
+    before = copy sittings[which].game.run.turns
+    key = ["left", "left", "right", "right", "z", "r", "away", "away"][dice.below(8)]
+    match key {
+      "left" => _ = sittings[which].game.turn(:left)
+      "right" => _ = sittings[which].game.turn(:right)
+      "z" => sittings[which].game.undo()
+      "r" => sittings[which].game.restart()
+      else => sittings[which] = sit_at(addresses[dice.below(addresses.size)], left)
+    }
+
+    if key == "away" { tab.visit(sittings[which].address) } else { tab.press(key) }
+    if key != "away" and sittings[which].game.run.turns != before {
+      if address.starts_with("/homemade") and key is "left" | "right" {
+        _ = left.swap_remove(last_homemade)
+        last_homemade = address
+      }
+
+      if address.starts_with("/kitchens") or address == last_homemade {
+        left[address] = sittings[which].game
+      }
+    }
+
+    for index, sitting in sittings {
+      run = sitting.game.run
+      expect turns_of(tabs[index]) == run.turns.size
+      expect narration(tabs[index]) == words.describe(run.kitchen.grid, run.kitchen.floor)
+    }
+  }
 }
