@@ -63,11 +63,14 @@ These hold for every kitchen, including any that someone builds. The claims are 
 - The scoreboard's counts are of the cats and slices that are there, and of those that are home. No turn changes a total, and both counts are full exactly when the kitchen is won.
 - A game's starting kitchen never changes, and its kitchen is always the one that its counted turns lead to from there.
 - Undo takes back exactly one turn, however long the game. Restart goes back to the starting kitchen, with no turns counted. Undo straight after a turn or a restart puts the whole game back as it was.
+- A game that's written out as text and read back in its kitchen has the same pieces, floor and turns, and the same earlier kitchens for Undo, unless it was won. Turns that win, or that go on past the end, give the starting kitchen, and turns that were kept for another kitchen aren't played.
+- Only a turn replaces another kitchen's kept game, and none of the 24 shares its place in storage with any other kitchen.
 - Recording a win never worsens that level's best score, changes another's, or costs a star.
 
 **The solver, hints and the workshop**
 
-- A route that the solver gives wins without buttering the floor on the way, and no route is shorter. When it says that there's none, there's none of any length. It always ends, and gives up only if play can lead to more than 4,000 positions, where swapping two cats, slices or utensils makes a new one.
+- A route that the solver gives wins without buttering the floor on the way, and no route is shorter. When it says that there's none, there's none of any length. It always ends, and gives up only if play can lead to more than 4,000 unfinished positions, any two of which differ in more than which piece is which.
+- Which cat, slice or utensil is which makes no difference to where a turn leaves things, or to whether the game is won or buttered.
 - A hint to turn counts the fewest turns that win, and its turn leaves one fewer. "Undo 3 turns" leads to the latest position that can still be won. If the solver gave up on that position, the hint is "Undo at least 3 turns", and every later one is lost. A hint that the kitchen can't be won at all is true.
 - When the workshop gives a par, or says that a kitchen can't be won, is over before it starts, or has too few baskets or plates, that's true. A kitchen that it calls playable isn't over yet, and it refuses none that's unfinished and can be won.
 - A link's code can always be read back, and gives a room of the same size with the same tile in every square. Painting a square changes no other, and no two pieces in a plan get the same number.
@@ -76,6 +79,10 @@ These hold for every kitchen, including any that someone builds. The claims are 
 
 - A fall's last beat is the kitchen that the turn leaves, and no beat loses a piece. A scene has a sprite for everything in its room, and for nothing else.
 
+**Sound**
+
+- No noise is sent to the speaker while Sound is off, and each one that's asked for is sent once while it's on. That claim is in sound.stet, and the compiler checks that no screen has another way to the speaker. A noise that began before the switch was pressed still fades out, within a second.
+
 The proofs stop at the values that the screens are given. They don't cover the wording, or that a screen calls the right rule and shows its answer. They also take it that memory doesn't run out.
 
 ## What's only tested
@@ -83,17 +90,21 @@ The proofs stop at the values that the screens are given. They don't cover the w
 - Exactly where in its lane each piece lands. Generated kitchens are compared with a separate, slow version of the game, in model.tests, which really turns the room and drops one piece at a time. So are all 16,777,216 lanes of eight squares, in a room that's the right way up.
 - Each level's par, which is written by hand and is behind "Nobody could do it in fewer". All 24 are compared with the solver, and with the slow version's own search, which has no limit on turns. No level has enough positions for the solver to give up, though a homemade kitchen can.
 - That every kitchen with too few baskets or plates is refused for it, how many stars a win earns, and that no level's id changes.
-- Everything on the page: the drawing, the animation, the controls, the wording, saving, the workshop's Undo, and getting a code into an address and out again. The tests check which noises a fall asks for, and that the browser accepts them, but nobody has listened to them, and no test can tell that the switch silences them.
+- Everything on the page: the drawing, the animation, the controls, the wording, saving, the workshop's Undo, and getting a code into an address and out again. That includes saving a game at every move, what happens between tabs, and holding a game that the browser refused.
+- Which noises a turn makes and when, that sound is started before the first frame, and that Undo and reopening are silent. Those tests listen at a stand-in for the speaker. Others check that Chromium accepts the real tones, but nobody has listened to them.
 
-Two things are checked at run time: that a draft from the browser's storage has a legal size and all its tiles, and that a square that's painted is in the room.
+No test can see a style's animation, or when the real speaker starts. It was checked by hand, in Chromium, that a reopened game has no entrance, and that the speaker starts within a key press.
+
+Three things are checked at run time: that a draft from the browser's storage has a legal size and all its tiles, that a kept game can be played out, and that a square that's painted is in the room.
 
 ## The code
 
 | In site/src | What's there |
 |-|-|
-| rules/ | The game, with no vars or views. step.stet moves one piece one step, and gravity.stet repeats that. The files that end in _proof.stet have only lemmas. |
+| rules/ | The game, with no vars or views. step.stet moves one piece one step, and gravity.stet repeats that. The files that end in _proof.stet are only for proofs. |
 | scene/ | Turns a move into a film, with a scene for each moment. A move is made at once, and its film only follows. |
 | art/ | The SVG drawings. |
 | screens/ | The pages and their controls. |
+| saved.stet, sound.stet | What the browser keeps, and the noises. |
 
 It uses Stet's look, icons, dialog, shortcuts and toasts, with extra/undo in the workshop and extra/gestures. A game keeps its own earlier kitchens, since extra/undo's steps are private and no claim could say what an undo brings back. Gestures has no turning, so turntable.stet works out the angle from its motions. Tooltips are left out, since the buttons that play the game all have words, and so are tabs, since the four meals fit on one page.

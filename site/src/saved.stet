@@ -1,5 +1,5 @@
-// What the browser remembers between visits. The slots are here and not in the screens, so that a
-// value that couldn't be saved still lasts until the page is closed.
+// What the browser remembers between visits. It's held here and not in the screens, so that a value
+// that couldn't be saved still lasts until the page is closed.
 import storage
 import extra/undo
 import ./rules/draft { Draft }
