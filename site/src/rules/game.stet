@@ -72,7 +72,6 @@ pub fn Game.resume(start: Kitchen, turns: [Turn]) -> Game {
 
   var game = Game(start)
   for made, turn in turns {
-    invariant identical(game.run.start, start) and game.abandoned.is_empty()
     invariant game.run.turns == turns[..made]
 
     proof is_unfinished_on_the_way(start, turns, made)

@@ -68,6 +68,7 @@ pub proof fn positions_play_alike(one: Kitchen, other: Kitchen, turn: Turn) {
   require one.position() == other.position()
   claim one.turned(turn).position() == other.turned(turn).position()
 
+  // The grids are alike, so they fall alike, and so they end in the same position.
   positions_ignore_only_numbers(one, other)
   falls_are_alike(one.grid, other.grid, most_energy + 1, floor_after(one.floor, turn))
   positions_ignore_only_numbers(one.turned(turn), other.turned(turn))
