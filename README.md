@@ -2,7 +2,7 @@
 
 A puzzle in a web page. Cats always land on their feet, and toast always lands butter side down, so a cat wearing toast can't land at all. Turn the kitchen until every cat is in a basket and every slice is on a plate, without buttering the floor.
 
-Turn it with the buttons, with ← and →, or by dragging it round. Z undoes, R restarts, and H gives a hint. There are 24 kitchens, and a workshop where you can build your own, see whether it can be won, and copy a link to it.
+Turn it with the buttons, with ← and →, or by dragging it round. Z undoes, Y redoes, R restarts, and H gives a hint. A trail shows your turns, and crosses out those from which the game can't be won. There are 24 kitchens, and a workshop where you can build your own, see whether it can be won, and copy a link to it.
 
     stet run --watch    # serves it at http://127.0.0.1:8080
     stet prove          # proves the claims
@@ -21,29 +21,46 @@ SPEC.md gives these:
 
 Where it's silent, the game decides:
 
-- The floor is whichever outer wall is at the bottom. Toast that lies on it ends the game, until that turn is undone. Toast may lie on anything else, counters included.
+- The floor is whichever outer wall is at the bottom, and only that one is checkered while the room is at rest. Toast that lies on it ends the game, until that turn is undone. Toast may lie on anything else, counters included.
 - Toast needs no run-up. If a turn leaves it right on top of a cat it sticks, and if it leaves it against the new floor, that's buttered.
 - A utensil does need one: it has to drop at least a square. One that's already touching a pair only rests on it.
 - When a pair is struck, the utensil bounces back a square, the cat leaps into the gap, and the toast keeps the pair's square. Then all three fall, toast first.
 - A basket takes any one cat for good, and a plate any one slice. Everything else rests on top of them, so toast can't stick to a cat that's in its basket.
-- Par is the fewest turns that win. Par earns three stars, up to four turns more earns two, and any other win earns one. Hints and undos cost nothing, Undo has no limit and can take back a restart, and every kitchen is open from the start.
+- Par is the fewest turns that win. Par earns three stars, up to four turns more earns two, and any other win earns one. Hints, warnings and moving along the trail cost nothing, Undo has no limit and can take back a restart, and every kitchen is open from the start.
 - The solver takes two positions as the same when they differ only in which cat, slice or utensil is which, and tries up to 4,000. In play, each piece keeps its own look.
-- The browser keeps your best scores, your games in progress, the sound switch and your workshop's kitchen. It doesn't keep scores for homemade kitchens. If it refuses to save, the page says so, and keeps them until it's closed or reloaded.
+- The browser keeps your best scores, your games in progress, the switches for sound and warnings, and your workshop's kitchen. It doesn't keep scores for homemade kitchens. If it refuses to save, the page says so, and keeps them until it's closed or reloaded.
 - Every tab's workshop has the same kitchen. Undo there goes back up to 1,000 changes, and outlasts a visit to another screen, but not a reload or a change from another tab.
 - A drag turns the kitchen only when it's let go. One that's interrupted swings back.
 
+The trail:
+
+- It has mark 0 for the start, and a mark for each turn. Turns is the present mark's number. At any mark the kitchen is exactly what the turns up to there give, and moving along the trail never changes its turns.
+- Choosing a mark goes straight there, silently. Going back, by Undo too, leaves the later marks in place. Redo goes forward one, with that turn's fall and noises.
+- Making the turn that's next on the trail keeps the rest, and the other turn drops it.
+- Reaching a won or buttered mark shows that ending, and a win is scored, however it's reached.
+- Restart begins an empty trail, and does nothing at mark 0. Undo at mark 0 takes back the last restart, which brings back the old trail whole, at the same mark, in place of the new one.
+- The trail is one stop for Tab. There ↑, ↓, Page Up, Page Down, Home and End pick a mark, and Enter or Space goes to it. ← and → turn the kitchen, as they do everywhere.
+- A hint goes at a turn, a Redo or a restart. It stays, and is worked out afresh, at an undo or another mark.
+
+Dead ends:
+
+- A mark, behind or ahead, is crossed out if it's buttered, or if the solver is sure that the game can't be won from it. Where the solver gives up, nothing is crossed out or said. So a mark that can still be won is never crossed out, and no dead end in the 24 kitchens is missed.
+- At a crossed-out mark, once its fall has been seen, the page says "It can't be won from here.", and offers to go back to the latest mark that isn't crossed out. A hint there begins with the same words, so they're shown once. The cross itself doesn't wait for the fall.
+- A buttered game shows its own panel instead, which offers to go back only if that's more than one turn.
+- There are no warnings, crosses or Go back in a kitchen that's known to be unwinnable from its start, or with "Warn me of dead ends" off. It's on at first.
+
 A game in progress:
 
-- One is kept for each of the 24 kitchens, and one for the homemade kitchen in which a turn was last made. An undo or a restart in another homemade kitchen doesn't take its place.
-- A kitchen reopens as it was left, silently and with no animation, and Undo goes back through all its turns. A turn counts once it's made, even if its animation was cut short. Hints aren't kept, and nor is what a restart threw away.
-- A buttered game reopens buttered. One that was won or restarted reopens at its start, and so does one that can't be read or played out, which costs no score.
-- Another tab's moves never change a game that's on screen. For each kitchen, the last turn, undo or restart in any tab decides what's kept. Opening a kitchen isn't a move, and nor is a key that does nothing, such as R before the first turn.
+- One is kept for each of the 24 kitchens, and one for the homemade kitchen in which a turn was last made. An undo, a Redo, a restart or going to a mark in another homemade kitchen doesn't take its place.
+- A kitchen reopens as it was left, silently and with no animation, with its whole trail and at the same mark. A turn counts once it's made, even if its animation was cut short. Hints aren't kept, and nor is what a restart threw away.
+- A buttered game reopens buttered. One that was left at a win, or restarted, reopens with an empty trail, and so does one that can't be read or played out, which costs no score.
+- Another tab's moves never change a game that's on screen. For each kitchen, the last move in any tab decides what's kept: a turn, an undo, a Redo, a restart or going to another mark. Opening a kitchen isn't a move, and nor is choosing the present mark, or a key that does nothing, such as R at mark 0.
 
 Sound:
 
-- With Sound off, no noise is started. Undo is always silent.
+- With Sound off, no noise is started. Undo and going to a mark are always silent.
 - Someone who asks for less motion hears all of a turn's noises as it's made, each kind once.
-- Sound is started within the key press, click or release that makes a turn, since a browser may refuse it later.
+- Sound is started within the key press, click or release that makes or redoes a turn, since a browser may refuse it later.
 
 ## What's proved
 
