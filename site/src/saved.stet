@@ -3,7 +3,7 @@
 import storage
 import extra/undo
 import ./rules/draft { Draft }
-import ./rules/game { Game, Move, Run }
+import ./rules/game { Game, Move, Trail }
 import ./rules/kept { Kept, Place }
 import ./rules/kitchen { Kitchen }
 import ./rules/progress { Progress }
@@ -39,9 +39,9 @@ pub helper kept_game(place: Place) {
 
   pub fn reopen(start: Kitchen) -> Game { latest().reopen(place, start) }
 
-  pub fn keep(move: Move, run: Run) {
+  pub fn keep(move: Move, trail: Trail) {
     @slot.read_again()
-    kept = latest().after(move, place, run) else return
+    kept = latest().after(move, place, trail) else return
     @slot.set(kept)
     if @slot.has_failed {
       @unsaved_games[@key] = Unsaved { kept, stored: Storage.get(:local, @key) }

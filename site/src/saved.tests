@@ -111,8 +111,17 @@ test "a key that does nothing doesn't replace what another tab has kept" {
   expect turns_of(first) == 2
 }
 
-fn kept_text(id: Str, turns: Str) -> Text {
-  "\{\"place\":\{\"level\":\"{id}\"},\"turns\":[{turns}]}"
+fn kept_text(id: Str, turns: Str, ahead: Str = "") -> Text {
+  "\{\"place\":\{\"level\":\"{id}\"},\"turns\":[{turns}],\"ahead\":[{ahead}]}"
+}
+
+test "a game that was kept before there were trails still opens" {
+  tab = open(feet_first)
+  tab.store(:local, "game/feet-first", `{"place":{"level":"feet-first"},"turns":["right","left"]}`)
+  tab.reload()
+  expect turns_of(tab) == 2
+  play(tab, "R")
+  expect tab.is_visible("Done in 3 turns. Nobody could do it in fewer.")
 }
 
 test "a game that can't be read or played out opens at the start, and costs nothing else" {
@@ -129,6 +138,7 @@ test "a game that can't be read or played out opens at the start, and costs noth
     "crumbs",
     kept_text("butter-side-down", `"right","up"`),
     kept_text("butter-side-down", `"left","right"`),
+    kept_text("butter-side-down", `"right"`, ahead: `"right","left"`),
     kept_text("feet-first", `"right"`),
   )
 
@@ -289,8 +299,9 @@ data Sitting { address: Text, game: Game }
 fn sit_at(address: Str, left: Map<Text, Game>) -> Sitting {
   start = start_at(address)
   var game = Game(start)
-  if left.get(address) is some(was) and was.run.kitchen.verdict() != :won {
-    for turn in was.run.turns { _ = game.turn(turn) }
+  if left.get(address) is some(was) and was.trail.kitchen().verdict() != :won {
+    for turn in was.trail.turns { _ = game.turn(turn) }
+    _ = game.go_to(was.trail.mark)
   }
 
   Sitting { address, game }
@@ -305,7 +316,7 @@ test "two tabs that play and wander at random always reopen the last move's game
   for _ in 0..120 {
     which = dice.below(2)
     (tab, address) = (tabs[which], copy sittings[which].address)
-    before = copy sittings[which].game.run.turns
+    before = copy sittings[which].game.trail
     key = ["left", "left", "right", "right", "z", "r", "away", "away"][dice.below(8)]
     match key {
       "left" => _ = sittings[which].game.turn(:left)
@@ -316,7 +327,7 @@ test "two tabs that play and wander at random always reopen the last move's game
     }
 
     if key == "away" { tab.visit(sittings[which].address) } else { tab.press(key) }
-    if key != "away" and sittings[which].game.run.turns != before {
+    if key != "away" and sittings[which].game.trail != before {
       if address.starts_with("/homemade") and key is "left" | "right" {
         _ = left.swap_remove(last_homemade)
         last_homemade = address
@@ -328,9 +339,9 @@ test "two tabs that play and wander at random always reopen the last move's game
     }
 
     for index, sitting in sittings {
-      run = sitting.game.run
-      expect turns_of(tabs[index]) == run.turns.size
-      expect narration(tabs[index]) == words.describe(run.kitchen.grid, run.kitchen.floor)
+      trail = sitting.game.trail
+      expect turns_of(tabs[index]) == trail.mark
+      expect narration(tabs[index]) == words.describe(trail.kitchen().grid, trail.kitchen().floor)
     }
   }
 }

@@ -6,141 +6,193 @@ import ./spot { Turn }
 // What a player can do to a game.
 pub type Move = turn | undo | restart
 
-// The turns since the last restart. `earlier` has the kitchen as it was before each of them.
-pub type Run {
+// The turns since the last restart, including any that have been undone. Mark 0 is the start, and
+// each turn leads to the next mark. `kitchens` has one for every mark, and `mark` is the present
+// one.
+pub type Trail {
   pub readonly start: Kitchen,
-  pub readonly kitchen: Kitchen,
   pub readonly turns: List<Turn>,
-  pub readonly earlier: List<Kitchen>,
+  pub readonly kitchens: List<Kitchen>,
+  pub readonly mark: Int,
 }
-  claim identical(@kitchen, @start.after(@turns))
+  claim 0 <= @mark <= @turns.size
   claim @start.allows(@turns)
-  claim @earlier.size == @turns.size
-  claim every made, kitchen in @earlier { identical(kitchen, @start.after(@turns[..made])) }
-  claim every kitchen in @earlier { kitchen.verdict() == :playing }
-  claim has_same_pieces(@start.grid, @kitchen.grid)
-  claim keeps_fixtures(@start.grid, @kitchen.grid)
+  claim @kitchens.size == @turns.size + 1
+  claim every made, kitchen in @kitchens { identical(kitchen, @start.after(@turns[..made])) }
+  claim every made in 0..@turns.size { @kitchens[made].verdict() == :playing }
 
 // The kitchen once this many of the turns had been made.
-pub spec fn Run.at(self, made: Int) -> Kitchen {
+pub spec fn Trail.at(self, made: Int) -> Kitchen {
   require 0 <= made <= @turns.size
 
   @start.after(@turns[..made])
 }
 
-fn Run.new(take start: Kitchen) -> Run { Run { start, kitchen: start, turns: [], earlier: [] } }
-
-fn Run.advance(edit self, turn: Turn) {
-  proved require @kitchen.verdict() == :playing
-
-  next = @kitchen.turned(turn)
-  @earlier.push(replace(edit @kitchen, next))
-  @turns.push(turn)
+fn Trail.new(take start: Kitchen) -> Trail {
+  Trail { start, turns: [], kitchens: [start], mark: 0 }
 }
 
-fn Run.take_back(edit self) {
-  @kitchen = @earlier.pop() else return
-  _ = @turns.pop()
-  proof nothing_is_lost(@start, @turns)
-}
-
-// `abandoned` has the run that each restart cut short, with the latest last.
-pub type Game { pub readonly run: Run, abandoned: List<Run> }
-  claim every run in @abandoned {
-    identical(run.start, @run.start) and not run.turns.is_empty()
-  }
-  // Nothing that's done to a game changes the kitchen that it starts from.
-  claim every method { identical(@run.start, old @run.start) }
-
-pub fn Game.new(start: Kitchen) -> Game {
-  claim identical(result.run.start, start) and identical(result.run.kitchen, start)
-  claim result.run.turns == [] and not result.can_undo()
-
-  Game { run: Run(start), abandoned: [] }
-}
-
-// Picks a game up from its turns. One that they win, or that they can't all be made in, is back at
-// its start.
-pub fn Game.resume(start: Kitchen, turns: [Turn]) -> Game {
-  claim identical(result.run.start, start) and result.abandoned.is_empty()
-  claim result.run.kitchen.verdict() != :won or start.verdict() == :won
-  claim if start.allows(turns) and not start.is_won_by(turns) {
-    result.run.turns == turns
-  } else {
-    result.run.turns == []
+// Makes all the turns. Returns none if the game would be over before the last.
+pub fn Trail.of(start: Kitchen, turns: [Turn]) -> Trail? {
+  claim (result is none) == not start.allows(turns)
+  claim if result is some(trail) {
+    identical(trail.start, start) and trail.turns == turns and trail.mark == turns.size
   }
 
-  var game = Game(start)
+  var trail = Trail(start)
   for made, turn in turns {
-    invariant game.run.turns == turns[..made]
+    invariant identical(trail.start, start) and trail.turns == turns[..made] and trail.mark == made
 
     proof is_unfinished_on_the_way(start, turns, made)
-    if not game.turn(turn) { return Game(start) }
+    if trail.kitchen().verdict() != :playing { return none }
+    trail.advance(turn)
   }
 
-  if game.run.kitchen.verdict() == :won { Game(start) } else { game }
+  trail
+}
+
+// The turns that lead to the present mark, and those that go on from it.
+pub fn Trail.made(self) -> [Turn] { @turns[..@mark] }
+pub fn Trail.ahead(self) -> [Turn] { @turns[@mark..] }
+
+pub fn Trail.next_turn(self) -> Turn? { @turns.get(@mark) }
+
+pub fn Trail.kitchen(self) -> read Kitchen {
+  claim identical(result, @start.after(@turns[..@mark]))
+  claim has_same_pieces(@start.grid, result.grid)
+  claim keeps_fixtures(@start.grid, result.grid)
+
+  proof nothing_is_lost(@start, @turns[..@mark])
+  @kitchens[@mark]
+}
+
+fn Trail.advance(edit self, turn: Turn) {
+  proved require @kitchen().verdict() == :playing
+
+  if @next_turn() != turn {
+    next = @kitchen().turned(turn)
+    @turns.truncate(@mark)
+    @kitchens.truncate(@mark + 1)
+    @turns.push(turn)
+    @kitchens.push(next)
+  }
+
+  @mark += 1
+}
+
+// `abandoned` has the trail that each restart cut short, with the latest last.
+pub type Game { pub readonly trail: Trail, abandoned: List<Trail> }
+  claim every trail in @abandoned { identical(trail.start, @trail.start) and trail.mark > 0 }
+  // Nothing that's done to a game changes the kitchen that it starts from.
+  claim every method { identical(@trail.start, old @trail.start) }
+
+pub fn Game.new(start: Kitchen) -> Game {
+  claim identical(result.trail.start, start) and identical(result.trail.kitchen(), start)
+  claim result.trail.turns == [] and not result.can_undo()
+
+  Game { trail: Trail(start), abandoned: [] }
+}
+
+// Picks a game up from the turns behind its mark and ahead of it. One that was left at a win, or
+// whose turns can't all be made, has an empty trail.
+pub fn Game.resume(start: Kitchen, made: [Turn], ahead: [Turn]) -> Game {
+  claim identical(result.trail.start, start) and result.abandoned.is_empty()
+  claim result.trail.kitchen().verdict() != :won or start.verdict() == :won
+  claim if start.allows(made + ahead) and not start.is_won_by(made) {
+    result.trail.turns == made + ahead and result.trail.mark == made.size
+  } else {
+    result.trail.turns == []
+  }
+
+  var trail = Trail.of(start, made + ahead) else return Game(start)
+  trail.mark = made.size
+  if trail.kitchen().verdict() == :won { Game(start) } else { Game { trail, abandoned: [] } }
 }
 
 // Returns false if the game is over.
 pub fn Game.turn(edit self, turn: Turn) -> Bool {
-  claim result == (old @run.kitchen.verdict() == :playing)
-  claim if result { @run.turns == old @run.turns + [turn] } else { identical(@run, old @run) }
+  spec was = old @trail
+  claim result == (was.kitchen().verdict() == :playing)
+  claim if result { @trail.made() == was.made() + [turn] } else { identical(@trail, was) }
   claim identical(@abandoned, old @abandoned)
 
-  if @run.kitchen.verdict() != :playing { return false }
-  @run.advance(turn)
+  // The turn that's next on the trail keeps the rest of it, and the other drops the rest.
+  claim if was.mark < was.turns.size and was.turns[was.mark] == turn {
+    result and @trail.turns == was.turns
+  } else if result {
+    @trail.turns == was.made() + [turn]
+  }
+
+  if @trail.kitchen().verdict() != :playing { return false }
+  @trail.advance(turn)
+  true
+}
+
+// Returns false if the game is there already, or there's no such mark.
+pub fn Game.go_to(edit self, mark: Int) -> Bool {
+  claim result == (0 <= mark <= old @trail.turns.size and mark != old @trail.mark)
+  claim if result { @trail.mark == mark } else { identical(self, old self) }
+  claim @trail.turns == old @trail.turns and identical(@abandoned, old @abandoned)
+
+  if not (0 <= mark <= @trail.turns.size) or mark == @trail.mark { return false }
+  @trail.mark = mark
   true
 }
 
 pub fn Game.can_undo(self) -> Bool {
-  claim result == (@run.turns.size + @abandoned.size > 0)
+  claim result == (@trail.mark + @abandoned.size > 0)
 
-  not @run.turns.is_empty() or not @abandoned.is_empty()
+  @trail.mark > 0 or not @abandoned.is_empty()
 }
 
-// Takes back the last turn, or if there's been none since a restart, takes back the restart.
+// Goes back a mark, or from mark 0 takes back the last restart.
 pub fn Game.undo(edit self) {
-  spec turns = old @run.turns
-  claim if not turns.is_empty() {
-    @run.turns == turns[..turns.size - 1] and identical(@abandoned, old @abandoned)
+  spec was = old @trail
+  claim if was.mark > 0 {
+    @trail.mark == was.mark - 1
+      and @trail.turns == was.turns
+      and identical(@abandoned, old @abandoned)
   }
 
-  claim if turns.is_empty() {
+  claim if was.mark == 0 {
     if (old @abandoned).is_empty() {
       identical(self, old self)
     } else {
-      identical(@abandoned + [@run], old @abandoned)
+      identical(@abandoned + [@trail], old @abandoned)
     }
   }
 
-  if not @run.turns.is_empty() {
-    @run.take_back()
-  } else if @abandoned.pop() is some(run) {
-    @run = run
-  }
+  if @trail.mark > 0 { @trail.mark -= 1 } else if @abandoned.pop() is some(trail) { @trail = trail }
 }
 
 // A restart can be undone, so a slip of the finger costs nothing.
 pub fn Game.restart(edit self) {
-  claim @run.turns == [] and identical(@run.kitchen, old @run.start)
-  claim if (old @run.turns).is_empty() {
+  claim @trail.mark == 0 and identical(@trail.kitchen(), old @trail.start)
+  claim if old @trail.mark == 0 {
     identical(self, old self)
   } else {
-    identical(@abandoned, old @abandoned + [old @run])
+    @trail.turns == [] and identical(@abandoned, old @abandoned + [old @trail])
   }
 
-  if @run.turns.is_empty() { return }
-  fresh = Run(@run.start)
-  @abandoned.push(replace(edit @run, fresh))
+  if @trail.mark == 0 { return }
+  fresh = Trail(@trail.start)
+  @abandoned.push(replace(edit @trail, fresh))
 }
 
-// These two are never called. Their claims say that Undo puts the whole game back as it was.
+// These two are never called. Their claims say what Undo puts back. After a turn, that's all but
+// the marks ahead, where the turn now comes next. After a restart, it's the whole game.
 pub fn undoes_a_turn(game: Game, turn: Turn) -> ProofOnly<Bool> {
   claim result
 
   var later = copy game
-  if later.turn(turn) { later.undo() }
-  proof_only(identical(later, game))
+  if not later.turn(turn) { return proof_only(identical(later, game)) }
+  later.undo()
+  proof_only(
+    later.trail.made() == game.trail.made()
+      and identical(later.trail.kitchen(), game.trail.kitchen())
+      and identical(later.abandoned, game.abandoned)
+      and later.trail.next_turn() == turn
+  )
 }
 
 pub fn undoes_a_restart(game: Game) -> ProofOnly<Bool> {
@@ -148,15 +200,15 @@ pub fn undoes_a_restart(game: Game) -> ProofOnly<Bool> {
 
   var later = copy game
   later.restart()
-  if not game.run.turns.is_empty() { later.undo() }
+  if game.trail.mark > 0 { later.undo() }
   proof_only(identical(later, game))
 }
 
-// Nor is this. It says that a game's turns are all that has to be kept: unless it was won, the same
-// pieces come back, with every earlier kitchen for Undo.
+// Nor is this. It says that a game's turns are all that has to be kept: unless it was left at a
+// win, the same trail comes back, at the same mark and with the same kitchen at every mark.
 pub fn resumes_exactly(game: Game) -> ProofOnly<Bool> {
-  claim if game.run.kitchen.verdict() != :won { result }
+  claim if game.trail.kitchen().verdict() != :won { result }
 
-  resumed = Game.resume(game.run.start, game.run.turns)
-  proof_only(identical(resumed.run, game.run))
+  resumed = Game.resume(game.trail.start, game.trail.made(), game.trail.ahead())
+  proof_only(identical(resumed.trail, game.trail))
 }

@@ -1,5 +1,5 @@
 // Advice for someone who's stuck.
-import ./game { Run }
+import ./game { Trail }
 import ./kitchen { Kitchen, Route }
 import ./solver { is_tangled }
 import ./spot { Turn }
@@ -16,60 +16,60 @@ pub type Hint =
   | unsure
 
 // Returns none if the game has been won.
-pub fn hint_for(run: Run) -> Hint? {
-  claim (result is none) == (run.kitchen.verdict() == :won)
-  claim if result is some(hint) { hint.is_true_of(run) }
+pub fn hint_for(trail: Trail) -> Hint? {
+  claim (result is none) == (trail.kitchen().verdict() == :won)
+  claim if result is some(hint) { hint.is_true_of(trail) }
 
-  match solver.solve(run.kitchen) {
+  match solver.solve(trail.kitchen()) {
     :route(turns) => {
-      proof first_turn_gets_nearer(run.kitchen, turns)
+      proof first_turn_gets_nearer(trail.kitchen(), turns)
       Hint.turn(try turns.first(), turns.size)
     }
     :too_tangled => Hint.unsure
-    :impossible => way_back(run)
+    :impossible => way_back(trail)
   }
 }
 
-spec fn Hint.is_true_of(self, run: Run) -> Bool {
-  made = run.turns.size
+spec fn Hint.is_true_of(self, trail: Trail) -> Bool {
+  made = trail.mark
   match self {
-    :turn(turn, to_go) => run.kitchen.verdict() == :playing
-      and run.kitchen.has_par(to_go)
-      and run.kitchen.turned(turn).has_par(to_go - 1)
+    :turn(turn, to_go) => trail.kitchen().verdict() == :playing
+      and trail.kitchen().has_par(to_go)
+      and trail.kitchen().turned(turn).has_par(to_go - 1)
     :undo(turns) => 1 <= turns <= made
-      and is_lost_from(run, made - turns + 1)
-      and run.at(made - turns).can_be_won()
+      and is_lost_from(trail, made - turns + 1)
+      and trail.at(made - turns).can_be_won()
     :undo_at_least(turns) => 1 <= turns <= made
-      and is_lost_from(run, made - turns + 1)
-      and is_tangled(run.at(made - turns))
-    :hopeless => is_lost_from(run, 0)
-    :unsure => is_tangled(run.kitchen)
+      and is_lost_from(trail, made - turns + 1)
+      and is_tangled(trail.at(made - turns))
+    :hopeless => is_lost_from(trail, 0)
+    :unsure => is_tangled(trail.kitchen())
   }
 }
 
 // The kitchen couldn't be won once this many turns had been made, or at any time since.
-spec fn is_lost_from(run: Run, made: Int) -> Bool {
-  0 <= made and every later in made..=run.turns.size { not run.at(later).can_be_won() }
+spec fn is_lost_from(trail: Trail, made: Int) -> Bool {
+  0 <= made and every later in made..=trail.mark { not trail.at(later).can_be_won() }
 }
 
 // Once a kitchen can't be won it stays that way, so the fatal turn can be found by halving.
-fn way_back(run: Run) -> Hint {
-  proved require not run.kitchen.can_be_won()
-  claim result.is_true_of(run)
+fn way_back(trail: Trail) -> Hint {
+  proved require not trail.kitchen().can_be_won()
+  claim result.is_true_of(trail)
 
-  var first_untried = 0, first_lost = run.turns.size, is_sure = false
+  var first_untried = 0, first_lost = trail.mark, is_sure = false
   while first_untried < first_lost {
-    invariant 0 <= first_untried <= first_lost <= run.turns.size
+    invariant 0 <= first_untried <= first_lost <= trail.mark
     invariant if first_untried > 0 {
       if is_sure {
-        run.at(first_untried - 1).can_be_won()
+        trail.at(first_untried - 1).can_be_won()
       } else {
-        is_tangled(run.at(first_untried - 1))
+        is_tangled(trail.at(first_untried - 1))
       }
     }
 
     middle = (first_untried + first_lost) / 2
-    answer = solver.solve(run.earlier[middle])
+    answer = solver.solve(trail.kitchens[middle])
     if answer == :impossible {
       first_lost = middle
     } else {
@@ -78,8 +78,8 @@ fn way_back(run: Run) -> Hint {
     }
   }
 
-  prove is_lost_from(run, first_lost) by { lost_is_for_good(run, first_lost, run.turns.size) }
-  turns = run.turns.size + 1 - first_lost
+  prove is_lost_from(trail, first_lost) by { lost_is_for_good(trail, first_lost, trail.mark) }
+  turns = trail.mark + 1 - first_lost
   if first_lost == 0 { :hopeless } else if is_sure { :undo(turns) } else { :undo_at_least(turns) }
 }
 

@@ -26,16 +26,16 @@ proof fn first_turn_gets_nearer(kitchen: Kitchen, turns: [Turn]) {
   }
 }
 
-proof fn lost_is_for_good(run: Run, from: Int, to: Int) {
-  require 0 <= from <= to <= run.turns.size and not run.at(from).can_be_won()
-  claim every later in from..=to { not run.at(later).can_be_won() }
+proof fn lost_is_for_good(trail: Trail, from: Int, to: Int) {
+  require 0 <= from <= to <= trail.turns.size and not trail.at(from).can_be_won()
+  claim every later in from..=to { not trail.at(later).can_be_won() }
 
   if from < to {
-    lost_is_for_good(run, from, to - 1)
-    prove identical(run.at(to), run.at(to - 1).turned(run.turns[to - 1]))
-    prove identical(run.earlier[to - 1], run.at(to - 1))
-    prove every rest: Route { not run.at(to).is_won_by(rest.turns) } by {
-      first_then_rest(run.at(to - 1), run.turns[to - 1], rest.turns)
+    lost_is_for_good(trail, from, to - 1)
+    prove identical(trail.at(to), trail.at(to - 1).turned(trail.turns[to - 1]))
+    prove identical(trail.kitchens[to - 1], trail.at(to - 1))
+    prove every rest: Route { not trail.at(to).is_won_by(rest.turns) } by {
+      first_then_rest(trail.at(to - 1), trail.turns[to - 1], rest.turns)
     }
   }
 }

@@ -1,6 +1,6 @@
 // A game in progress, as it's kept between visits.
 import json { Json }
-import ./game { Game, Move, Run }
+import ./game { Game, Move, Trail }
 import ./kitchen { Kitchen }
 import ./spot { Turn }
 
@@ -21,36 +21,40 @@ pub proof fn no_level_shares_its_key(id: Text, other: Place) {
   claim other == :level(id) or other.storage_key() != Place.level(id).storage_key()
 }
 
-pub type Kept { place: Place, turns: List<Turn> }
+// `turns` lead to the present mark. A game that was kept before there were trails has none ahead.
+pub type Kept { place: Place, turns: List<Turn>, ahead: List<Turn> = [] }
 pub Kept is Json
 
-pub fn Kept.new(take place: Place) -> Kept { Kept { place, turns: [] } }
+pub fn Kept.new(take place: Place) -> Kept { Kept { place, turns: [], ahead: [] } }
 
-// What's kept once a move has left this run, or none if that's to stay as it is. Only a turn takes
+// What's kept once a move has left this trail, or none if that's to stay as it is. Only a turn takes
 // the place of another kitchen's game.
-pub fn Kept.after(self, move: Move, place: Place, run: Run) -> Kept? {
+pub fn Kept.after(self, move: Move, place: Place, trail: Trail) -> Kept? {
   claim (result is none) == (place != @place and move != :turn)
-  claim if result is some(kept) { kept.place == place and kept.turns == run.turns }
+  claim if result is some(kept) { 
+    kept.place == place and kept.turns + kept.ahead == trail.turns and kept.turns.size == trail.mark
+  }
 
-  if move == :turn or place == @place { Kept { place, turns: run.turns } } else { none }
+  if move != :turn and place != @place { return none }
+  Kept { place, turns: trail.made(), ahead: trail.ahead() }
 }
 
 pub fn Kept.reopen(self, place: Place, start: Kitchen) -> Game {
-  claim identical(result.run.start, start)
+  claim identical(result.trail.start, start)
 
   // One kitchen's turns are never played in another.
-  claim if place != @place { result.run.turns == [] }
+  claim if place != @place { result.trail.turns == [] }
 
-  if place == @place { Game.resume(start, @turns) } else { Game(start) }
+  if place == @place { Game.resume(start, @turns, @ahead) } else { Game(start) }
 }
 
 // This is never called. Its claim says that a game that's kept as text and read again is the same
-// game, unless it was won.
+// game, unless it was left at a win.
 pub fn comes_back(was: Kept, move: Move, place: Place, game: Game) -> ProofOnly<Bool> {
-  claim if game.run.kitchen.verdict() != :won { result }
+  claim if game.trail.kitchen().verdict() != :won { result }
 
-  kept = was.after(move, place, game.run) else return proof_only(true)
+  kept = was.after(move, place, game.trail) else return proof_only(true)
   read = json.try_decode<Kept>(json.encode(kept)) else return proof_only(false)
-  reopened = read.reopen(place, game.run.start)
-  proof_only(identical(reopened.run, game.run))
+  reopened = read.reopen(place, game.trail.start)
+  proof_only(identical(reopened.trail, game.trail))
 }

@@ -30,7 +30,7 @@ pub view Buttons(game: Game, is_over: Bool, hint: Hint?, on.command: Command) {
     >
       <Icon name={icons.undo_2}/>"Undo"
     </button>
-    <button disabled={game.run.turns.is_empty()} on.click={on.command(:restart)}>
+    <button disabled={game.trail.mark == 0} on.click={on.command(:restart)}>
       <Icon name={icons.skip_back}/>"Restart"
     </button>
     <button disabled={is_over} on.click={on.command(:hint)}>

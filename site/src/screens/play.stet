@@ -35,15 +35,15 @@ pub view Play(
   var wants_hint = false
   var listener = shortcuts.Listener()
 
-  live hint = if @wants_hint { hint_for(@game.run) } else { none }
+  live hint = if @wants_hint { hint_for(@game.trail) } else { none }
   live reel = projector(on.cue: sound.play(value))
-  live shown = @reel.scene else scene.still(@game.run.kitchen)
-  live narration = words.describe(@game.run.kitchen.grid, @game.run.kitchen.floor)
+  live shown = @reel.scene else scene.still(@game.trail.kitchen())
+  live narration = words.describe(@game.trail.kitchen().grid, @game.trail.kitchen().floor)
 
-  live is_as_left = @last_move is none and not @game.run.turns.is_empty()
+  live is_as_left = @last_move is none and @game.trail.mark > 0
 
   // The ending isn't given away before it has been seen.
-  live verdict = if @reel.is_running { Verdict.playing } else { @game.run.kitchen.verdict() }
+  live verdict = if @reel.is_running { Verdict.playing } else { @game.trail.kitchen().verdict() }
 
   task sound_the_ending {
     restart on @verdict
@@ -59,17 +59,17 @@ pub view Play(
 
   fn record(move: Move) {
     @last_move = move
-    @kept.keep(move, @game.run)
+    @kept.keep(move, @game.trail)
   }
 
   fn make_turn(turn: Turn, twist: F64 = 0.0) {
-    before = copy @game.run.kitchen
+    before = copy @game.trail.kitchen()
     if not @game.turn(turn) { return }
     record(:turn)
     @wants_hint = false
     sound.wake()
     @reel.show(film.of_turn(before, turn, twist: twist))
-    if @game.run.kitchen.verdict() == :won { on.win(@game.run.turns.size) }
+    if @game.trail.kitchen().verdict() == :won { on.win(@game.trail.mark) }
   }
 
   fn release(grip: Release) {
@@ -79,19 +79,19 @@ pub view Play(
       make_turn(turn, twist: twist)
     } else if not @reel.is_running {
       sound.wake()
-      @reel.show(film.of_recoil(@game.run.kitchen, twist))
+      @reel.show(film.of_recoil(@game.trail.kitchen(), twist))
     }
   }
 
   fn undo() {
     if not @game.can_undo() { return }
-    last_turn = @game.run.turns.last()
+    last_turn = @game.trail.made().last()
     @game.undo()
     record(:undo)
 
     // With no turn to take back, it was a restart that was undone.
     if last_turn is some(turn) {
-      @reel.show(film.of_undo(@game.run.kitchen, turn))
+      @reel.show(film.of_undo(@game.trail.kitchen(), turn))
     } else {
       @reel.cut()
     }
@@ -99,7 +99,7 @@ pub view Play(
 
   fn restart() {
     // With nothing to restart it isn't a move, and mustn't wipe out what another tab has kept.
-    if not @game.run.turns.is_empty() {
+    if @game.trail.mark > 0 {
       @game.restart()
       record(:restart)
     }
@@ -129,13 +129,13 @@ pub view Play(
       <div class="stage" class.as-left={@is_as_left}>
         <Turntable scene={@shown} is_locked={@verdict != :playing} on.release={release(value)}/>
         match @verdict {
-          :won => <Won turns={@game.run.turns.size} par={par} on.restart={restart()}>onward()</Won>
+          :won => <Won turns={@game.trail.mark} par={par} on.restart={restart()}>onward()</Won>
           :buttered => <Buttered on.undo={undo()}/>
           :playing => {}
         }
       </div>
       <div class="controls">
-        <Scoreboard grid={@shown.grid} turns={@game.run.turns.size} par={par}/>
+        <Scoreboard grid={@shown.grid} turns={@game.trail.mark} par={par}/>
         <Buttons game={@game} is_over={@verdict != :playing} hint={@hint} on.command={obey(value)}/>
       </div>
       <p class="sr-only" aria-live="polite">{@narration}</p>

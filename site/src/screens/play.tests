@@ -263,9 +263,9 @@ test "however fast the keys are pressed, the picture ends up showing the game" (
   }
 
   wait(6s)
-  kitchen = game.run.kitchen
+  kitchen = game.trail.kitchen()
   expect tab.attribute(css("main svg.art"), "aria-label")
     == words.describe(kitchen.grid, kitchen.floor)
-  expect scores(tab)[0] == "{game.run.turns.size} par 5"
+  expect scores(tab)[0] == "{game.trail.mark} par 5"
   expect tab.is_visible("Butter on the floor!") == (kitchen.verdict() == :buttered)
 }
