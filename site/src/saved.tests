@@ -79,6 +79,7 @@ test "the last move is kept as soon as it's made, whatever it was" {
   (keys, turns) = each(
     ("right left", 2),
     ("right left z", 1),
+    ("right left z z y", 1),
     ("right left r", 0),
     ("right left r z", 2),
     ("right left right", 0),
@@ -106,7 +107,7 @@ test "a key that does nothing doesn't replace what another tab has kept" {
   first = open(stepping_stone)
   second = open(stepping_stone)
   play(first, "LR")
-  second.press(each("r", "z", "h"))
+  second.press(each("r", "z", "y", "h"))
   first.reload()
   expect turns_of(first) == 2
 }
@@ -194,7 +195,20 @@ test "an undo or a restart doesn't take the place of another homemade kitchen's 
   expect turns_of(first) == 0 and turns_of(second) == 1
 }
 
-test "nor does it if the other tab's turn hasn't been heard of" {
+test "Redo doesn't either, but making the same turn again does" {
+  first = open(homemade)
+  second = open(other_homemade)
+  play(first, "LL")
+  first.press("z")
+  play(second, "R")
+  (key, turns) = each(("y", (0, 1)), ("left", (2, 0)))
+  first.press(key)
+  first.reload()
+  second.reload()
+  expect (turns_of(first), turns_of(second)) == turns
+}
+
+test "nor does an undo if the other tab's turn hasn't been heard of" {
   tab = open(other_homemade)
   play(tab, "R")
   theirs = tab.stored(:local, "homemade-game")
@@ -317,11 +331,12 @@ test "two tabs that play and wander at random always reopen the last move's game
     which = dice.below(2)
     (tab, address) = (tabs[which], copy sittings[which].address)
     before = copy sittings[which].game.trail
-    key = ["left", "left", "right", "right", "z", "r", "away", "away"][dice.below(8)]
+    key = ["left", "left", "right", "right", "z", "y", "r", "away", "away"][dice.below(9)]
     match key {
       "left" => _ = sittings[which].game.turn(:left)
       "right" => _ = sittings[which].game.turn(:right)
       "z" => sittings[which].game.undo()
+      "y" => if before.next_turn() is some(turn) { _ = sittings[which].game.turn(turn) }
       "r" => sittings[which].game.restart()
       else => sittings[which] = sit_at(addresses[dice.below(addresses.size)], left)
     }

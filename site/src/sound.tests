@@ -110,6 +110,18 @@ test "Undo is silent even when it brings back a game that was over" {
   expect tab.is_visible(words) and heard() == before
 }
 
+test "Redo makes the turn's noises again, and its ending's" {
+  tab = open_kitchen("butter-side-down", has_less_motion: each(false, true))
+  helpers.play(tab, "L")
+  once = heard()
+  tab.click("Undo")
+  wait(2s)
+  tab.click("Redo")
+  expect Speaker.wake.calls.size == 2
+  wait(3s)
+  expect once.last() == :splat and heard() == once + once
+}
+
 test "a game reopens in silence, even a buttered one" {
   tab = open_kitchen("butter-side-down")
   helpers.play(tab, "RR")

@@ -2,6 +2,7 @@
 .turns button { --face: var(--butter); min-height: 3.8rem; color: var(--ink); font-size: 1.1rem; }
 .turns :global(svg) { width: 1.5rem; height: 1.5rem; }
 button { padding-inline: 0.4rem; }
+.tools button { flex-direction: column; gap: 0.1rem; padding-block: 0.2rem; font-size: 0.85rem; line-height: 1; }
 
 .advised { outline: 4px solid #2f9e85; outline-offset: 2px; animation: beckon 0.5s infinite alternate; }
 

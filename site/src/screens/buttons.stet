@@ -30,6 +30,9 @@ pub view Buttons(game: Game, is_over: Bool, hint: Hint?, on.command: Command) {
     >
       <Icon name={icons.undo_2}/>"Undo"
     </button>
+    <button disabled={game.trail.next_turn() is none} on.click={on.command(:redo)}>
+      <Icon name={icons.redo_2}/>"Redo"
+    </button>
     <button disabled={game.trail.mark == 0} on.click={on.command(:restart)}>
       <Icon name={icons.skip_back}/>"Restart"
     </button>

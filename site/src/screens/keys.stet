@@ -2,12 +2,13 @@
 import widgets/shortcuts
 import ../rules/spot { Turn }
 
-pub type Command = turn(Turn) | undo | restart | hint
+pub type Command = turn(Turn) | undo | redo | restart | hint
 
 pub const commands: List<shortcuts.Command<Command>> = [
   shortcuts.Command { id: :turn(:left), label: "Turn left", keys: "left" },
   shortcuts.Command { id: :turn(:right), label: "Turn right", keys: "right" },
   shortcuts.Command { id: :undo, label: "Undo", keys: "z" },
+  shortcuts.Command { id: :redo, label: "Redo", keys: "y" },
   shortcuts.Command { id: :restart, label: "Restart", keys: "r" },
   shortcuts.Command { id: :hint, label: "Hint", keys: "h" },
 ]

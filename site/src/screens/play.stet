@@ -49,7 +49,7 @@ pub view Play(
     restart on @verdict
 
     // Reopening a game or undoing a restart can bring back an ending too, and that's silent.
-    if @last_move != :turn { return }
+    if @last_move is not some(:turn | :redo) { return }
     match @verdict {
       :won => sound.play(:fanfare)
       :buttered => sound.play(:splat)
@@ -62,10 +62,10 @@ pub view Play(
     @kept.keep(move, @game.trail)
   }
 
-  fn make_turn(turn: Turn, twist: F64 = 0.0) {
+  fn make_turn(turn: Turn, move: Move = :turn, twist: F64 = 0.0) {
     before = copy @game.trail.kitchen()
     if not @game.turn(turn) { return }
-    record(:turn)
+    record(move)
     @wants_hint = false
     sound.wake()
     @reel.show(film.of_turn(before, turn, twist: twist))
@@ -112,6 +112,7 @@ pub view Play(
     match command {
       :turn(turn) => make_turn(turn)
       :undo => undo()
+      :redo => if @game.trail.next_turn() is some(turn) { make_turn(turn, move: :redo) }
       :restart => restart()
       :hint => @wants_hint = true
     }

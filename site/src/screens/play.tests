@@ -80,6 +80,20 @@ test "R restarts, and Z undoes even that" {
   expect scores(tab)[0] == "2 par 3" and place_of(tab, "cat") == "translate(50.0 150.0)"
 }
 
+test "Redo goes forward one turn, with its fall, until there are none ahead" {
+  tab = open_quietly("/kitchens/feet-first")
+  expect tab.is_disabled("Redo")
+  play(tab, "RL")
+  for _ in 0..2 { tab.click("Undo") }
+  wait(2s)
+  tab.click("Redo")
+  expect scores(tab)[0] == "1 par 3" and place_of(tab, "cat") == "translate(-50.0 50.0)"
+  wait(2s)
+  expect place_of(tab, "cat") == "translate(50.0 50.0)"
+  for _ in 0..2 { tab.press("y") }
+  expect scores(tab)[0] == "2 par 3" and tab.is_disabled("Redo")
+}
+
 test "a key that's held down makes one turn" {
   tab = open_quietly("/kitchens/feet-first")
   tab.key_down("left")
@@ -248,6 +262,7 @@ test "however fast the keys are pressed, the picture ends up showing the game" (
     match press {
       :turn(turn) => _ = game.turn(turn)
       :undo => game.undo()
+      :redo => if game.trail.next_turn() is some(turn) { _ = game.turn(turn) }
       :restart => game.restart()
       :hint => {}
     }
@@ -255,6 +270,7 @@ test "however fast the keys are pressed, the picture ends up showing the game" (
     tab.press(match press {
       :turn(turn) => turn.name
       :undo => "z"
+      :redo => "y"
       :restart => "r"
       :hint => "h"
     })
