@@ -2,7 +2,7 @@ import random
 import test_tabs { BrowserTab, css }
 import ./rules/levels
 import ./scene/words
-import ./screens/helpers { open_quietly, play, room_transform, scores }
+import ./screens/helpers { mark, open_quietly, play, room_transform, scores }
 
 with test_tabs
 
@@ -208,7 +208,29 @@ test "Redo doesn't either, but making the same turn again does" {
   expect (turns_of(first), turns_of(second)) == turns
 }
 
-test "nor does an undo if the other tab's turn hasn't been heard of" {
+test "going to a mark doesn't take its place" {
+  first = open(homemade)
+  second = open(other_homemade)
+  play(first, "LL")
+  play(second, "R")
+  first.click(mark(1))
+  first.reload()
+  second.reload()
+  expect turns_of(first) == 0 and turns_of(second) == 1
+}
+
+test "going to another mark decides what's kept, but choosing the present one doesn't" {
+  first = open(stepping_stone)
+  second = open(stepping_stone)
+  play(first, "LRR")
+  play(second, "LL")
+  (number, turns) = each((1, 1), (3, 2))
+  first.click(mark(number))
+  second.reload()
+  expect turns_of(second) == turns
+}
+
+test "an undo spares another kitchen's game even if the other tab's turn hasn't been heard of" {
   tab = open(other_homemade)
   play(tab, "R")
   theirs = tab.stored(:local, "homemade-game")

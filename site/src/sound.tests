@@ -122,6 +122,19 @@ test "Redo makes the turn's noises again, and its ending's" {
   expect once.last() == :splat and heard() == once + once
 }
 
+test "choosing a mark is silent, even one where the game is over" {
+  (turns, words) = each(("RR", "Butter on the floor!"), ("RLR", "Spotless!"))
+  tab = open_kitchen("butter-side-down")
+  helpers.play(tab, turns)
+  before = heard()
+  for number in [0, 1, turns.size] {
+    tab.click(helpers.mark(number))
+    wait(2s)
+  }
+
+  expect tab.is_visible(words) and heard() == before
+}
+
 test "a game reopens in silence, even a buttered one" {
   tab = open_kitchen("butter-side-down")
   helpers.play(tab, "RR")

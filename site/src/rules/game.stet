@@ -4,7 +4,7 @@ import ./laws { has_same_pieces, keeps_fixtures }
 import ./spot { Turn }
 
 // What a player can do to a game.
-pub type Move = turn | undo | redo | restart
+pub type Move = turn | undo | redo | jump | restart
 
 // The turns since the last restart, including any that have been undone. Mark 0 is the start, and
 // each turn leads to the next mark. `kitchens` has one for every mark, and `mark` is the present

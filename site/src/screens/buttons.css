@@ -7,7 +7,11 @@ button { padding-inline: 0.4rem; }
 .advised { outline: 4px solid #2f9e85; outline-offset: 2px; animation: beckon 0.5s infinite alternate; }
 
 .aside { display: grid; min-height: 3.6rem; text-align: center; }
-.keys { color: var(--muted-foreground); font-size: 0.85rem; }
+.keys, .trail-keys { color: var(--muted-foreground); font-size: 0.85rem; }
+
+/* The trail's keys are named while the keyboard is in it. */
+.trail-keys, :global(#trail:has(:focus-visible)) ~ .aside .keys { display: none; }
+:global(#trail:has(:focus-visible)) ~ .aside .trail-keys { display: block; }
 
 .advice {
   display: grid;
@@ -20,8 +24,9 @@ button { padding-inline: 0.4rem; }
 
 @keyframes beckon { to { outline-offset: 5px; } }
 
-/* A phone has no room below the buttons, so there the advice covers the scoreboard. */
+/* On a phone, all of this has to fit in with the kitchen. */
 @media (orientation: portrait), (max-height: 500px) {
-  .aside { grid-area: 1 / 1; min-height: 0; }
+  .turns button { min-height: 3rem; }
+  .aside { min-height: 3rem; font-size: 0.9rem; line-height: 1.2; }
   .keys { display: none; }
 }

@@ -48,6 +48,10 @@ pub view Buttons(game: Game, is_over: Bool, hint: Hint?, on.command: Command) {
         "Or press " <shortcuts.KeyCaps keys="left"/>" "<shortcuts.KeyCaps keys="right"/>
         ", or drag the kitchen round."
       </p>
+      <p class="trail-keys" aria-hidden="true">
+        "Pick a mark with " <shortcuts.KeyCaps keys="up"/>" "<shortcuts.KeyCaps keys="down"/>
+        ", and press Enter."
+      </p>
     }
   </div>
 }

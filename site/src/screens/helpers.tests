@@ -18,6 +18,26 @@ pub fn play(tab: BrowserTab, turns: Str) {
 
 pub fn scores(tab: BrowserTab) -> List<Text> { tab.texts(css(".scoreboard dd")) }
 
+// The trail as a screen reader has it, as in "0 R [L] R", where the present mark is in brackets.
+pub fn trail_of(tab: BrowserTab) -> Text {
+  present = tab.name_of(css(".trail [aria-current=step]"))
+  marks = List.filled_by(tab.count(css(".trail button")), number => {
+    name = tab.name_of(mark(number))
+    sign = match name.strip_prefix("Mark {number}, ") else name {
+      "start" => "0"
+      "left" => "L"
+      "right" => "R"
+      else => panic("mark {number} is called {name}")
+    }
+
+    if name == present { "[{sign}]" } else { sign }
+  })
+
+  marks.join(" ")
+}
+
+pub fn mark(number: Int) -> Text { css("#mark-{number}") }
+
 // Where a thing is drawn, in hundredths of a square from the middle of the unturned room.
 pub fn place_of(tab: BrowserTab, thing: Str) -> Text? {
   tab.attribute(css("main .room [data-thing='{thing}']"), "transform")

@@ -1,4 +1,4 @@
-.scoreboard { grid-area: 1 / 1; display: flex; gap: 0.6rem; margin: 0; }
+.scoreboard { display: flex; gap: 0.6rem; margin: 0; }
 
 .scoreboard div {
   flex: 1;
@@ -37,3 +37,9 @@ dd small { font-size: 0.85rem; font-weight: 500; }
 .choices { display: flex; flex-wrap: wrap; justify-content: center; gap: 0.6rem; }
 
 @keyframes appear { from { scale: 0.7; opacity: 0; } }
+
+@media (orientation: portrait), (max-height: 500px) {
+  .scoreboard div { padding-block: 0.15rem; }
+  dt { line-height: 1.3; }
+  dd { font-size: 1.3rem; }
+}

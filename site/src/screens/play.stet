@@ -15,6 +15,7 @@ import ./buttons { Buttons }
 import ./frame { Frame }
 import ./keys { Command, commands }
 import ./panels { Buttered, Scoreboard, Won }
+import ./trail { Marks }
 import ./turntable { Release, Turntable }
 
 // `heading` introduces the kitchen, and `onward` is what to do after winning it. `on.win` is
@@ -48,7 +49,7 @@ pub view Play(
   task sound_the_ending {
     restart on @verdict
 
-    // Reopening a game or undoing a restart can bring back an ending too, and that's silent.
+    // Reopening a game, choosing a mark or undoing a restart can bring back an ending too, and that's silent.
     if @last_move is not some(:turn | :redo) { return }
     match @verdict {
       :won => sound.play(:fanfare)
@@ -60,6 +61,7 @@ pub view Play(
   fn record(move: Move) {
     @last_move = move
     @kept.keep(move, @game.trail)
+    if @game.trail.kitchen().verdict() == :won { on.win(@game.trail.mark) }
   }
 
   fn make_turn(turn: Turn, move: Move = :turn, twist: F64 = 0.0) {
@@ -69,7 +71,6 @@ pub view Play(
     @wants_hint = false
     sound.wake()
     @reel.show(film.of_turn(before, turn, twist: twist))
-    if @game.trail.kitchen().verdict() == :won { on.win(@game.trail.mark) }
   }
 
   fn release(grip: Release) {
@@ -95,6 +96,12 @@ pub view Play(
     } else {
       @reel.cut()
     }
+  }
+
+  fn go_to(mark: Int) {
+    if not @game.go_to(mark) { return }
+    record(:jump)
+    @reel.cut()
   }
 
   fn restart() {
@@ -125,7 +132,7 @@ pub view Play(
   }
 
   <Frame on.keydown={press(event)}>
-    <main class="bench">
+    <main class="bench playing">
       <header class="heading">heading()</header>
       <div class="stage" class.as-left={@is_as_left}>
         <Turntable scene={@shown} is_locked={@verdict != :playing} on.release={release(value)}/>
@@ -137,6 +144,7 @@ pub view Play(
       </div>
       <div class="controls">
         <Scoreboard grid={@shown.grid} turns={@game.trail.mark} par={par}/>
+        <Marks turns={@game.trail.turns} present={@game.trail.mark} on.choose={go_to(value)}/>
         <Buttons game={@game} is_over={@verdict != :playing} hint={@hint} on.command={obey(value)}/>
       </div>
       <p class="sr-only" aria-live="polite">{@narration}</p>

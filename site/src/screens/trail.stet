@@ -1,0 +1,82 @@
+// A game's turns, as a row of marks to choose from.
+import icons { Icon }
+import widgets/list_keys
+import ../rules/spot { Turn }
+
+// In pixels. With every mark as wide as the next, the row can be scrolled without measuring it.
+const mark_width = 40
+
+// How many earlier marks are left in view when the row follows the game.
+const marks_behind = 4
+
+type Place = behind | present | ahead
+
+pub view Marks(turns: [Turn], present: Int, on.choose: Int) {
+  var chosen: Int? = none
+
+  // A mark that was chosen here is in view already, and mustn't slide out from under the pointer.
+  task follow {
+    restart on present
+
+    if @chosen == present { Window.scroll_into_view("mark-{present}") } else { show_present() }
+    @chosen = none
+    loop {
+      await Window.wait_for(["resize"])
+      show_present()
+    }
+  }
+
+  // Only the row is scrolled, since in a small window the page would take the kitchen out of view.
+  fn show_present() {
+    Window.scroll("trail", (present - marks_behind) * mark_width, 0)
+  }
+
+  fn choose(number: Int) {
+    if number != present { @chosen = number }
+    on.choose(number)
+  }
+
+  // Left and right are left to turn the kitchen, so it's up and down that move along the row.
+  fn move_focus(from: Int, event: KeyEvent) {
+    move = list_keys.move_for(event.key, :column) else return
+    event.prevent_default()
+    if list_keys.item_after(move, from, turns.size + 1, :stop, _ => true) is some(number) {
+      Window.focus("mark-{number}")
+    }
+  }
+
+  <ol id="trail" class="trail" aria-label="Trail of turns" style.--mark-width="{mark_width}px">
+    for number in 0..=turns.size {
+      <Mark
+        number={number}
+        turn={turns.get(number - 1)}
+        place={
+          if number < present { :behind } else if number == present { :present } else { :ahead }
+        }
+        on.click={choose(number)}
+        on.keydown={move_focus(number, event)}
+      />
+    }
+  </ol>
+}
+
+// Mark 0 has no turn.
+view Mark(number: Int, turn: Turn?, place: Place, ...button) {
+  <li>
+    <button
+      id="mark-{number}"
+      class="plain {place.name}"
+      aria-label="Mark {number}, {turn?.name else "start"}"
+      aria-current={if place == :present { "step" }}
+      tabindex={if place == :present { 0 } else { -1 }}
+      ...
+    >
+      match turn {
+        none => <Icon name={icons.flag}/>
+        some(:left) => <Icon name={icons.arrow_left}/>
+        some(:right) => <Icon name={icons.arrow_right}/>
+      }
+      "{number}"
+    </button>
+  </li>
+}
