@@ -26,7 +26,7 @@ proof fn first_turn_gets_nearer(kitchen: Kitchen, turns: [Turn]) {
   }
 }
 
-proof fn lost_is_for_good(trail: Trail, from: Int, to: Int) {
+pub proof fn lost_is_for_good(trail: Trail, from: Int, to: Int) {
   require 0 <= from <= to <= trail.turns.size and not trail.at(from).can_be_won()
   claim every later in from..=to { not trail.at(later).can_be_won() }
 
