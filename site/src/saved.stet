@@ -57,6 +57,12 @@ pub live is_muted = @muted_slot.value
 
 pub fn toggle_sound() { @muted_slot.set(not @is_muted) }
 
+live warns_slot = storage.slot("warns", true)
+
+pub live warns = @warns_slot.value
+
+pub fn set_warnings(is_on: Bool) { @warns_slot.set(is_on) }
+
 var draft_history = undo.History<Draft>.new()
 
 live draft_slot = storage.slot("draft", draft.example(), on.outside_change: @draft_history.clear())

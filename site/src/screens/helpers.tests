@@ -18,7 +18,8 @@ pub fn play(tab: BrowserTab, turns: Str) {
 
 pub fn scores(tab: BrowserTab) -> List<Text> { tab.texts(css(".scoreboard dd")) }
 
-// The trail as a screen reader has it, as in "0 R [L] R", where the present mark is in brackets.
+// The trail as a screen reader has it, as in "0 R [L] Lx". The present mark is in brackets, and one
+// that's crossed out has an x.
 pub fn trail_of(tab: BrowserTab) -> Text {
   present = tab.name_of(css(".trail [aria-current=step]"))
   marks = List.filled_by(tab.count(css(".trail button")), number => {
@@ -27,6 +28,8 @@ pub fn trail_of(tab: BrowserTab) -> Text {
       "start" => "0"
       "left" => "L"
       "right" => "R"
+      "left, crossed out" => "Lx"
+      "right, crossed out" => "Rx"
       else => panic("mark {number} is called {name}")
     }
 

@@ -14,6 +14,7 @@ import ../sound
 import ./buttons { Buttons }
 import ./frame { Frame }
 import ./keys { Command, commands }
+import ./lookout { lookout }
 import ./panels { Buttered, Scoreboard, Won }
 import ./trail { Marks }
 import ./turntable { Release, Turntable }
@@ -37,6 +38,7 @@ pub view Play(
   var listener = shortcuts.Listener()
 
   live hint = if @wants_hint { hint_for(@game.trail) } else { none }
+  live dead_ends = lookout(@game.trail)
   live reel = projector(on.cue: sound.play(value))
   live shown = @reel.scene else scene.still(@game.trail.kitchen())
   live narration = words.describe(@game.trail.kitchen().grid, @game.trail.kitchen().floor)
@@ -144,8 +146,12 @@ pub view Play(
       </div>
       <div class="controls">
         <Scoreboard grid={@shown.grid} turns={@game.trail.mark} par={par}/>
-        <Marks turns={@game.trail.turns} present={@game.trail.mark} on.choose={go_to(value)}/>
+        <Marks turns={@game.trail.turns} present={@game.trail.mark} first_crossed={@dead_ends.first_crossed} on.choose={go_to(value)}/>
         <Buttons game={@game} is_over={@verdict != :playing} hint={@hint} on.command={obey(value)}/>
+        <label>
+          <input type="checkbox" role="switch" checked={saved.warns} on.change={saved.set_warnings(checked)}/>
+          "Warn me of dead ends"
+        </label>
       </div>
       <p class="sr-only" aria-live="polite">{@narration}</p>
     </main>

@@ -40,3 +40,14 @@ button :global(svg) { width: 1.1rem; height: 1.1rem; margin: 0; stroke-width: 2.
 .present { border: 3px solid var(--edge); background: var(--butter); color: var(--ink); }
 .ahead { border-style: dashed; background: none; color: var(--muted-foreground); font-weight: 400; }
 .ahead :global(svg) { stroke-width: 1.75; }
+
+/* The cross is made of borders, which outlast a high-contrast theme. */
+.crossed::before, .crossed::after {
+  content: "";
+  position: absolute;
+  inset: calc(50% - 1px) -8% auto;
+  border-top: 2px solid var(--tomato);
+  rotate: 47deg;
+}
+
+.crossed::after { rotate: -47deg; }

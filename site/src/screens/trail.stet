@@ -11,7 +11,7 @@ const marks_behind = 4
 
 type Place = behind | present | ahead
 
-pub view Marks(turns: [Turn], present: Int, on.choose: Int) {
+pub view Marks(turns: [Turn], present: Int, first_crossed: Int?, on.choose: Int) {
   var chosen: Int? = none
 
   // A mark that was chosen here is in view already, and mustn't slide out from under the pointer.
@@ -53,6 +53,7 @@ pub view Marks(turns: [Turn], present: Int, on.choose: Int) {
         place={
           if number < present { :behind } else if number == present { :present } else { :ahead }
         }
+        is_crossed={first_crossed is some(first) and number >= first}
         on.click={choose(number)}
         on.keydown={move_focus(number, event)}
       />
@@ -61,12 +62,15 @@ pub view Marks(turns: [Turn], present: Int, on.choose: Int) {
 }
 
 // Mark 0 has no turn.
-view Mark(number: Int, turn: Turn?, place: Place, ...button) {
+view Mark(number: Int, turn: Turn?, place: Place, is_crossed: Bool, ...button) {
+  live remark = if is_crossed { ", crossed out" } else { "" }
+
   <li>
     <button
       id="mark-{number}"
       class="plain {place.name}"
-      aria-label="Mark {number}, {turn?.name else "start"}"
+      class.crossed={is_crossed}
+      aria-label="Mark {number}, {turn?.name else "start"}{@remark}"
       aria-current={if place == :present { "step" }}
       tabindex={if place == :present { 0 } else { -1 }}
       ...
