@@ -14,6 +14,7 @@
   --card: light-dark(#fffdf7, #33292b);
   --well: light-dark(#f8e6bf, #33292b);
   --done: light-dark(#cdebd3, #24493a);
+  --lost: light-dark(#fbd5c8, #5a2c25);
   --faint: light-dark(#b39a73, #85716d);
   --star-edge: light-dark(var(--ink), var(--butter));
   --edge: light-dark(var(--ink), #0e0a0b);

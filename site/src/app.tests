@@ -1,4 +1,5 @@
 import test_tabs { css, open_tab }
+import ./rules/levels
 import ./screens/helpers { open_quietly, play }
 
 with test_tabs
@@ -43,6 +44,35 @@ test "the kitchen and its buttons are all in view on a phone, either way up" {
       box = tab.bounding_box(target)
       expect box.y + box.height <= F64(height)
     }
+  }
+}
+
+test "on a phone, a warning or a hint covers nothing, and moves nothing out of view" {
+  set_time_limit(120s)
+  tab = open_quietly(each("/kitchens/butter-side-down", "/kitchens/table-for-two"))
+  tab.set_frame_rate(10)
+  tab.resize(390, 800)
+  parts = css(".stage, .scoreboard, .trail, .turns, .tools, .aside, .controls label")
+  boxes = tab.bounding_boxes(parts)
+  expect boxes.size == 7 and boxes[0].y >= 0.0 and boxes[6].y + boxes[6].height <= 800.0
+  for i in 1..boxes.size { expect boxes[i].y >= boxes[i - 1].y + boxes[i - 1].height }
+
+  tab.press("h")
+  expect tab.is_visible(css(".advice")) and tab.bounding_boxes(parts) == boxes
+  play(tab, if tab.address().ends_with("down") { "RLL" } else { "LLRR" })
+  expect tab.is_visible(css(".dead-end")) and tab.bounding_boxes(parts) == boxes
+  tab.press("h")
+  expect tab.is_visible(css(".dead-end .advice")) and tab.bounding_boxes(parts) == boxes
+}
+
+test "every kitchen's heading leaves room on a phone for all that's below it" {
+  set_time_limit(120s)
+  tab = open_quietly("/")
+  tab.resize(390, 800)
+  for level in levels.all {
+    tab.visit("/kitchens/{level.id}")
+    box = tab.bounding_box(css(".controls"))
+    expect box.y + box.height <= 800.0
   }
 }
 

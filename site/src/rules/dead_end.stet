@@ -40,6 +40,20 @@ pub fn DeadEnd.first_crossed(self, trail: Trail) -> Int? {
   @turns.size
 }
 
+// How many turns back the latest mark that isn't crossed out is, if the present one is. It's only
+// where there's a way back that the player is warned.
+pub fn DeadEnd.way_back(self, trail: Trail) -> Int? {
+  spec first = @first_crossed(trail)
+  claim (result is some(_)) == (first is some(crossed) and crossed <= trail.mark)
+  claim if result is some(turns) { 1 <= turns <= trail.mark and first == trail.mark - turns + 1 }
+
+  // Nobody is warned who can still win.
+  claim if trail.kitchen().can_be_won() { result is none }
+
+  crossed = try @first_crossed(trail)
+  if crossed <= trail.mark { trail.mark - crossed + 1 } else { none }
+}
+
 // These two are never called. Their claims say that wherever the solver doesn't give up, every dead
 // end is crossed out, unless the kitchen never could be won, and then none is.
 pub fn misses_no_dead_end(trail: Trail, mark: Int) -> ProofOnly<Bool> {

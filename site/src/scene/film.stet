@@ -63,9 +63,12 @@ pub fn Film.cues_between(self, from_ms: F64, to_ms: F64) -> List<Cue> {
   cues
 }
 
-// Each kind of noise that a turn makes, for when its film isn't shown. A recoil isn't a turn.
+// An undo isn't a turn, and nor is a recoil.
+pub fn Film.is_a_turn(self) -> Bool { not @is_rewound and @new_floor != @old_floor }
+
+// Each kind of noise that a turn makes, for when its film isn't shown.
 pub fn Film.cues_at_once(self) -> List<Cue> {
-  if @new_floor == @old_floor { return [] }
+  if not @is_a_turn() { return [] }
   heard = @cues_between(0.0, @ms())
   Cue.all.filter(cue => heard.has(cue))
 }

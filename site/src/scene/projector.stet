@@ -8,6 +8,7 @@ pub helper projector(on.cue: Cue) {
   var elapsed = 0.0
 
   pub live is_running = not @films.is_empty()
+  pub live has_turn_to_show = @films.any(film => film.is_a_turn())
   pub live scene = @films.first().map(film => film.scene_at(@elapsed))
 
   pub fn show(take film: Film) {

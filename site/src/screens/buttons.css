@@ -22,6 +22,23 @@ button { padding-inline: 0.4rem; }
   font-weight: 700;
 }
 
+.dead-end {
+  display: flex;
+  align-items: center;
+  justify-content: space-between;
+  gap: 0.5rem;
+  padding-inline: 0.7rem 0.3rem;
+  border-radius: var(--radius);
+  background: var(--lost);
+  font-size: 0.85rem;
+  font-weight: 700;
+  line-height: 1.15;
+  text-align: start;
+}
+
+.dead-end .advice { padding: 0; background: none; }
+.dead-end :global(button) { flex: none; min-height: 2.3rem; height: auto; margin-bottom: 3px; padding: 0 0.5rem; font-size: inherit; }
+
 @keyframes beckon { to { outline-offset: 5px; } }
 
 /* On a phone, all of this has to fit in with the kitchen. */

@@ -3,6 +3,7 @@ import widgets/shortcuts
 import ../rules/game { Game }
 import ../rules/hint { Hint }
 import ./keys { Command }
+import ./panels { GoBack }
 
 // The buttons that play the game. The one that a hint advises is marked.
 pub view Buttons(game: Game, is_over: Bool, hint: Hint?, on.command: Command) {
@@ -40,8 +41,22 @@ pub view Buttons(game: Game, is_over: Bool, hint: Hint?, on.command: Command) {
       <Icon name={icons.lightbulb}/>"Hint"
     </button>
   </div>
+}
+
+// What's said under the buttons. `way_back` is given if the player is to be warned of a dead end.
+pub view Notice(hint: Hint?, way_back: Int?, on.go_back: Int) {
   <div class="aside" role="status">
-    if hint is some(given) {
+    if way_back is some(turns) {
+      <div class="dead-end">
+        // A hint here begins with the warning's own words.
+        if hint is some(given) {
+          <p class="advice">{given.advice()}</p>
+        } else {
+          <p>"It can't be won from here."</p>
+        }
+        <GoBack turns={turns} on.click={on.go_back(turns)}/>
+      </div>
+    } else if hint is some(given) {
       <p class="advice">{given.advice()}</p>
     } else {
       <p class="keys" aria-hidden="true">

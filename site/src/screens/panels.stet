@@ -48,11 +48,18 @@ pub view Won(turns: Int, par: Int?, children: view(), on.restart) {
   </section>
 }
 
-pub view Buttered(on.undo) {
+pub view Buttered(way_back: Int?, on.undo, on.go_back: Int) {
   <section class="verdict" role="alert">
     <h2>"Butter on the floor!"</h2>
     <div class="choices">
       <button class="primary" autofocus on.click={on.undo()}>"Take it back"</button>
+      if way_back is some(turns) and turns > 1 {
+        <GoBack turns={turns} on.click={on.go_back(turns)}/>
+      }
     </div>
   </section>
+}
+
+pub view GoBack(turns: Int, ...button) {
+  <button ...>"Go back {turns.with_noun("turn", "turns")}"</button>
 }

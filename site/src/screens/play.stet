@@ -11,7 +11,7 @@ import ../scene/projector { projector }
 import ../scene/scene
 import ../scene/words
 import ../sound
-import ./buttons { Buttons }
+import ./buttons { Buttons, Notice }
 import ./frame { Frame }
 import ./keys { Command, commands }
 import ./lookout { lookout }
@@ -48,10 +48,14 @@ pub view Play(
   // The ending isn't given away before it has been seen.
   live verdict = if @reel.is_running { Verdict.playing } else { @game.trail.kitchen().verdict() }
 
+  // Nor is a dead end. A buttered game has its own panel in place of the warning.
+  live may_warn = not @reel.has_turn_to_show and @game.trail.kitchen().verdict() == :playing
+
   task sound_the_ending {
     restart on @verdict
 
-    // Reopening a game, choosing a mark or undoing a restart can bring back an ending too, and that's silent.
+    // Reopening a game, choosing a mark or undoing a restart can bring back an ending too, and
+    // that's silent.
     if @last_move is not some(:turn | :redo) { return }
     match @verdict {
       :won => sound.play(:fanfare)
@@ -106,6 +110,8 @@ pub view Play(
     @reel.cut()
   }
 
+  fn go_back(turns: Int) { go_to(@game.trail.mark - turns) }
+
   fn restart() {
     // With nothing to restart it isn't a move, and mustn't wipe out what another tab has kept.
     if @game.trail.mark > 0 {
@@ -140,16 +146,35 @@ pub view Play(
         <Turntable scene={@shown} is_locked={@verdict != :playing} on.release={release(value)}/>
         match @verdict {
           :won => <Won turns={@game.trail.mark} par={par} on.restart={restart()}>onward()</Won>
-          :buttered => <Buttered on.undo={undo()}/>
+          :buttered => <Buttered
+            way_back={@dead_ends.way_back}
+            on.undo={undo()}
+            on.go_back={go_back(value)}
+          />
           :playing => {}
         }
       </div>
       <div class="controls">
         <Scoreboard grid={@shown.grid} turns={@game.trail.mark} par={par}/>
-        <Marks turns={@game.trail.turns} present={@game.trail.mark} first_crossed={@dead_ends.first_crossed} on.choose={go_to(value)}/>
+        <Marks
+          turns={@game.trail.turns}
+          present={@game.trail.mark}
+          first_crossed={@dead_ends.first_crossed}
+          on.choose={go_to(value)}
+        />
         <Buttons game={@game} is_over={@verdict != :playing} hint={@hint} on.command={obey(value)}/>
+        <Notice
+          hint={@hint}
+          way_back={if @may_warn { @dead_ends.way_back } else { none }}
+          on.go_back={go_back(value)}
+        />
         <label>
-          <input type="checkbox" role="switch" checked={saved.warns} on.change={saved.set_warnings(checked)}/>
+          <input
+            type="checkbox"
+            role="switch"
+            checked={saved.warns}
+            on.change={saved.set_warnings(checked)}
+          />
           "Warn me of dead ends"
         </label>
       </div>

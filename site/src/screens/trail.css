@@ -41,10 +41,13 @@ button :global(svg) { width: 1.1rem; height: 1.1rem; margin: 0; stroke-width: 2.
 .ahead { border-style: dashed; background: none; color: var(--muted-foreground); font-weight: 400; }
 .ahead :global(svg) { stroke-width: 1.75; }
 
-/* The cross is made of borders, which outlast a high-contrast theme. */
+/* The cross is made of borders, which outlast a high-contrast theme, and lies behind the arrow. */
+.crossed { isolation: isolate; }
+
 .crossed::before, .crossed::after {
   content: "";
   position: absolute;
+  z-index: -1;
   inset: calc(50% - 1px) -8% auto;
   border-top: 2px solid var(--tomato);
   rotate: 47deg;
