@@ -1,4 +1,5 @@
-.shell { fill: #fff6e6; stroke-width: 6; }
+.shell { fill: #bcd9cb; stroke-width: 6; }
+.tiles { fill: #fff6e6; stroke: none; }
 .checks { fill: var(--tomato); stroke: none; }
 .back-wall { fill: #e7f3ec; stroke: none; }
 .grout { stroke: #cfe3d8; stroke-width: 2.5; }

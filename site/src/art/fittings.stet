@@ -1,11 +1,13 @@
 // The room, and the things that are screwed to it.
+import ../rules/spot { Side }
+import ../scene/scene { degrees_of }
 import ./cat { CurledCat }
 import ./pieces { Toast }
 
 pub const wall_width = 30
 
-// Any wall may be the floor, so they're all tiled like one.
-pub view Room(size: Int) {
+// `degrees` is how far the room has turned, which decides the wall that looks like a floor.
+pub view Room(size: Int, degrees: F64) {
   live side = size * 100
   live half = @side / 2
 
@@ -18,7 +20,18 @@ pub view Room(size: Int) {
       height={@side + 2 * wall_width}
       rx="16"
     />
-    <path class="checks" d={checks(@side)}/>
+    for wall in Side.all {
+      lowness = lowness_of(wall, degrees)
+      if lowness > 0.0 {
+        <g
+          data-floor={wall.name}
+          opacity={lowness.to_fixed(2)}
+          transform="rotate({-degrees_of(wall)} {@half} {@half})"
+        >
+          <Floor side={@side}/>
+        </g>
+      }
+    }
     <rect class="back-wall" width={@side} height={@side}/>
     <path class="grout" d={grout(size)}/>
     <g class="window" transform="translate({@half} {@half - 50})">
@@ -34,11 +47,23 @@ pub view Room(size: Int) {
   </g>
 }
 
+// This is 1 for the wall that's at the bottom, and fades to 0 as it's turned to the side.
+fn lowness_of(wall: Side, degrees: F64) -> F64 {
+  turns = (degrees - degrees_of(wall)) / 360.0
+  max(1.0 - 4.0 * (turns - turns.round()).abs(), 0.0)
+}
+
+// It runs on under the walls at either side.
+view Floor(side: Int) {
+  <path class="tiles" d="M-27 {side} H{side + 27} v14 q0 13 -13 13 H-14 q-13 0 -13 -13 Z"/>
+  <path class="checks" d={checks(side)}/>
+  <path d="M-28 {side} H{side + 28}"/>
+}
+
 fn checks(side: Int) -> Text {
-  var path = ""
+  var path = "M{side} {side} h27 v14 h-27 Z M0 {side + 14} h-27 q0 13 13 13 H0 Z "
   for along in 0..side by 50 {
-    path.add("M{along} -26 h25 v26 h-25 Z M{along + 25} {side} h25 v26 h-25 Z ")
-    path.add("M-26 {along + 25} h26 v25 h-26 Z M{side} {along} h26 v25 h-26 Z ")
+    path.add("M{along} {side} h25 v14 h-25 Z M{along + 25} {side + 14} h25 v13 h-25 Z ")
   }
 
   path

@@ -19,7 +19,7 @@ pub view Picture(scene: Scene) {
   >
     <g transform="scale({zoom(scene.degrees).to_fixed(3)})">
       <g class="room" transform="rotate({scene.degrees.to_fixed(1)})">
-        <Room size={scene.grid.size}/>
+        <Room size={scene.grid.size} degrees={scene.degrees}/>
         for sprite in scene.sprites() { <Placed sprite={sprite} tilt={scene.tilt}/> }
         for i, event in scene.flashes key i {
           <g transform={translation(scene.sprite_at(event.to))}>

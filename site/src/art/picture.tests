@@ -37,3 +37,18 @@ test "an undo is shown backward, from where the cat had landed" {
   wait(1s)
   expect room_transform(tab) == "rotate(0.0)"
 }
+
+test "at rest, only the wall at the bottom is drawn as a floor" {
+  tab = open_quietly("/kitchens/feet-first")
+  tab.set_frame_rate(10)
+  floor = css("[data-floor]")
+  for (turn, wall) in [
+    ("", "south"), ("L", "west"), ("L", "north"), ("L", "east"), ("L", "south"),
+  ] {
+    play(tab, turn)
+    expect tab.count(floor) == 1 and tab.attribute(floor, "data-floor") == wall
+    expect tab.attribute(floor, "opacity") == "1.00"
+    (room, box) = (tab.bounding_box(css(".stage")), tab.bounding_box(floor))
+    expect box.y > room.y + 0.9 * room.height and box.width > 0.9 * room.width
+  }
+}

@@ -14,7 +14,7 @@ pub view Help(on.close) {
         "cat into a basket, and each slice onto a plate. Anything else just rests on top of those."
       </Rule>
       <Rule square={:loose(:toast(0))} title="Don't butter the floor.">
-        "The floor is whichever checkered wall is at the bottom. Toast may land on anything else."
+        "The floor is whichever wall is at the bottom, and it's checkered. Toast may land on anything else."
       </Rule>
       <Rule square={:pair(0, 0)} title="Toast on a cat hovers.">
         "The pair keeps its square however you turn, and other things can stand on it."
