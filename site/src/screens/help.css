@@ -2,6 +2,7 @@
 h2 { font-size: 1.6rem; outline: none; }
 ul { display: grid; gap: 0.9rem; margin: 1rem 0; padding: 0; list-style: none; }
 li { display: grid; grid-template-columns: 3.8rem 1fr; align-items: center; gap: 1rem; margin: 0; }
-dl { display: grid; grid-template-columns: 1fr 1fr; gap: 0 2rem; }
+.footprints :global(svg) { display: block; width: 2.6rem; height: 2.6rem; margin: auto; }
+.keys { display: grid; grid-template-columns: 1fr 1fr; gap: 0 2rem; }
 
-@media (max-width: 560px) { dl { display: none; } }
+@media (max-width: 560px) { .keys { display: none; } }

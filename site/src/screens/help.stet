@@ -1,4 +1,5 @@
 // The rules, each with a picture.
+import icons { Icon }
 import widgets/dialog
 import widgets/shortcuts
 import ../art/thing { Badge }
@@ -22,8 +23,17 @@ pub view Help(on.close) {
       <Rule square={:loose(:utensil(0))} title="A falling utensil parts them.">
         "It has to drop at least one square. The cat leaps up, and the toast falls first."
       </Rule>
+      <li>
+        <span class="footprints"><Icon name={icons.footprints}/></span>
+        <p>
+          <strong>"The trail keeps your turns."</strong>
+          " Choose a mark to go straight there, or step with Undo and Redo. Later marks stay until "
+          "you turn the other way. A mark is crossed out if you can't win from there, unless you "
+          "switch the warnings off. With keys, Tab to the trail, pick with ↑ and ↓, and press Enter."
+        </p>
+      </li>
     </ul>
-    <shortcuts.Sheet commands={keys.commands}/>
+    <shortcuts.Sheet class="keys" commands={keys.commands}/>
     <button class="primary" on.click={on.close()}>"Got it"</button>
   </dialog.Dialog>
 }

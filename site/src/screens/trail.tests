@@ -122,6 +122,12 @@ test "a hint follows the game to another mark, and goes at a Redo" {
   expect tab.count(css(".advice")) == 0
 }
 
+test "How to play explains the trail, and names Redo's key" {
+  tab = open("feet-first")
+  tab.click("How to play")
+  expect tab.is_visible("The trail keeps your turns.") and tab.has_text(css("dialog dl"), "Redo")
+}
+
 fn is_in_row(tab: BrowserTab, number: Int) -> Bool {
   (row, box) = (tab.bounding_box(css(".trail")), tab.bounding_box(mark(number)))
   row.x <= box.x and box.x + box.width <= row.x + row.width
