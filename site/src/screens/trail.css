@@ -1,7 +1,5 @@
 .trail {
   display: flex;
-  margin: 0;
-  padding: 0;
   /* Room for a scroll bar is always left, so that the buttons don't move when one is needed. */
   overflow: scroll hidden;
   scrollbar-color: var(--faint) transparent;
@@ -9,10 +7,10 @@
   scrollbar-width: thin;
   border-radius: var(--radius);
   background: var(--well);
-  list-style: none;
 }
 
-li { flex: none; box-sizing: border-box; width: var(--mark-width); height: 2.75rem; margin: 0; padding: 3px 2px; }
+.stretch { display: flex; flex: none; height: 2.75rem; }
+.long .stretch { content-visibility: auto; }
 
 button {
   position: relative;
@@ -20,9 +18,9 @@ button {
   place-content: center;
   justify-items: center;
   gap: 0;
-  width: 100%;
-  height: 100%;
+  width: calc(var(--mark-width) - 4px);
   min-height: 0;
+  margin: 3px 2px;
   padding: 0;
   border: 1px solid var(--faint);
   border-radius: 0.6rem;

@@ -9,6 +9,9 @@ const mark_width = 40
 // How many earlier marks are left in view when the row follows the game.
 const marks_behind = 4
 
+// The browser skips a stretch that's out of view, so a long trail is as quick as a short one.
+const stretch_size = 50
+
 type Place = behind | present | ahead
 
 pub view Marks(turns: [Turn], present: Int, first_crossed: Int?, on.choose: Int) {
@@ -45,42 +48,52 @@ pub view Marks(turns: [Turn], present: Int, first_crossed: Int?, on.choose: Int)
     }
   }
 
-  <ol id="trail" class="trail" aria-label="Trail of turns" style.--mark-width="{mark_width}px">
-    for number in 0..=turns.size {
-      <Mark
-        number={number}
-        turn={turns.get(number - 1)}
-        place={
-          if number < present { :behind } else if number == present { :present } else { :ahead }
+  <div
+    id="trail"
+    class="trail"
+    class.long={turns.size >= stretch_size}
+    role="group"
+    aria-label="Trail of turns"
+    style.--mark-width="{mark_width}px"
+  >
+    for first in 0..=turns.size by stretch_size {
+      end = min(first + stretch_size, turns.size + 1)
+      <div class="stretch" style.width="{(end - first) * mark_width}px">
+        for number in first..end {
+          <Mark
+            number={number}
+            turn={turns.get(number - 1)}
+            place={
+              if number < present { :behind } else if number == present { :present } else { :ahead }
+            }
+            is_crossed={first_crossed is some(crossed) and number >= crossed}
+            on.click={choose(number)}
+            on.keydown={move_focus(number, event)}
+          />
         }
-        is_crossed={first_crossed is some(first) and number >= first}
-        on.click={choose(number)}
-        on.keydown={move_focus(number, event)}
-      />
+      </div>
     }
-  </ol>
+  </div>
 }
 
 // Mark 0 has no turn.
 view Mark(number: Int, turn: Turn?, place: Place, is_crossed: Bool, ...button) {
   live remark = if is_crossed { ", crossed out" } else { "" }
 
-  <li>
-    <button
-      id="mark-{number}"
-      class="plain {place.name}"
-      class.crossed={is_crossed}
-      aria-label="Mark {number}, {turn?.name else "start"}{@remark}"
-      aria-current={if place == :present { "step" }}
-      tabindex={if place == :present { 0 } else { -1 }}
-      ...
-    >
-      match turn {
-        none => <Icon name={icons.flag}/>
-        some(:left) => <Icon name={icons.arrow_left}/>
-        some(:right) => <Icon name={icons.arrow_right}/>
-      }
-      "{number}"
-    </button>
-  </li>
+  <button
+    id="mark-{number}"
+    class="plain {place.name}"
+    class.crossed={is_crossed}
+    aria-label="Mark {number}, {turn?.name else "start"}{@remark}"
+    aria-current={if place == :present { "step" }}
+    tabindex={if place == :present { 0 } else { -1 }}
+    ...
+  >
+    match turn {
+      none => <Icon name={icons.flag}/>
+      some(:left) => <Icon name={icons.arrow_left}/>
+      some(:right) => <Icon name={icons.arrow_right}/>
+    }
+    "{number}"
+  </button>
 }
