@@ -1,7 +1,7 @@
 // Where a trail went wrong.
 import ./game { Trail }
 import ./hint { hint_for, lost_is_for_good }
-import ./kitchen { Kitchen }
+import ./kitchen { Kitchen, Route }
 import ./solver { is_tangled }
 import ./spot { Turn }
 
@@ -13,13 +13,32 @@ pub type DeadEnd { start: Kitchen, turns: List<Turn> }
 // The fewest of these turns after which the solver is sure that the game is lost. That's no turns
 // at all if it never could be won.
 pub fn find(start: Kitchen, turns: [Turn]) -> DeadEnd? {
-  trail = try Trail.of(start, turns)
-  match try hint_for(trail) {
-    :undo(back) | :undo_at_least(back) => DeadEnd { start, turns: turns[..turns.size - back + 1] }
-    :hopeless => DeadEnd { start, turns: [] }
-    :turn(_, _) | :unsure => none
+  claim if result is none and start.allows(turns) { has_hope(start.after(turns)) }
+  claim if result is some(found) {
+    identical(found.start, start)
+      and found.turns.is_prefix_of(turns)
+      and (found.turns.is_empty() or has_hope(start.after(turns[..found.turns.size - 1])))
   }
+
+  trail = try Trail.of(start, turns)
+  prove identical(trail.kitchen(), start.after(turns))
+  prove if trail.kitchen().verdict() == :won {
+    trail.kitchen().is_won_by(Route { turns: [] }.turns)
+  }
+
+  first_lost = match try hint_for(trail) {
+    :undo(back) | :undo_at_least(back) => turns.size - back + 1
+    :hopeless => 0
+    :turn(_, _) | :unsure => return none
+  }
+
+  prove not trail.at(first_lost).can_be_won()
+  prove if first_lost > 0 { has_hope(trail.at(first_lost - 1)) }
+  DeadEnd { start, turns: turns[..first_lost] }
 }
+
+// It can be won, or the solver can't tell.
+spec fn has_hope(kitchen: Kitchen) -> Bool { kitchen.can_be_won() or is_tangled(kitchen) }
 
 pub fn DeadEnd.is_on(self, trail: Trail) -> Bool {
   @start == trail.start and @turns.size <= trail.turns.size and @turns == trail.turns[..@turns.size]
@@ -44,13 +63,15 @@ pub fn DeadEnd.first_crossed(self, trail: Trail) -> Int? {
 // where there's a way back that the player is warned.
 pub fn DeadEnd.way_back(self, trail: Trail) -> Int? {
   spec first = @first_crossed(trail)
-  claim (result is some(_)) == (first is some(crossed) and crossed <= trail.mark)
+  claim (result is not none) == (first is some(crossed) and crossed <= trail.mark)
   claim if result is some(turns) { 1 <= turns <= trail.mark and first == trail.mark - turns + 1 }
 
   // Nobody is warned who can still win.
   claim if trail.kitchen().can_be_won() { result is none }
 
   crossed = try @first_crossed(trail)
+  prove identical(trail.kitchen(), trail.at(trail.mark))
+  prove if crossed <= trail.mark { not trail.at(trail.mark).can_be_won() }
   if crossed <= trail.mark { trail.mark - crossed + 1 } else { none }
 }
 
@@ -62,7 +83,12 @@ pub fn misses_no_dead_end(trail: Trail, mark: Int) -> ProofOnly<Bool> {
     result or any later in mark..=trail.turns.size { is_tangled(trail.at(later)) }
   }
 
-  first = find(trail.start, trail.turns)?.first_crossed(trail) else return proof_only(false)
+  proof if not trail.at(mark).can_be_won() { lost_is_for_good(trail, mark, trail.turns.size) }
+  prove identical(trail.at(trail.turns.size), trail.start.after(trail.turns))
+  found = find(trail.start, trail.turns) else return proof_only(false)
+  prove if found.turns.size > 0 { has_hope(trail.at(found.turns.size - 1)) }
+  prove found.is_on(trail)
+  first = found.first_crossed(trail) else return proof_only(false)
   proof_only(first <= mark)
 }
 
@@ -71,5 +97,9 @@ pub fn spares_a_hopeless_kitchen(trail: Trail) -> ProofOnly<Bool> {
     result or any mark in 0..=trail.turns.size { is_tangled(trail.at(mark)) }
   }
 
-  proof_only(find(trail.start, trail.turns)?.first_crossed(trail) is none)
+  proof if not trail.start.can_be_won() { lost_is_for_good(trail, 0, trail.turns.size) }
+  found = find(trail.start, trail.turns) else return proof_only(true)
+  prove if found.turns.size > 0 { has_hope(trail.at(found.turns.size - 1)) }
+  first = found.first_crossed(trail)
+  proof_only(first is none)
 }

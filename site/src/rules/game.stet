@@ -1,5 +1,5 @@
 // One person's go at one kitchen.
-import ./kitchen { Kitchen, is_unfinished_on_the_way, nothing_is_lost }
+import ./kitchen { Kitchen, allows_fewer, is_unfinished_on_the_way, nothing_is_lost }
 import ./laws { has_same_pieces, keeps_fixtures }
 import ./spot { Turn }
 
@@ -69,12 +69,16 @@ pub fn Trail.kitchen(self) -> read Kitchen {
 fn Trail.advance(edit self, turn: Turn) {
   proved require @kitchen().verdict() == :playing
 
+  spec made = @turns[..@mark]
   if @next_turn() != turn {
+    proof allows_fewer(@start, @turns, @mark)
     next = @kitchen().turned(turn)
     @turns.truncate(@mark)
     @kitchens.truncate(@mark + 1)
     @turns.push(turn)
     @kitchens.push(next)
+    prove @turns == made + [turn] and @turns[..@turns.size - 1] == made
+    prove @start.allows(@turns)
   }
 
   @mark += 1

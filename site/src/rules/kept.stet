@@ -27,11 +27,11 @@ pub Kept is Json
 
 pub fn Kept.new(take place: Place) -> Kept { Kept { place, turns: [], ahead: [] } }
 
-// What's kept once a move has left this trail, or none if that's to stay as it is. Only a turn takes
-// the place of another kitchen's game.
+// What's kept once a move has left this trail, or none if that's to stay as it is. Only a turn
+// takes the place of another kitchen's game.
 pub fn Kept.after(self, move: Move, place: Place, trail: Trail) -> Kept? {
   claim (result is none) == (place != @place and move != :turn)
-  claim if result is some(kept) { 
+  claim if result is some(kept) {
     kept.place == place and kept.turns + kept.ahead == trail.turns and kept.turns.size == trail.mark
   }
 

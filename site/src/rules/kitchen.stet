@@ -105,6 +105,13 @@ pub proof fn is_unfinished_on_the_way(kitchen: Kitchen, turns: [Turn], made: Int
   }
 }
 
+pub proof fn allows_fewer(kitchen: Kitchen, turns: [Turn], made: Int) {
+  require 0 <= made <= turns.size and kitchen.allows(turns)
+  claim kitchen.allows(turns[..made])
+
+  if made < turns.size { allows_fewer(kitchen, turns[..turns.size - 1], made) }
+}
+
 pub spec fn Kitchen.is_won_by(self, turns: [Turn]) -> Bool {
   @allows(turns) and @after(turns).verdict() == :won
 }
