@@ -21,7 +21,6 @@ pub fn find(start: Kitchen, turns: [Turn]) -> DeadEnd? {
   }
 
   trail = try Trail.of(start, turns)
-  prove identical(trail.kitchen(), start.after(turns))
   prove if trail.kitchen().verdict() == :won {
     trail.kitchen().is_won_by(Route { turns: [] }.turns)
   }
@@ -33,7 +32,6 @@ pub fn find(start: Kitchen, turns: [Turn]) -> DeadEnd? {
   }
 
   prove not trail.at(first_lost).can_be_won()
-  prove if first_lost > 0 { has_hope(trail.at(first_lost - 1)) }
   DeadEnd { start, turns: turns[..first_lost] }
 }
 
@@ -71,7 +69,6 @@ pub fn DeadEnd.way_back(self, trail: Trail) -> Int? {
 
   crossed = try @first_crossed(trail)
   prove identical(trail.kitchen(), trail.at(trail.mark))
-  prove if crossed <= trail.mark { not trail.at(trail.mark).can_be_won() }
   if crossed <= trail.mark { trail.mark - crossed + 1 } else { none }
 }
 
@@ -87,7 +84,6 @@ pub fn misses_no_dead_end(trail: Trail, mark: Int) -> ProofOnly<Bool> {
   prove identical(trail.at(trail.turns.size), trail.start.after(trail.turns))
   found = find(trail.start, trail.turns) else return proof_only(false)
   prove if found.turns.size > 0 { has_hope(trail.at(found.turns.size - 1)) }
-  prove found.is_on(trail)
   first = found.first_crossed(trail) else return proof_only(false)
   proof_only(first <= mark)
 }

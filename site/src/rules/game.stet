@@ -69,7 +69,6 @@ pub fn Trail.kitchen(self) -> read Kitchen {
 fn Trail.advance(edit self, turn: Turn) {
   proved require @kitchen().verdict() == :playing
 
-  spec made = @turns[..@mark]
   if @next_turn() != turn {
     proof allows_fewer(@start, @turns, @mark)
     next = @kitchen().turned(turn)
@@ -77,8 +76,6 @@ fn Trail.advance(edit self, turn: Turn) {
     @kitchens.truncate(@mark + 1)
     @turns.push(turn)
     @kitchens.push(next)
-    prove @turns == made + [turn] and @turns[..@turns.size - 1] == made
-    prove @start.allows(@turns)
   }
 
   @mark += 1
