@@ -2,7 +2,7 @@ import random
 import test_tabs { BrowserTab, css }
 import ./rules/levels
 import ./scene/words
-import ./screens/helpers { mark, open_quietly, play, room_transform, scores }
+import ./screens/helpers { mark, open_quietly, play, room_transform, scores, trail_of }
 
 with test_tabs
 
@@ -353,17 +353,27 @@ test "two tabs that play and wander at random always reopen the last move's game
     which = dice.below(2)
     (tab, address) = (tabs[which], copy sittings[which].address)
     before = copy sittings[which].game.trail
-    key = ["left", "left", "right", "right", "z", "y", "r", "away", "away"][dice.below(9)]
+    key = ["left", "left", "right", "right", "z", "y", "r", "mark", "away", "away"][dice.below(10)]
+    number = dice.below(before.turns.size + 1)
     match key {
       "left" => _ = sittings[which].game.turn(:left)
       "right" => _ = sittings[which].game.turn(:right)
       "z" => sittings[which].game.undo()
       "y" => if before.next_turn() is some(turn) { _ = sittings[which].game.turn(turn) }
+      "mark" => _ = sittings[which].game.go_to(number)
       "r" => sittings[which].game.restart()
       else => sittings[which] = sit_at(addresses[dice.below(addresses.size)], left)
     }
 
-    if key == "away" { tab.visit(sittings[which].address) } else { tab.press(key) }
+    match key {
+      "away" => tab.visit(sittings[which].address)
+      "mark" => tab.click(mark(number))
+      else => tab.press(key)
+    }
+
+    turns = sittings[which].game.trail.turns.map(turn => if turn == :left { "L" } else { "R" })
+    expect trail_of(tab).bytes.filter(letter => letter is 'L' | 'R') == turns.join("").bytes
+
     if key != "away" and sittings[which].game.trail != before {
       if address.starts_with("/homemade") and key is "left" | "right" {
         _ = left.swap_remove(last_homemade)
