@@ -78,11 +78,18 @@ These hold for every kitchen, including any that someone builds. The claims are 
 
 - A kitchen is called buttered exactly when toast lies on the floor, and won exactly when no cat or slice is loose or paired. A finished game takes no more turns, and an unfinished one takes any.
 - The scoreboard's counts are of the cats and slices that are there, and of those that are home. No turn changes a total, and both counts are full exactly when the kitchen is won.
-- A game's starting kitchen never changes, and its kitchen is always the one that its counted turns lead to from there.
-- Undo takes back exactly one turn, however long the game. Restart goes back to the starting kitchen, with no turns counted. Undo straight after a turn or a restart puts the whole game back as it was.
-- A game that's written out as text and read back in its kitchen has the same pieces, floor and turns, and the same earlier kitchens for Undo, unless it was won. Turns that win, or that go on past the end, give the starting kitchen, and turns that were kept for another kitchen aren't played.
+- A game's starting kitchen never changes, and its kitchen at any mark is the one that the trail's turns up to there lead to, however the mark was reached.
+- Going to a mark, or undoing a turn, never changes the trail's turns. Nor does making the turn that's next on it, which is what Redo does. The other turn takes the place of all those ahead.
+- Undo goes back exactly one mark, however long the game. Restart begins an empty trail, and does nothing at mark 0. Undo straight after it puts the whole game back as it was.
+- A game that's written out as text and read back in its kitchen has the same trail, the same present mark and the same kitchen at every mark, unless it was left at a win. That, or turns that go on past the end, gives an empty trail, and turns that were kept for another kitchen aren't played.
 - Only a turn replaces another kitchen's kept game, and none of the 24 shares its place in storage with any other kitchen.
 - Recording a win never worsens that level's best score, changes another's, or costs a star.
+
+**Dead ends**
+
+- No mark is crossed out, and no warning is due, where the game can still be won. That holds even if the trail has changed since it was searched.
+- A warning is due exactly when the present mark is crossed out, and its way back is to the latest mark that isn't.
+- If a kitchen can be won from its start, a search of a trail crosses out every mark from which it can't, unless that mark or a later one is too tangled for the solver. If it can't be won from its start, none is crossed out, unless some mark is too tangled.
 
 **The solver, hints and the workshop**
 
@@ -106,11 +113,12 @@ The proofs stop at the values that the screens are given. They don't cover the w
 
 - Exactly where in its lane each piece lands. Generated kitchens are compared with a separate, slow version of the game, in model.tests, which really turns the room and drops one piece at a time. So are all 16,777,216 lanes of eight squares, in a room that's the right way up.
 - Each level's par, which is written by hand and is behind "Nobody could do it in fewer". All 24 are compared with the solver, and with the slow version's own search, which has no limit on turns. No level has enough positions for the solver to give up, though a homemade kitchen can.
+- That no dead end in the 24 kitchens is missed. Both turns from every position in them are compared with the slow version's search.
 - That every kitchen with too few baskets or plates is refused for it, how many stars a win earns, and that no level's id changes.
-- Everything on the page: the drawing, the animation, the controls, the wording, saving, the workshop's Undo, and getting a code into an address and out again. That includes saving a game at every move, what happens between tabs, and holding a game that the browser refused.
-- Which noises a turn makes and when, that sound is started before the first frame, and that Undo and reopening are silent. Those tests listen at a stand-in for the speaker. Others check that Chromium accepts the real tones, but nobody has listened to them.
+- Everything on the page: the drawing, the animation, the controls, the wording, saving, the workshop's Undo, and getting a code into an address and out again. That includes saving a game at every move, what happens between tabs, holding a game that the browser refused, searching the trail whenever it changes, when the warning is shown, and its switch.
+- Which noises a turn makes and when, that sound is started before the first frame, and that Undo, choosing a mark and reopening are silent. Those tests listen at a stand-in for the speaker. Others check that Chromium accepts the real tones, but nobody has listened to them.
 
-No test can see a style's animation, or when the real speaker starts. It was checked by hand, in Chromium, that a reopened game has no entrance, and that the speaker starts within a key press.
+No test can see a style's animation, or when the real speaker starts. It was checked by hand, in Chromium, that a reopened game has no entrance, and that the speaker starts within a key press. So were these: ten turns a second on a trail of 1,000 cost about as much as on an empty one, even in a tangled kitchen; every mark of it is in the accessibility tree; and dead ends are still found if the worker can't be loaded. Nobody has tried it with a screen reader.
 
 Three things are checked at run time: that a draft from the browser's storage has a legal size and all its tiles, that a kept game can be played out, and that a square that's painted is in the room.
 
@@ -121,7 +129,7 @@ Three things are checked at run time: that a draft from the browser's storage ha
 | rules/ | The game, with no vars or views. step.stet moves one piece one step, and gravity.stet repeats that. The files that end in _proof.stet are only for proofs. |
 | scene/ | Turns a move into a film, with a scene for each moment. A move is made at once, and its film only follows. |
 | art/ | The SVG drawings. |
-| screens/ | The pages and their controls. |
+| screens/ | The pages and their controls. lookout.stet searches for dead ends in a worker, so a cross comes a moment after its turn. |
 | saved.stet, sound.stet | What the browser keeps, and the noises. |
 
-It uses Stet's look, icons, dialog, shortcuts and toasts, with extra/undo in the workshop and extra/gestures. A game keeps its own earlier kitchens, since extra/undo's steps are private and no claim could say what an undo brings back. Gestures has no turning, so turntable.stet works out the angle from its motions. Tooltips are left out, since the buttons that play the game all have words, and so are tabs, since the four meals fit on one page.
+It uses Stet's look, icons, dialog, shortcuts, list_keys and toasts, with extra/undo in the workshop and extra/gestures. A game keeps its own trail, since extra/undo's steps are private and no claim could say what an undo brings back. Gestures has no turning, so turntable.stet works out the angle from its motions. Tooltips are left out, since the buttons that play the game all have words, and so are tabs, since the four meals fit on one page. Nor is the trail a row of tabs, which would take ← and → from the kitchen, or a long list with `row_height`, which only runs downward.
