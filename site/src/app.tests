@@ -65,6 +65,17 @@ test "on a phone, a warning or a hint covers nothing, and moves nothing out of v
   expect tab.is_visible(css(".dead-end .advice")) and tab.bounding_boxes(parts) == boxes
 }
 
+test "on a phone, an ending's panel leaves Turns in view" {
+  set_time_limit(120s)
+  tab = open_quietly("/kitchens/butter-side-down")
+  tab.set_frame_rate(10)
+  play(tab, each("RLR", "RLLL"))
+  for height in [800, 660] {
+    tab.resize(390, height)
+    expect not tab.bounding_box(css(".verdict")).overlaps(tab.bounding_box(css(".scoreboard")))
+  }
+}
+
 test "every kitchen's heading leaves room on a phone for all that's below it" {
   set_time_limit(120s)
   tab = open_quietly("/")

@@ -43,3 +43,8 @@ dd small { font-size: 0.85rem; font-weight: 500; }
   dt { line-height: 1.3; }
   dd { font-size: 1.3rem; }
 }
+
+/* A phone's kitchen can be small, so the panel may be wider, or it would hang down over Turns. */
+@media (orientation: portrait) {
+  .verdict { inset-inline: -2rem; max-width: min(20rem, 100vw - 2rem); padding-inline: 0.7rem; }
+}
