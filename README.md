@@ -56,6 +56,15 @@ A game in progress:
 - A buttered game reopens buttered. One that was left at a win, or restarted, reopens with an empty trail, and so does one that can't be read or played out, which costs no score.
 - Another tab's moves never change a game that's on screen. For each kitchen, the last move in any tab decides what's kept: a turn, an undo, a Redo, a restart or going to another mark. Opening a kitchen isn't a move, and nor is choosing the present mark, or a key that does nothing, such as R at mark 0.
 
+Open in workshop:
+
+- Every game has the button, at any mark, even a crossed-out, buttered or won one. The workshop gets the kitchen at the present mark, at the same size and the same way up as on screen. If a turn is still being shown, it's the kitchen that the turn leaves. Squares outside the room are empty.
+- A hovering pair, a cat in its basket and a slice on its plate come along as they are, and so they do in a link, as `h`, `Z` and `S`. The workshop still has six things to paint, and none makes one of these. Painting over one replaces all of it.
+- So a homemade kitchen can start with a pair. SPEC.md says that a pair forms only by a landing, and the game takes that to be about play: opening a kitchen forms no pair and parts none. A link that's typed by hand can start with one too.
+- A link doesn't say which cat or utensil is which, so their looks may change in the workshop.
+- It's one change, even if the workshop held that very kitchen, so one Undo always brings back just what was there. The workshop says so for as long as that's true: until its next change or Undo, a reload, or a change from another tab.
+- It isn't a move, and changes no kept game or score. The browser's Back button reopens the game as any kept game reopens, so one that was won starts again.
+
 Sound:
 
 - With Sound off, no noise is started. Undo and going to a mark are always silent.
