@@ -12,6 +12,14 @@ test "each fault in a kitchen is named" {
   expect appraise(grid_of("___ _B_ c__")) == :impossible
 }
 
+test "a pair needs a basket and a plate, and a full one has no room for another" {
+  expect appraise(grid_of("_h_ ___ Z_P")) == :too_few_baskets
+  expect appraise(grid_of("_h_ ___ B_S")) == :too_few_plates
+  expect appraise(grid_of("_h_ ___ B_P")) == :impossible
+  expect appraise(grid_of("___ ___ Z_S")) == :won_already
+  expect appraise(grid_of("S_B _Z_ c__")) == :winnable(2)
+}
+
 test "a good kitchen is given its par" {
   expect appraise(grid_of("__B ___ c__")) == :winnable(2)
   expect appraise(draft.example().grid()) == :winnable(2)

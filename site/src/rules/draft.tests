@@ -6,9 +6,8 @@ test "a link carries every tile to its own square" (size: RoomSize, strokes: Lis
 
   grid = grid_from_code(draft.code()) else panic("the code can't be read")
   expect grid.size == size
-  for spot in grid.spots() {
-    expect any number in 0..capacity { grid.at(spot) == draft.at(spot).square(number) }
-  }
+  tiles = grid.spots().map(spot => draft.at(spot))
+  for i, spot in grid.spots() { expect grid.at(spot) == tiles[i].square(tiles[..i]) }
 }
 
 test "painting a tile twice rubs it out, and a room that shrinks and grows keeps its tiles" {

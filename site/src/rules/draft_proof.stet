@@ -23,7 +23,9 @@ spec fn byte_for(tile: Tile) -> u8 {
   u8.wrap(Int(tile.letter))
 }
 
-spec fn is_letter(byte: u8) -> Bool { byte is 'c' | 't' | 'u' | 'B' | 'P' | 'X' | '_' }
+spec fn is_letter(byte: u8) -> Bool {
+  byte is 'c' | 't' | 'u' | 'B' | 'P' | 'X' | '_' | 'h' | 'Z' | 'S'
+}
 
 spec fn is_word(row: [u8]) -> Bool {
   row.size > 0 and every byte in row { is_letter(byte) }

@@ -4,28 +4,40 @@ import ./grid { Grid }
 import ./spot { RoomSize, Spot, largest_size }
 import ./square { Piece, Square }
 
-// What a kitchen can start with. There's no pair here, since only a landing makes one.
-pub table Tile | letter: Char | label: Str {
-  cat          | 'c'          | "Cat"
-  toast        | 't'          | "Toast"
-  utensil      | 'u'          | "Utensil"
-  basket       | 'B'          | "Basket"
-  plate        | 'P'          | "Plate"
-  counter      | 'X'          | "Counter"
-  empty        | '_'          | "Empty"
+// What a kitchen can start with. A pair, a full basket and a full plate have no brush, since only a
+// landing makes one. They come with a kitchen that's taken from a game.
+pub table Tile | letter: Char | label: Str       | has_brush: Bool {
+  cat          | 'c'          | "Cat"            | true
+  toast        | 't'          | "Toast"          | true
+  utensil      | 'u'          | "Utensil"        | true
+  basket       | 'B'          | "Basket"         | true
+  plate        | 'P'          | "Plate"          | true
+  counter      | 'X'          | "Counter"        | true
+  empty        | '_'          | "Empty"          | false
+  pair         | 'h'          | "Hovering pair"  | false
+  full_basket  | 'Z'          | "Cat in basket"  | false
+  full_plate   | 'S'          | "Toast on plate" | false
 }
 
 pub Tile is Json
 
-pub fn Tile.square(self, number: Int) -> Square {
+fn cats_in(tiles: [Tile]) -> Int { tiles.count(tile => tile is :cat | :pair | :full_basket) }
+fn slices_in(tiles: [Tile]) -> Int { tiles.count(tile => tile is :toast | :pair | :full_plate) }
+fn utensils_in(tiles: [Tile]) -> Int { tiles.count(tile => tile == :utensil) }
+
+// Each piece is numbered after those of its kind in the earlier tiles.
+pub fn Tile.square(self, earlier: [Tile]) -> Square {
   match self {
-    :cat => :loose(:cat(number))
-    :toast => :loose(:toast(number))
-    :utensil => :loose(:utensil(number))
+    :cat => :loose(:cat(cats_in(earlier)))
+    :toast => :loose(:toast(slices_in(earlier)))
+    :utensil => :loose(:utensil(utensils_in(earlier)))
     :basket => :basket(none)
     :plate => :plate(none)
     :counter => :counter
     :empty => :empty
+    :pair => :pair(cats_in(earlier), slices_in(earlier))
+    :full_basket => :basket(cats_in(earlier))
+    :full_plate => :plate(slices_in(earlier))
   }
 }
 
@@ -39,7 +51,10 @@ pub spec fn tile_of(square: Square) -> Tile? {
     :plate(none) => :plate
     :counter => :counter
     :empty => :empty
-    else => none
+    :pair(_, _) => :pair
+    :basket(some(_)) => :full_basket
+    :plate(some(_)) => :full_plate
+    :wall => none
   }
 }
 
@@ -90,7 +105,7 @@ pub fn read(text: Str) -> Grid? {
       invariant draws_row(row.bytes[..x], y, grid)
 
       tile = try Tile.all.first_where(tile => tile.letter == Char(letter))
-      grid.put(Spot { x, y }, tile.square(seen.count(other => other == tile)))
+      grid.put(Spot { x, y }, tile.square(seen))
       seen.push(tile)
     }
   }
@@ -101,12 +116,12 @@ pub fn read(text: Str) -> Grid? {
 // Each piece is there at most once, and only if its number has been given out.
 spec fn is_numbered(grid: Grid, seen: [Tile]) -> Bool {
   every piece: Piece {
-    (kind, number) = match piece {
-      :cat(cat) => (Tile.cat, cat)
-      :toast(toast) => (Tile.toast, toast)
-      :utensil(utensil) => (Tile.utensil, utensil)
+    is_given_out = match piece {
+      :cat(cat) => cat < cats_in(seen)
+      :toast(toast) => toast < slices_in(seen)
+      :utensil(utensil) => utensil < utensils_in(seen)
     }
 
-    grid.count(piece) <= Int(number < seen.count(other => other == kind))
+    grid.count(piece) <= Int(is_given_out)
   }
 }

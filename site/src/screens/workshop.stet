@@ -59,9 +59,9 @@ pub view Workshop() at "/workshop" {
 
 view Palette(edit brush: Tile) {
   <div class="brushes" role="group" aria-label="What to add">
-    for tile in Tile.all if tile != :empty {
+    for tile in Tile.all if tile.has_brush {
       <button class="plain" aria-pressed={@brush == tile} on.click={@brush = tile}>
-        <Badge square={tile.square(0)}/>{tile.label}
+        <Badge square={tile.square([])}/>{tile.label}
       </button>
     }
   </div>

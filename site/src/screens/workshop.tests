@@ -49,6 +49,12 @@ test "a small kitchen with four utensils is given a verdict" {
   expect tab.address() == "/homemade/uooou-coooX-oooou-ooooX-ouoXB"
 }
 
+test "there are six things to paint" {
+  tab = open_quietly("/workshop")
+  expect tab.texts(css(".brushes button"))
+    == ["Cat", "Toast", "Utensil", "Basket", "Plate", "Counter"]
+}
+
 test "a second tap takes a thing away, and Undo brings back even a cleared kitchen" {
   tab = open_quietly("/workshop")
   tab.click("Row 4, column 2: counter")
