@@ -1,8 +1,9 @@
 // A kitchen that someone is building, and the code that carries one in a link.
 import json { Json }
 import ./grid { Grid }
-import ./plan { Tile, tile_of }
-import ./spot { RoomSize, Spot, largest_size }
+import ./kitchen { Kitchen }
+import ./plan { Tile, tile_for, tile_of }
+import ./spot { RoomSize, Spot, largest_size, shown_at }
 
 part draft_proof
 
@@ -29,6 +30,17 @@ pub fn example() -> Draft {
   }
 
   draft
+}
+
+// The kitchen as it stands, the same way up as the player sees it. Beyond its walls it's empty.
+pub fn from_kitchen(kitchen: Kitchen) -> Draft {
+  size = kitchen.grid.size
+  tiles = List.filled_by(capacity, index => {
+    spot = shown_at(index % largest_size, index / largest_size, kitchen.floor, size)
+    tile_for(kitchen.grid.at(spot)) else Tile.empty
+  })
+
+  Draft { size, tiles }
 }
 
 pub fn Draft.at(self, spot: Spot) -> Tile { @tiles[spot.y * largest_size + spot.x] }

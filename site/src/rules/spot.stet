@@ -78,3 +78,10 @@ pub fn in_lane(lane: Int, height: Int, floor: Side, size: RoomSize) -> Spot {
     :west => Spot { x: height, y: lane }
   }
 }
+
+// The spot that's seen at a column and a row, counted from the top left as the room now stands.
+pub fn shown_at(column: Int, row: Int, floor: Side, size: RoomSize) -> Spot {
+  last = size - 1
+  lane = if floor is :south | :west { column } else { last - column }
+  in_lane(lane, last - row, floor, size)
+}

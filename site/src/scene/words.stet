@@ -1,6 +1,6 @@
 // A kitchen in words, for someone who can't see it.
 import ../rules/grid { Grid }
-import ../rules/spot { Side, Spot, in_lane }
+import ../rules/spot { Side, shown_at }
 import ../rules/square { Square }
 
 pub table name_of(square: Square) -> Str {
@@ -22,7 +22,9 @@ pub fn describe(grid: Grid, floor: Side) -> Text {
   var text = "A kitchen of {grid.size} by {grid.size} squares."
   for row in 0..grid.size {
     things = List
-      .filled_by(grid.size, column => { (column, grid.at(shown_at(column, row, grid, floor))) })
+      .filled_by(grid.size, column => {
+        (column, grid.at(shown_at(column, row, floor, grid.size)))
+      })
       .filter(((_, square)) => square != :empty)
     if things.is_empty() { continue }
     names = things.map(((column, square)) => "{name_of(square)} at {column + 1}")
@@ -30,10 +32,4 @@ pub fn describe(grid: Grid, floor: Side) -> Text {
   }
 
   text
-}
-
-fn shown_at(column: Int, row: Int, grid: Grid, floor: Side) -> Spot {
-  last = grid.size - 1
-  lane = if floor is :south | :west { column } else { last - column }
-  in_lane(lane, last - row, floor, grid.size)
 }
