@@ -78,7 +78,7 @@ h1 { font-size: clamp(1.6rem, 4.5vw, 2.4rem); line-height: 1.1; }
 
   .bench .stage { width: var(--stage); max-width: 100%; justify-self: center; }
   .bench .controls { gap: 0.7rem; }
-  .bench.playing { --stage: clamp(15rem, 100dvh - 31rem, 100vw - 2rem); gap: 0.5rem; padding-bottom: 0.5rem; }
+  .bench.playing { --stage: clamp(15rem, 100dvh - 31rem, 100vw - 2rem); gap: 0.5rem; padding-bottom: 0.25rem; }
   .playing .controls { gap: 0.45rem; }
   .tip { margin-top: 0.2rem; font-size: 0.95rem; }
 }

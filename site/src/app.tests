@@ -52,7 +52,7 @@ test "on a phone, a warning or a hint covers nothing, and moves nothing out of v
   tab = open_quietly(each("/kitchens/butter-side-down", "/kitchens/table-for-two"))
   tab.set_frame_rate(10)
   tab.resize(390, 800)
-  parts = css(".stage, .scoreboard, .trail, .turns, .tools, .aside, .controls label")
+  parts = css(".stage, .scoreboard, .trail, .turns, .tools, .aside, .extras")
   boxes = tab.bounding_boxes(parts)
   expect boxes.size == 7 and boxes[0].y >= 0.0 and boxes[6].y + boxes[6].height <= 800.0
   for i in 1..boxes.size { expect boxes[i].y >= boxes[i - 1].y + boxes[i - 1].height }
@@ -80,10 +80,11 @@ test "every kitchen's heading leaves room on a phone for all that's below it" {
   set_time_limit(120s)
   tab = open_quietly("/")
   tab.resize(390, 800)
-  for level in levels.all {
-    tab.visit("/kitchens/{level.id}")
+  homemade: List<Text> = ["/homemade/ooB-ooo-coo", "/homemade/ooo-oBo-coo"]
+  for address in levels.all.map(level => "/kitchens/{level.id}") + homemade {
+    tab.visit(address)
     box = tab.bounding_box(css(".controls"))
-    expect box.y + box.height <= 800.0
+    expect box.y + box.height <= 800.0 and tab.bounding_box(css(".stage")).width >= 304.0
   }
 }
 

@@ -65,21 +65,39 @@ pub fn set_warnings(is_on: Bool) { @warns_slot.set(is_on) }
 
 var draft_history = undo.History<Draft>.new()
 
-live draft_slot = storage.slot("draft", draft.example(), on.outside_change: @draft_history.clear())
+// Whether the latest change put a game's kitchen there, so that one Undo would take it away.
+pub var is_fresh_from_game = false
+
+live draft_slot = storage.slot("draft", draft.example(), on.outside_change: forget_building())
 
 pub live built = @draft_slot.value
 pub live can_undo_building = @draft_history.can_undo()
 
-// These two first catch up with any save of another tab's, which they would otherwise write over.
+fn forget_building() {
+  @draft_history.clear()
+  @is_fresh_from_game = false
+}
+
+// These three first catch up with any save of another tab's, which they would otherwise write over.
 pub fn build(make_change: fn(edit Draft)) {
   @draft_slot.read_again()
   var changed = copy @built
   @draft_history.change(edit changed, make_change)
   @draft_slot.set(changed)
+  @is_fresh_from_game = false
+}
+
+// It's a step even if the workshop has this very kitchen, or Undo would take back an earlier one.
+pub fn build_from_game(kitchen: Kitchen) {
+  @draft_slot.read_again()
+  @draft_history.record(@built)
+  @draft_slot.set(draft.from_kitchen(kitchen))
+  @is_fresh_from_game = true
 }
 
 pub fn undo_building() {
   @draft_slot.read_again()
   var earlier = copy @built
   if @draft_history.undo(edit earlier) { @draft_slot.set(earlier) }
+  @is_fresh_from_game = false
 }

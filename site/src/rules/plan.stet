@@ -43,17 +43,17 @@ pub fn Tile.square(self, earlier: [Tile]) -> Square {
 
 // A wall is outside the room, and has no tile.
 pub table tile_for(square: Square) -> Tile? {
-  :loose(:cat(_)) => :cat
-  :loose(:toast(_)) => :toast
+  :loose(:cat(_))     => :cat
+  :loose(:toast(_))   => :toast
   :loose(:utensil(_)) => :utensil
-  :pair(_, _) => :pair
-  :basket(none) => :basket
-  :basket(some(_)) => :full_basket
-  :plate(none) => :plate
-  :plate(some(_)) => :full_plate
-  :counter => :counter
-  :empty => :empty
-  :wall => none
+  :pair(_, _)         => :pair
+  :basket(none)       => :basket
+  :basket(some(_))    => :full_basket
+  :plate(none)        => :plate
+  :plate(some(_))     => :full_plate
+  :counter            => :counter
+  :empty              => :empty
+  :wall               => none
 }
 
 // The tile that a square would be drawn with, if there's one.

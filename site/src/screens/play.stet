@@ -1,4 +1,5 @@
 // Playing one kitchen.
+import router
 import widgets/shortcuts
 import ../rules/game { Move }
 import ../rules/hint { hint_for }
@@ -123,6 +124,11 @@ pub view Play(
     @reel.cut()
   }
 
+  fn open_in_workshop() {
+    saved.build_from_game(@game.trail.kitchen())
+    router.push("/workshop")
+  }
+
   fn obey(command: Command) {
     match command {
       :turn(turn) => make_turn(turn)
@@ -168,15 +174,18 @@ pub view Play(
           way_back={if @may_warn { @dead_ends.way_back } else { none }}
           on.go_back={go_back(value)}
         />
-        <label>
-          <input
-            type="checkbox"
-            role="switch"
-            checked={saved.warns}
-            on.change={saved.set_warnings(checked)}
-          />
-          "Warn me of dead ends"
-        </label>
+        <div class="extras">
+          <label>
+            <input
+              type="checkbox"
+              role="switch"
+              checked={saved.warns}
+              on.change={saved.set_warnings(checked)}
+            />
+            "Warn me of dead ends"
+          </label>
+          <button on.click={open_in_workshop()}>"Open in workshop"</button>
+        </div>
       </div>
       <p class="sr-only" aria-live="polite">{@narration}</p>
     </main>

@@ -1,3 +1,14 @@
+/* It's just as tall as the line that it stands in for, so no square moves when it goes. */
+.eyebrow.reminder {
+  width: fit-content;
+  padding-inline: 0.5rem;
+  border-radius: 0.4rem;
+  background: var(--butter);
+  color: var(--ink);
+  letter-spacing: 0;
+  text-transform: none;
+}
+
 .brushes { display: grid; grid-template-columns: repeat(6, minmax(0, 1fr)); gap: 0.15rem; }
 
 .brushes button {

@@ -24,7 +24,11 @@ pub view Workshop() at "/workshop" {
   <Frame>
     <main class="bench">
       <header class="heading">
-        <p class="eyebrow">"The workshop"</p>
+        if saved.is_fresh_from_game {
+          <p class="eyebrow reminder" role="alert">"Undo brings your own kitchen back."</p>
+        } else {
+          <p class="eyebrow">"The workshop"</p>
+        }
         <h1>"Build a Kitchen"</h1>
         <p class="tip">
           "Pick a thing, and tap a square to add it or take it away. Whatever is in the air drops before the first turn."

@@ -1,0 +1,185 @@
+// Taking a game's kitchen to the workshop.
+import test_tabs { BrowserTab, css, wait }
+import ./helpers { mark, open_quietly, play, scores, trail_of }
+
+with test_tabs
+
+const feet_first = "/kitchens/feet-first"
+const reminder = "Undo brings your own kitchen back."
+const example = "ooooo-ooooo-ocooX-oXooo-oooBo"
+
+// These tests don't watch the falls, and are much quicker with few frames.
+fn open(address: Str) -> BrowserTab {
+  tab = open_quietly(address)
+  tab.set_frame_rate(10)
+  tab
+}
+
+// Goes there by the page's own links, so that it isn't reloaded.
+fn go_to(tab: BrowserTab, address: Str) {
+  tab.click("All kitchens")
+  tab.click(css("li a[href='{address}']"))
+}
+
+table letter_for(name: Str) -> Text {
+  "empty"          => "o"
+  "counter"        => "X"
+  "cat"            => "c"
+  "toast"          => "t"
+  "utensil"        => "u"
+  "basket"         => "B"
+  "plate"          => "P"
+  "hovering pair"  => "h"
+  "cat in basket"  => "Z"
+  "toast on plate" => "S"
+  else             => "?"
+}
+
+// The workshop's kitchen as it would be written in a link, read from the names of its squares.
+fn built(tab: BrowserTab) -> Text {
+  size = tab.value("Size").to_int() else panic("the size isn't a number")
+  rows = List.filled_by(size, y => {
+    List
+      .filled_by(size, x => {
+        place = "Row {y + 1}, column {x + 1}: "
+        letter_for(tab.name_of(css("[aria-label^='{place}']")).replace(place, ""))
+      })
+      .join("")
+  })
+
+  rows.join("-")
+}
+
+fn picture_of(tab: BrowserTab) -> Text? { tab.attribute(css(".stage svg.art"), "aria-label") }
+
+fn remark_of(tab: BrowserTab) -> Text {
+  wait(1s)
+  tab.texts(css(".remark"))[0]
+}
+
+test "a game's first kitchen opens in the workshop, and can be tried" {
+  tab = open(feet_first)
+  tab.click("Open in workshop")
+  expect tab.address() == "/workshop" and tab.is_visible(reminder)
+  expect built(tab) == "oooo-oooo-ocoX-oXoB" and remark_of(tab) == "It can be won in 3 turns."
+  tab.click("Try it")
+  expect tab.address() == "/homemade/oooo-oooo-ocoX-oXoB"
+}
+
+test "a turned kitchen opens the way up that it's seen, and winning that earns no stars" {
+  tab = open(feet_first)
+  play(tab, "R")
+  tab.click("Open in workshop")
+  expect built(tab) == "oooo-Xooo-ocoo-BXoo" and remark_of(tab) == "It can be won in 2 turns."
+  tab.click("Try it")
+  play(tab, "LR")
+  expect tab.is_visible("Spotless!")
+  tab.click("All kitchens")
+  expect tab.is_visible("Play") and tab.count(css(".total")) == 0
+  go_to(tab, feet_first)
+  expect scores(tab)[0] == "1 par 3"
+}
+
+test "while a turn is being shown, it's the kitchen that the turn leaves, and that's saved" {
+  tab = open(feet_first)
+  tab.press("left")
+  wait(100ms)
+  tab.click("Open in workshop")
+  expect built(tab) == "ooXB-oooo-oooX-ooco"
+  expect remark_of(tab) == "There's no way to win this kitchen."
+  tab.reload()
+  expect built(tab) == "ooXB-oooo-oooX-ooco" and not tab.is_visible(reminder)
+}
+
+test "it's the kitchen at the present mark, and Back reopens the game with its marks ahead" {
+  tab = open("/kitchens/soft-landing")
+  play(tab, "LL")
+  tab.click(mark(1))
+  trail = trail_of(tab)
+  tab.click("Open in workshop")
+  expect built(tab) == "oPoXo-XoooX-ooooo-ooXtX-ouoXo"
+  expect remark_of(tab) == "It can be won in 4 turns."
+  tab.back()
+  wait(1s)
+  expect scores(tab)[0] == "1 par 5" and trail_of(tab) == trail and trail.starts_with("0 [L] L")
+}
+
+test "a buttered kitchen opens, and can't be tried or shared" {
+  tab = open("/kitchens/butter-side-down")
+  play(tab, "RR")
+  tab.click("Open in workshop")
+  expect built(tab) == "oooo-oXoo-PooX-Xtoo"
+  expect remark_of(tab) == "The toast would butter the floor before the first turn."
+  expect tab.is_disabled("Try it") and tab.is_disabled("Copy link")
+}
+
+test "it's one change, which leaves nothing beyond the walls, and Undo brings back even that" {
+  set_time_limit(120s)
+  tab = open("/workshop")
+  tab.type("Size", "8 × 8")
+  tab.click("Row 8, column 8: empty")
+  tab.type("Size", "5 × 5")
+  go_to(tab, feet_first)
+  tab.click("Open in workshop")
+  tab.type("Size", "8 × 8")
+  expect built(tab) == "oooooooo-oooooooo-ocoXoooo-oXoBoooo-oooooooo-oooooooo-oooooooo-oooooooo"
+  tab.click("Undo")
+  expect built(tab) == "oooo-oooo-ocoX-oXoB"
+  tab.click("Undo")
+  expect built(tab) == example
+  tab.type("Size", "8 × 8")
+  expect tab.is_visible("Row 8, column 8: counter")
+}
+
+test "a homemade kitchen opens as it stands once everything has dropped" {
+  tab = open("/homemade/coo-ooo-ooB")
+  tab.click("Open in workshop")
+  expect built(tab) == "ooo-ooo-coB" and remark_of(tab) == "It can be won in 1 turn."
+}
+
+test "a hovering pair stays a pair, in the workshop and for a friend who's sent the link" {
+  tab = open("/kitchens/stepping-stone")
+  play(tab, "LRR")
+  seen = picture_of(tab)
+  tab.click("Open in workshop")
+  expect built(tab) == "BPXoo-ohooo-Xoooo-ooooo-XouXo"
+  expect remark_of(tab) == "It can be won in 4 turns."
+  tab.click("Copy link")
+  expect tab.copied()?.ends_with("/homemade/BPXoo-ohooo-Xoooo-ooooo-XouXo") == true
+  tab.click("Try it")
+  tab.reload()
+  expect picture_of(tab) == seen
+  play(tab, "LLRL")
+  expect tab.is_visible("Done in 4 turns. Nobody could do it in fewer.")
+}
+
+test "a won kitchen opens with everyone home, and keeps its stars" {
+  tab = open("/kitchens/stepping-stone")
+  play(tab, "LRRLLRL")
+  seen = picture_of(tab)
+  tab.click("Open in workshop")
+  tab.reload()
+  expect built(tab) == "oXooX-ooooo-ooooX-ooouo-ooXSZ" and picture_of(tab) == seen
+  expect remark_of(tab) == "Everyone would be home before the first turn."
+  tab.back()
+  expect scores(tab)[0] == "0 par 7"
+  tab.click("All kitchens")
+  expect tab.texts(css(".total")) == ["3 of 72 stars"]
+}
+
+test "painting over a pair, a full basket or a full plate replaces all of it" {
+  tab = open("/homemade/hoo-ZoB-SoP")
+  tab.click("Open in workshop")
+  tab.click("Row 3, column 1: toast on plate")
+  tab.click("Basket")
+  tab.click("Row 2, column 1: cat in basket")
+  tab.click("Cat")
+  tab.click("Row 1, column 1: hovering pair")
+  expect built(tab) == "coo-BoB-XoP"
+}
+
+test "Workshop in the top bar only goes there" {
+  tab = open(feet_first)
+  tab.click("Workshop")
+  expect built(tab) == example and tab.is_disabled("Undo") and not tab.is_visible(reminder)
+}
