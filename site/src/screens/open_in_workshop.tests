@@ -1,5 +1,8 @@
 // Taking a game's kitchen to the workshop.
+import json
 import test_tabs { BrowserTab, css, wait }
+import ../rules/draft { Draft }
+import ../rules/spot { Spot }
 import ./helpers { mark, open_quietly, play, scores, trail_of }
 
 with test_tabs
@@ -182,4 +185,112 @@ test "Workshop in the top bar only goes there" {
   tab = open(feet_first)
   tab.click("Workshop")
   expect built(tab) == example and tab.is_disabled("Undo") and not tab.is_visible(reminder)
+}
+
+test "one Undo brings back my own kitchen even if it's the very one that was opened" {
+  tab = open("/workshop")
+  tab.click("Row 1, column 1: empty")
+  mine = built(tab)
+  wait(1s)
+  tab.click("Try it")
+  tab.click("Open in workshop")
+  expect built(tab) == mine and tab.is_visible(reminder)
+  tab.click("Undo")
+  expect built(tab) == mine
+  tab.click("Undo")
+  expect built(tab) == example and tab.is_disabled("Undo")
+}
+
+test "one Undo brings back exactly what another tab saved, whether or not this one heard" {
+  var theirs = Draft(8)
+  theirs.paint(Spot { x: 7, y: 7 }, :pair)
+  theirs.size = 3
+  tab = open("/workshop")
+  tab.click("Clear")
+  go_to(tab, feet_first)
+  tab.store(:local, "draft", json.encode(theirs), is_heard: each(true, false))
+  tab.click("Open in workshop")
+  wait(1s)
+  expect tab.is_visible(reminder)
+  tab.click("Undo")
+  expect tab.stored(:local, "draft") == json.encode(theirs) and tab.is_disabled("Undo")
+}
+
+test "a browser that won't save still opens the kitchen, and gives back mine and the game" {
+  tab = open("/workshop")
+  tab.set_storage_full(true)
+  tab.click("Row 1, column 1: empty")
+  mine = built(tab)
+  go_to(tab, feet_first)
+  play(tab, "R")
+  tab.click("Open in workshop")
+  expect built(tab) == "oooo-Xooo-ocoo-BXoo"
+  tab.click("Undo")
+  expect built(tab) == mine
+  tab.back()
+  expect scores(tab)[0] == "1 par 3"
+}
+
+test "the reminder stays for as long as it's true, and no longer" {
+  tab = open(feet_first)
+  tab.click("Open in workshop")
+  tab.click("Cat")
+  tab.back()
+  tab.click("Workshop")
+  wait(1m)
+  expect tab.is_visible(reminder)
+  match each("Undo", "Clear", "Row 1, column 1: empty", "another tab") {
+    "another tab" => open("/workshop").click("Clear")
+    target => tab.click(target)
+  }
+
+  expect not tab.is_visible(reminder)
+}
+
+test "on a phone the reminder is in view, and no square moves when it goes" {
+  tab = open(feet_first)
+  tab.resize(each(320, 390), 800)
+  tab.click("Open in workshop")
+  stage = tab.bounding_box(css(".stage"))
+  expect 0.0 <= tab.bounding_box(css(".reminder")).y < stage.y
+  tab.click("Row 1, column 1: empty")
+  expect tab.bounding_box(css(".stage")) == stage
+}
+
+fn games_and_scores(tab: BrowserTab) -> List<Text?> {
+  keys: List<Text> = ["game/feet-first", "homemade-game", "progress"]
+  keys.map(key => tab.stored(:local, key))
+}
+
+test "opening a kitchen changes no kept game or score, though another tab has moved since" {
+  set_time_limit(120s)
+  tab = open(each(feet_first, "/homemade/ooB-ooo-coo"))
+  for key in each("", "left", "right left z", "right left right", "right right").words() {
+    tab.press(key)
+  }
+
+  other = open(feet_first)
+  for key in "r right left right r right".words() { other.press(key) }
+  other.visit("/homemade/ooo-oBo-coo")
+  other.press("left")
+  kept = games_and_scores(tab)
+  expect kept.all(text => text is not none)
+
+  tab.click("Open in workshop")
+  wait(5s)
+  expect games_and_scores(tab) == kept
+  tab.back()
+  wait(5s)
+  expect games_and_scores(tab) == kept
+}
+
+test "a kitchen that was saved before there were pairs in the workshop still opens" {
+  tiles = `"cat","toast","utensil"`
+    + `,"empty"`.repeat(5)
+    + `,"basket","plate","counter"`
+    + `,"empty"`.repeat(53)
+  tab = open(feet_first)
+  tab.store(:local, "draft", `{"size":3,"tiles":[` + tiles + "]}")
+  tab.visit("/workshop")
+  expect built(tab) == "ctu-BPX-ooo"
 }
