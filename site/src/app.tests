@@ -1,4 +1,4 @@
-import test_tabs { css, open_tab }
+import test_tabs { css, open_tab, wait }
 import ./rules/levels
 import ./screens/helpers { open_quietly, play }
 
@@ -85,6 +85,19 @@ test "every kitchen's heading leaves room on a phone for all that's below it" {
     tab.visit(address)
     box = tab.bounding_box(css(".controls"))
     expect box.y + box.height <= 800.0 and tab.bounding_box(css(".stage")).width >= 304.0
+  }
+}
+
+test "on a phone, Got it is in view as soon as How to play opens, and at 390 by 800 so is the rest" {
+  tab = open_quietly("/kitchens/feet-first")
+  (width, height) = each((390, 800), (390, 660), (320, 640))
+  tab.resize(width, height)
+  tab.click("How to play")
+  wait(1s)
+  (help, button) = (tab.bounding_box(css(".help")), tab.bounding_box("Got it"))
+  expect help.y < button.y and button.y + button.height < help.y + help.height <= F64(height)
+  if height == 800 {
+    expect not tab.bounding_box(css(".help ul")).overlaps(button)
   }
 }
 

@@ -34,7 +34,7 @@ pub view Help(on.close) {
       </li>
     </ul>
     <shortcuts.Sheet class="keys" commands={keys.commands}/>
-    <button class="primary" on.click={on.close()}>"Got it"</button>
+    <div class="closing"><button class="primary" on.click={on.close()}>"Got it"</button></div>
   </dialog.Dialog>
 }
 
