@@ -1,9 +1,11 @@
 // A kitchen that someone is building, and the code that carries one in a link.
 import json { Json }
+import ./gravity { is_settled }
 import ./grid { Grid }
 import ./kitchen { Kitchen }
 import ./plan { Tile, tile_for, tile_of }
 import ./spot { RoomSize, Spot, largest_size, shown_at }
+import ./step { is_at_rest }
 
 part draft_proof
 
@@ -34,6 +36,19 @@ pub fn example() -> Draft {
 
 // The kitchen as it stands, the same way up as the player sees it. Beyond its walls it's empty.
 pub fn from_kitchen(kitchen: Kitchen) -> Draft {
+  claim result.size == kitchen.grid.size
+  claim every spot: Spot {
+    if spot.is_inside(result.size) {
+      result.at(spot.as_seen(kitchen.floor, result.size)) == tile_of(kitchen.grid.at(spot))
+    }
+  }
+
+  claim every spot: Spot {
+    if spot.is_inside(largest_size) and not spot.is_inside(result.size) {
+      result.at(spot) == :empty
+    }
+  }
+
   size = kitchen.grid.size
   tiles = List.filled_by(capacity, index => {
     spot = shown_at(index % largest_size, index / largest_size, kitchen.floor, size)
@@ -97,4 +112,24 @@ pub proof fn link_gives_back_the_kitchen(draft: Draft) {
   claim grid_from_code(draft.code()) is some(grid) and draft.is_built_as(grid)
 
   rows_come_back(draft.letter_rows())
+}
+
+// Whoever opens the link to a game's kitchen starts with everything where the player saw it. So
+// nothing drops, sticks or is parted on the way, and no ending comes or goes.
+pub proof fn link_gives_back_the_game(kitchen: Kitchen) {
+  spec start = Kitchen(from_kitchen(kitchen).grid())
+  claim start.floor == :south and start.grid.size == kitchen.grid.size
+  claim every spot: Spot {
+    if spot.is_inside(kitchen.grid.size) {
+      start.grid.at(spot.as_seen(kitchen.floor, kitchen.grid.size)).is_like(kitchen.grid.at(spot))
+    }
+  }
+
+  claim start.verdict() == kitchen.verdict()
+
+  if from_kitchen(kitchen).grid() returns grid {
+    prove is_upright(grid, kitchen)
+    upright_is_settled(grid, kitchen)
+    upright_ends_alike(start, kitchen)
+  }
 }

@@ -1,4 +1,4 @@
-// Why a code can be read back.
+// Why a code can be read back, and why a game's kitchen comes through it unchanged.
 part of draft
 
 spec fn Draft.letter_row(self, y: Int) -> [u8] {
@@ -59,4 +59,32 @@ proof fn rows_come_back(rows: [[u8]]) {
 
   joins_match(rows)
   prove rows.join("-").replace("_", "o").replace("-", " ").replace("o", "_") == rows.join(" ")
+}
+
+// The grid is the kitchen, stood on its floor.
+spec fn is_upright(grid: Grid, kitchen: Kitchen) -> Bool {
+  grid.size == kitchen.grid.size and every spot: Spot {
+    if spot.is_inside(grid.size) {
+      grid.at(spot).is_like(kitchen.grid.at(shown_at(spot.x, spot.y, kitchen.floor, grid.size)))
+        and grid.at(spot.as_seen(kitchen.floor, grid.size)).is_like(kitchen.grid.at(spot))
+    }
+  }
+}
+
+proof fn upright_is_settled(grid: Grid, kitchen: Kitchen) {
+  require is_upright(grid, kitchen)
+  claim is_settled(grid, :south)
+
+  prove every spot: Spot { is_at_rest(grid, spot, :south) } by {
+    if spot.is_inside(grid.size) {
+      spec source = shown_at(spot.x, spot.y, kitchen.floor, grid.size)
+      prove is_at_rest(kitchen.grid, source, kitchen.floor)
+      prove grid.at(spot.toward(:south)).is_like(kitchen.grid.at(source.toward(kitchen.floor)))
+    }
+  }
+}
+
+proof fn upright_ends_alike(start: Kitchen, kitchen: Kitchen) {
+  require start.floor == :south and is_upright(start.grid, kitchen)
+  claim start.verdict() == kitchen.verdict()
 }

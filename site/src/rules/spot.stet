@@ -79,6 +79,15 @@ pub fn in_lane(lane: Int, height: Int, floor: Side, size: RoomSize) -> Spot {
   }
 }
 
+// Where the player sees a spot. Its row goes by how far it is from the floor, and its column by how
+// far it is from the wall that a turn to the right would make the floor.
+pub spec fn Spot.as_seen(self, floor: Side, size: RoomSize) -> Spot {
+  Spot {
+    x: size - 1 - @height(floor_after(floor, :right), size),
+    y: size - 1 - @height(floor, size),
+  }
+}
+
 // The spot that's seen at a column and a row, counted from the top left as the room now stands.
 pub fn shown_at(column: Int, row: Int, floor: Side, size: RoomSize) -> Spot {
   last = size - 1
