@@ -5,7 +5,6 @@ import ./grid { Grid }
 import ./kitchen { Kitchen }
 import ./plan { Tile, tile_for, tile_of }
 import ./spot { RoomSize, Spot, largest_size, shown_at }
-import ./step { is_at_rest }
 
 part draft_proof
 
@@ -128,7 +127,6 @@ pub proof fn link_gives_back_the_game(kitchen: Kitchen) {
   claim start.verdict() == kitchen.verdict()
 
   if from_kitchen(kitchen).grid() returns grid {
-    prove is_upright(grid, kitchen)
     upright_is_settled(grid, kitchen)
     upright_ends_alike(start, kitchen)
   }

@@ -74,14 +74,6 @@ spec fn is_upright(grid: Grid, kitchen: Kitchen) -> Bool {
 proof fn upright_is_settled(grid: Grid, kitchen: Kitchen) {
   require is_upright(grid, kitchen)
   claim is_settled(grid, :south)
-
-  prove every spot: Spot { is_at_rest(grid, spot, :south) } by {
-    if spot.is_inside(grid.size) {
-      spec source = shown_at(spot.x, spot.y, kitchen.floor, grid.size)
-      prove is_at_rest(kitchen.grid, source, kitchen.floor)
-      prove grid.at(spot.toward(:south)).is_like(kitchen.grid.at(source.toward(kitchen.floor)))
-    }
-  }
 }
 
 proof fn upright_ends_alike(start: Kitchen, kitchen: Kitchen) {
