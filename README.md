@@ -2,7 +2,7 @@
 
 A puzzle in a web page. Cats always land on their feet, and toast always lands butter side down, so a cat wearing toast can't land at all. Turn the kitchen until every cat is in a basket and every slice is on a plate, without buttering the floor.
 
-Turn it with the buttons, with ← and →, or by dragging it round. Z undoes, Y redoes, R restarts, and H gives a hint. A trail shows your turns, and crosses out those from which the game can't be won. There are 24 kitchens, and a workshop where you can build your own, see whether it can be won, and copy a link to it.
+Turn it with the buttons, with ← and →, or by dragging it round. Z undoes, Y redoes, R restarts, and H gives a hint. A trail shows your turns, and crosses out those from which the game can't be won. There are 24 kitchens, and a workshop where you can build your own, see whether it can be won, and copy a link to it. "Open in workshop" takes the kitchen that you're playing there.
 
     stet run --watch    # serves it at http://127.0.0.1:8080
     stet prove          # proves the claims
@@ -107,6 +107,7 @@ These hold for every kitchen, including any that someone builds. The claims are 
 - A hint to turn counts the fewest turns that win, and its turn leaves one fewer. "Undo 3 turns" leads to the latest position that can still be won. If the solver gave up on that position, the hint is "Undo at least 3 turns", and every later one is lost. A hint that the kitchen can't be won at all is true.
 - When the workshop gives a par, or says that a kitchen can't be won, is over before it starts, or has too few baskets or plates, that's true. A kitchen that it calls playable isn't over yet, and it refuses none that's unfinished and can be won.
 - A link's code can always be read back, and gives a room of the same size with the same tile in every square. Painting a square changes no other, and no two pieces in a plan get the same number.
+- The draft that's made from a game's kitchen is the same size and the same way up, with the same thing in every square, pairs and full baskets and plates included, and nothing beyond its walls. Its link starts a game with everything in those squares: nothing drops, sticks or is parted first, and it's won or buttered exactly when the game's kitchen was.
 
 **The picture**
 
@@ -123,6 +124,8 @@ The proofs stop at the values that the screens are given. They don't cover the w
 - Exactly where in its lane each piece lands. Generated kitchens are compared with a separate, slow version of the game, in model.tests, which really turns the room and drops one piece at a time. So are all 16,777,216 lanes of eight squares, in a room that's the right way up.
 - Each level's par, which is written by hand and is behind "Nobody could do it in fewer". All 24 are compared with the solver, and with the slow version's own search, which has no limit on turns. No level has enough positions for the solver to give up, though a homemade kitchen can.
 - That no dead end in the 24 kitchens is missed. Both turns from every position in them are compared with the slow version's search.
+- That a kitchen from a game plays on just as the game would have. Generated ones are compared with the slow version, and each level's par is checked at every mark of its best route.
+- That Open in workshop takes the kitchen at the present mark, changes no kept game or score, and is taken back by one Undo, even with another tab at work or a browser that won't save.
 - That every kitchen with too few baskets or plates is refused for it, how many stars a win earns, and that no level's id changes.
 - Everything on the page: the drawing, the animation, the controls, the wording, saving, the workshop's Undo, and getting a code into an address and out again. That includes saving a game at every move, what happens between tabs, holding a game that the browser refused, searching the trail whenever it changes, when the warning is shown, and its switch.
 - Which noises a turn makes and when, that sound is started before the first frame, and that Undo, choosing a mark and reopening are silent. Those tests listen at a stand-in for the speaker. Others check that Chromium accepts the real tones, but nobody has listened to them.
@@ -141,4 +144,4 @@ Three things are checked at run time: that a draft from the browser's storage ha
 | screens/ | The pages and their controls. lookout.stet searches for dead ends in a worker, so a cross comes a moment after its turn. |
 | saved.stet, sound.stet | What the browser keeps, and the noises. |
 
-It uses Stet's look, icons, dialog, shortcuts, list_keys and toasts, with extra/undo in the workshop and extra/gestures. A game keeps its own trail, since extra/undo's steps are private and no claim could say what an undo brings back. Gestures has no turning, so turntable.stet works out the angle from its motions. Tooltips are left out, since the buttons that play the game all have words, and so are tabs, since the four meals fit on one page. Nor is the trail a row of tabs, which would take ← and → from the kitchen, or a long list with `row_height`, which only runs downward.
+It uses Stet's look, icons, dialog, shortcuts, list_keys and toasts, with extra/undo in the workshop and extra/gestures. A game keeps its own trail, since extra/undo's steps are private and no claim could say what an undo brings back. Gestures has no turning, so turntable.stet works out the angle from its motions. Tooltips are left out, since the buttons that play the game all have words, and so are tabs, since the four meals fit on one page. The workshop's reminder about Undo isn't a toast, which on a phone would cover the verdict and Try it, and would stay after it had stopped being true. Nor is the trail a row of tabs, which would take ← and → from the kitchen, or a long list with `row_height`, which only runs downward.
