@@ -67,21 +67,24 @@ Open in workshop:
 
 Sound:
 
-- With Sound off, no noise is started. Undo and going to a mark are always silent.
+- With Sound off, no noise is started. One that has already begun fades out within a second. Undo and going to a mark are always silent.
 - Someone who asks for less motion hears all of a turn's noises as it's made, each kind once.
 - Sound is started within the key press, click or release that makes or redoes a turn, since a browser may refuse it later.
 
 ## What's proved
 
-These hold for every kitchen, including any that someone builds. The claims are in site/src/rules, and laws.stet has most of those about a fall.
+These hold for every kitchen, including any that someone builds, as long as memory doesn't run out. They're about the game's rules, and not the page. That a button calls the right rule, that the page shows its answer, and that the browser really saves a game, a score or a kitchen are only tested.
+
+A kitchen is *too tangled* if play can lead to more than 4,000 different unfinished positions. The claims are in site/src/rules, unless a line says otherwise.
 
 **A turn**
 
 - It never loses or duplicates a cat, a slice or a utensil, and it always ends, without a panic. A turn to the right makes the wall on the right the floor, and one to the left the wall on the left.
 - Counters, baskets and plates stay put. A cat in its basket and a slice on its plate stay there, however many turns follow.
-- Every piece keeps to its lane, and none gets past a counter, a basket or a plate, or past a pair that has no utensil above it. In any step but a knock, one piece moves, and only to the very next square down.
+- Every piece keeps to its column as it falls. None gets past a counter, a basket or a plate, or past a pair that has no utensil above it.
+- A fall is made of steps. Each moves one piece one square down, except the step in which a utensil parts a pair.
 - Between moves nothing loose is in the air, or lying on something that it should have stuck to or dropped into.
-- In each step of a fall, a pair forms exactly when its toast comes down on its cat from the next square, and parts exactly when a utensil drops on it through an empty square. Over a whole turn, no pair appears, moves or vanishes without such a step at its square, and a pair with no utensil above it keeps its square.
+- A step forms a pair exactly when toast comes down on a cat from the next square. It parts one exactly when a utensil drops on it through an empty square. No pair appears, moves or vanishes in a turn without such a step, and one with no utensil above it keeps its square.
 
 **A game**
 
@@ -89,39 +92,40 @@ These hold for every kitchen, including any that someone builds. The claims are 
 - The scoreboard's counts are of the cats and slices that are there, and of those that are home. No turn changes a total, and both counts are full exactly when the kitchen is won.
 - A game's starting kitchen never changes, and its kitchen at any mark is the one that the trail's turns up to there lead to, however the mark was reached.
 - Going to a mark, or undoing a turn, never changes the trail's turns. Nor does making the turn that's next on it, which is what Redo does. The other turn takes the place of all those ahead.
-- Undo goes back exactly one mark, however long the game. Restart begins an empty trail, and does nothing at mark 0. Undo straight after it puts the whole game back as it was.
-- A game that's written out as text and read back in its kitchen has the same trail, the same present mark and the same kitchen at every mark, unless it was left at a win. That, or turns that go on past the end, gives an empty trail, and turns that were kept for another kitchen aren't played.
+- Undo goes back exactly one mark, however long the game. Restart begins an empty trail, and Undo straight after it puts the whole game back as it was. At mark 0, Restart does nothing.
+- The text that a game is saved as gives back the same trail, the same present mark and the same kitchen at every mark. The trail is empty instead if the game was left at a win, if its turns go on after the game is over, or if they're another kitchen's.
 - Only a turn replaces another kitchen's kept game, and none of the 24 shares its place in storage with any other kitchen.
 - Recording a win never worsens that level's best score, changes another's, or costs a star.
 
 **Dead ends**
 
-- No mark is crossed out, and no warning is due, where the game can still be won. That holds even if the trail has changed since it was searched.
-- A warning is due exactly when the present mark is crossed out, and its way back is to the latest mark that isn't.
-- If a kitchen can be won from its start, a search of a trail crosses out every mark from which it can't, unless that mark or a later one is too tangled for the solver. If it can't be won from its start, none is crossed out, unless some mark is too tangled.
+- There's no cross and no warning at a mark from which the game can still be won, even if the trail changed during the search for dead ends.
+- Whenever the present mark is crossed out, and only then, there's a warning to give. Its "Go back" leads to the latest mark that isn't crossed out.
+- In a kitchen that can be won, the search crosses out every mark from which it no longer can, unless that mark or a later one is too tangled.
+- In a kitchen that never could be won, it crosses out none, unless some mark is too tangled.
 
 **The solver, hints and the workshop**
 
-- A route that the solver gives wins without buttering the floor on the way, and no route is shorter. When it says that there's none, there's none of any length. It always ends, and gives up only if play can lead to more than 4,000 unfinished positions, any two of which differ in more than which piece is which.
-- Which cat, slice or utensil is which makes no difference to where a turn leaves things, or to whether the game is won or buttered.
-- A hint to turn counts the fewest turns that win, and its turn leaves one fewer. "Undo 3 turns" leads to the latest position that can still be won. If the solver gave up on that position, the hint is "Undo at least 3 turns", and every later one is lost. A hint that the kitchen can't be won at all is true.
-- When the workshop gives a par, or says that a kitchen can't be won, is over before it starts, or has too few baskets or plates, that's true. A kitchen that it calls playable isn't over yet, and it refuses none that's unfinished and can be won.
-- A link's code can always be read back, and gives a room of the same size with the same tile in every square. Painting a square changes no other, and no two pieces in a plan get the same number.
-- The draft that's made from a game's kitchen is the same size and the same way up, with the same thing in every square, pairs and full baskets and plates included, and nothing beyond its walls. Its link starts a game with everything in those squares: nothing drops, sticks or is parted first, and it's won or buttered exactly when the game's kitchen was.
+- A route that the solver gives wins without buttering the floor on the way, and no route is shorter. When it says that there's none, there's none of any length. It always ends, and gives up only on a kitchen that's too tangled.
+- Which cat, slice or utensil is which makes no difference to where a turn leaves things, or to whether the game is won or buttered. So positions that differ only in that count as one.
+- A hint to turn counts the fewest turns that win, and its turn leaves one fewer. "Undo 3 turns" leads to the latest position that can still be won. "Undo at least 3 turns" leads to one that's too tangled, and may be lost too, but every position since is surely lost. A hint that the kitchen can't be won at all is true.
+- When the workshop gives a par, or says that a kitchen can't be won, is over before it starts, or has too few baskets or plates, that's true. It lets you try every unfinished kitchen that can be won, and none that's already over.
+- The code in a workshop's link can always be read back, and gives a room of the same size with the same thing in every square. No two of its pieces are taken for the same one. Painting a square changes no other.
+- The workshop's copy of a game's kitchen is the same size and the same way up, with the same thing in every square and nothing beyond its walls. That includes pairs, full baskets and full plates.
+- That copy's link gives the same kitchen: nothing drops, sticks or is parted before the first turn. If the game was won or buttered, so is the copy, and it can't be tried.
 
 **The picture**
 
-- A fall's last beat is the kitchen that the turn leaves, and no beat loses a piece. A scene has a sprite for everything in its room, and for nothing else.
+- The stages of a fall that the animation is made from never lose a piece, and end with the kitchen that the turn leaves.
+- The list of things to draw has everything in the room, and nothing else. That claim is in scene/scene.stet. Where each is drawn, and how it moves, are only tested.
 
 **Sound**
 
-- No noise is sent to the speaker while Sound is off, and each one that's asked for is sent once while it's on. That claim is in sound.stet, and the compiler checks that no screen has another way to the speaker. A noise that began before the switch was pressed still fades out, within a second.
-
-The proofs stop at the values that the screens are given. They don't cover the wording, or that a screen calls the right rule and shows its answer. They also take it that memory doesn't run out.
+- No noise is sent to the speaker while Sound is off, and each one that's asked for is sent once while it's on. That claim is in sound.stet, and the compiler checks that no screen has another way to the speaker.
 
 ## What's only tested
 
-- Exactly where in its lane each piece lands. Generated kitchens are compared with a separate, slow version of the game, in model.tests, which really turns the room and drops one piece at a time. So are all 16,777,216 lanes of eight squares, in a room that's the right way up.
+- Exactly where in its column each piece lands. Generated kitchens are compared with a separate, slow version of the game, in model.tests, which really turns the room and drops one piece at a time. So are all 16,777,216 columns of eight squares, in a room that's the right way up.
 - Each level's par, which is written by hand and is behind "Nobody could do it in fewer". All 24 are compared with the solver, and with the slow version's own search, which has no limit on turns. No level has enough positions for the solver to give up, though a homemade kitchen can.
 - That no dead end in the 24 kitchens is missed. Both turns from every position in them are compared with the slow version's search.
 - That a kitchen from a game plays on just as the game would have. Generated ones are compared with the slow version, and each level's par is checked at every mark of its best route.
