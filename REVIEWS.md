@@ -47,3 +47,41 @@ README.md allows each of these, but a player could be hurt by it.
 - **Trying a friend's kitchen from the workshop drops your game in it.** At /homemade/oooo-oooo-ocoX-oXoB, turn right, Open in workshop, Try it, and turn once. Go Back twice: the trail is empty, with no warning, since only one homemade game is kept.
 - **A tangled kitchen that can't be won is still offered to play and share.** /homemade/ooXoXooo-oooutooX-oXoooooX-XXcooooo-ooooooXP-oooooXXo-uooXoooo-ouXcBuBo has no win, by a full search. The page says only that it's too tangled to tell.
 - **A hand-typed link can start with a pair that no toast landed to make,** as /homemade/oooo-ohoo-Zooo-SoBP does. SPEC.md says that a pair forms only by a landing.
+
+## 2027-01-09, at d149932
+
+The program hasn't changed since the review above, so its findings stand. This one looked elsewhere, and found two small bugs. Neither loses anything.
+
+**Tried,** in Chromium, on the site that `stet build` makes:
+
+- Dragging by mouse, pen and finger: flicks, letting go outside, a second button or finger, a pinch, and a key or a win in mid-drag.
+- Which tones really start for a turn, Undo, Redo, a mark, a reopened game, Sound off and less motion.
+- All 24 kitchens, won by their hints for 72 stars, with the animation on and Undo and Redo mixed in. None of 10,000 frames lost or doubled a piece, or drew one outside the room.
+- The keyboard and the focus: the trail, a held Enter, controls that vanish or are disabled, and a win that arrives under How to play.
+- Back and Forward between kitchens, and Back from another site after a second tab had saved. Copy link, and 1,005 changes in the workshop, of which Undo took back the last 1,000 exactly.
+- Double clicks on Try it and Got it, where another control comes up under the pointer. The second click changed nothing.
+- Every kitchen on a 390 × 800 touch screen, where hints and warnings stayed in view. A look at smaller and sideways phones, dark and forced colors, and the accessibility tree.
+
+Not tried: listening to the sound, a screen reader, Safari and Firefox.
+
+### Bugs, worst first
+
+**1. The trail can take two stops for Tab.**
+
+- Input: in Feet First, turn right four times. Tab to the trail, press ↑ twice to pick mark 2, and press Tab.
+- Right: the focus leaves the trail, for Turn left. README.md: "The trail is one stop for Tab."
+- Seen: it goes to mark 4, still in the trail. A second Tab leaves.
+
+**2. Letting go of the kitchen after the game has ended plays the ending again.**
+
+- Input: in Feet First, turn right and left, and let the cat land. Turn right, and while the cat falls, take hold of the kitchen and drag it about 20 pixels sideways. Let go once "Spotless!" is showing.
+- Right: the room swings back, and the panel stays. There was one win, and letting go made no move.
+- Seen: the panel vanishes and comes back, with a second fanfare. After a left turn in Butter Side Down, "Butter on the floor!" and its splat come twice in the same way.
+
+### For the owner to decide
+
+README.md allows the first two, and is silent on the third.
+
+- **One Undo too many can destroy the trail that you're working on.** In Feet First, turn left, Restart, and turn right and left. Press Undo three times. The third brings back the trail from before the restart, and neither Redo nor Undo returns the new one, which is lost however long it was. With no earlier restart, that press does nothing.
+- **A slip on Restart or Clear is final once you leave.** Neither asks first. Make some turns, press Restart, go to the workshop and come Back: Undo brings nothing back. Press Clear in the workshop and reload: your kitchen is gone, and Undo is disabled.
+- **Z doesn't undo on a Russian keyboard,** where that key sends "я". This was tried with a simulated key. Should the letter keys go by their place there?
