@@ -68,6 +68,31 @@ test "Restart begins an empty trail, Undo brings the old one back, and at mark 0
   expect trail_of(tab) == "[0] L R R L" and tab.is_disabled("Restart")
 }
 
+test "one Undo too many after a restart leaves the new trail alone" {
+  tab = open("feet-first")
+  play(tab, "L")
+  tab.click("Restart")
+  play(tab, "RL")
+  for _ in 0..3 { tab.press("z") }
+  expect scores(tab)[0] == "0 par 3" and trail_of(tab) == "[0] R L" and tab.is_disabled("Undo")
+  for _ in 0..2 { tab.click("Redo") }
+  play(tab, "R")
+  expect tab.is_visible("Done in 3 turns. Nobody could do it in fewer.")
+}
+
+test "of two restarts, Undo takes back only the last" {
+  tab = open("feet-first")
+  for turns in ["L", "RL"] {
+    play(tab, turns)
+    tab.click("Restart")
+  }
+
+  tab.click("Undo")
+  expect scores(tab)[0] == "2 par 3" and trail_of(tab) == "0 R [L]"
+  for _ in 0..3 { tab.press("z") }
+  expect scores(tab)[0] == "0 par 3" and trail_of(tab) == "[0] R L"
+}
+
 test "a mark is gone to at once, even during a fall" {
   tab = open("feet-first")
   play(tab, "RL")
