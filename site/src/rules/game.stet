@@ -149,6 +149,10 @@ pub fn Game.can_undo(self) -> Bool {
 // Goes back a mark, or from mark 0 takes back the last restart.
 pub fn Game.undo(edit self) {
   spec was = old @trail
+
+  // It never throws away a turn of the trail on screen.
+  claim was.turns == [] or @trail.turns == was.turns
+
   claim if was.mark > 0 {
     @trail.mark == was.mark - 1
       and @trail.turns == was.turns
