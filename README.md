@@ -26,7 +26,7 @@ Where it's silent, the game decides:
 - A utensil does need one: it has to drop at least a square. One that's already touching a pair only rests on it.
 - When a pair is struck, the utensil bounces back a square, the cat leaps into the gap, and the toast keeps the pair's square. Then all three fall, toast first.
 - A basket takes any one cat for good, and a plate any one slice. Everything else rests on top of them, so toast can't stick to a cat that's in its basket.
-- Par is the fewest turns that win. Par earns three stars, up to four turns more earns two, and any other win earns one. Hints, warnings and moving along the trail cost nothing, Undo has no limit and can take back a restart, and every kitchen is open from the start.
+- Par is the fewest turns that win. Par earns three stars, up to four turns more earns two, and any other win earns one. Hints, warnings and moving along the trail cost nothing, Undo has no limit, and every kitchen is open from the start.
 - The solver takes two positions as the same when they differ only in which cat, slice or utensil is which, and tries up to 4,000. In play, each piece keeps its own look.
 - The browser keeps your best scores, your games in progress, the switches for sound and warnings, and your workshop's kitchen. It doesn't keep scores for homemade kitchens. If it refuses to save, the page says so, and keeps them until it's closed or reloaded.
 - Every tab's workshop has the same kitchen. Undo there goes back up to 1,000 changes, and outlasts a visit to another screen, but not a reload or a change from another tab.
@@ -38,7 +38,7 @@ The trail:
 - Choosing a mark goes straight there, silently. Going back, by Undo too, leaves the later marks in place. Redo goes forward one, with that turn's fall and noises.
 - Making the turn that's next on the trail keeps the rest, and the other turn drops it.
 - Reaching a won or buttered mark shows that ending, and a win is scored, however it's reached.
-- Restart begins an empty trail, and does nothing at mark 0. Undo at mark 0 takes back the last restart, which brings back the old trail whole, at the same mark, in place of the new one.
+- Restart begins an empty trail, and does nothing at mark 0. While the trail is still empty, Undo takes back the restart, which brings back the old trail whole, at the same mark. At mark 0 of a trail that has turns, Undo is disabled, and Z does nothing.
 - The trail is one stop for Tab. There ↑, ↓, Page Up, Page Down, Home and End pick a mark, and Enter or Space goes to it. ← and → turn the kitchen, as they do everywhere.
 - A hint goes at a turn, a Redo or a restart. It stays, and is worked out afresh, at an undo or another mark.
 
@@ -92,7 +92,7 @@ A kitchen is *too tangled* if play can lead to more than 4,000 different unfinis
 - The scoreboard's counts are of the cats and slices that are there, and of those that are home. No turn changes a total, and both counts are full exactly when the kitchen is won.
 - A game's starting kitchen never changes, and its kitchen at any mark is the one that the trail's turns up to there lead to, however the mark was reached.
 - Going to a mark, or undoing a turn, never changes the trail's turns. Nor does making the turn that's next on it, which is what Redo does. The other turn takes the place of all those ahead.
-- Undo goes back exactly one mark, however long the game. Restart begins an empty trail, and Undo straight after it puts the whole game back as it was. At mark 0, Restart does nothing.
+- Undo never throws away a turn of the trail on screen. It goes back exactly one mark, however long the game, and at mark 0 of a trail that has turns it does nothing. Restart begins an empty trail, and Undo straight after it puts the whole game back as it was. At mark 0, Restart does nothing.
 - The text that a game is saved as gives back the same trail, the same present mark and the same kitchen at every mark. The trail is empty instead if the game was left at a win, if its turns go on after the game is over, or if they're another kitchen's.
 - Only a turn replaces another kitchen's kept game, and none of the 24 shares its place in storage with any other kitchen.
 - Recording a win never worsens that level's best score, changes another's, or costs a star.

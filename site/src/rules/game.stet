@@ -81,9 +81,11 @@ fn Trail.advance(edit self, turn: Turn) {
   @mark += 1
 }
 
-// `abandoned` has the trail that each restart cut short, with the latest last.
-pub type Game { pub readonly trail: Trail, abandoned: List<Trail> }
-  claim every trail in @abandoned { identical(trail.start, @trail.start) and trail.mark > 0 }
+// `abandoned` is the trail that a restart cut short, for as long as the new one is empty.
+pub type Game { pub readonly trail: Trail, abandoned: Trail? }
+  claim if @abandoned is some(trail) {
+    identical(trail.start, @trail.start) and trail.mark > 0 and @trail.turns == []
+  }
   // Nothing that's done to a game changes the kitchen that it starts from.
   claim every method { identical(@trail.start, old @trail.start) }
 
@@ -91,13 +93,13 @@ pub fn Game.new(start: Kitchen) -> Game {
   claim identical(result.trail.start, start) and identical(result.trail.kitchen(), start)
   claim result.trail.turns == [] and not result.can_undo()
 
-  Game { trail: Trail(start), abandoned: [] }
+  Game { trail: Trail(start), abandoned: none }
 }
 
 // Picks a game up from the turns behind its mark and ahead of it. One that was left at a win, or
 // whose turns can't all be made, has an empty trail.
 pub fn Game.resume(start: Kitchen, made: [Turn], ahead: [Turn]) -> Game {
-  claim identical(result.trail.start, start) and result.abandoned.is_empty()
+  claim identical(result.trail.start, start) and result.abandoned is none
   claim result.trail.kitchen().verdict() != :won or start.verdict() == :won
   claim if start.allows(made + ahead) and not start.is_won_by(made) {
     result.trail.turns == made + ahead and result.trail.mark == made.size
@@ -107,15 +109,14 @@ pub fn Game.resume(start: Kitchen, made: [Turn], ahead: [Turn]) -> Game {
 
   var trail = Trail.of(start, made + ahead) else return Game(start)
   trail.mark = made.size
-  if trail.kitchen().verdict() == :won { Game(start) } else { Game { trail, abandoned: [] } }
+  if trail.kitchen().verdict() == :won { Game(start) } else { Game { trail, abandoned: none } }
 }
 
 // Returns false if the game is over.
 pub fn Game.turn(edit self, turn: Turn) -> Bool {
   spec was = old @trail
   claim result == (was.kitchen().verdict() == :playing)
-  claim if result { @trail.made() == was.made() + [turn] } else { identical(@trail, was) }
-  claim identical(@abandoned, old @abandoned)
+  claim if result { @trail.made() == was.made() + [turn] } else { identical(self, old self) }
 
   // The turn that's next on the trail keeps the rest of it, and the other drops the rest.
   claim if was.mark < was.turns.size and was.turns[was.mark] == turn {
@@ -125,6 +126,7 @@ pub fn Game.turn(edit self, turn: Turn) -> Bool {
   }
 
   if @trail.kitchen().verdict() != :playing { return false }
+  @abandoned = none
   @trail.advance(turn)
   true
 }
@@ -141,12 +143,12 @@ pub fn Game.go_to(edit self, mark: Int) -> Bool {
 }
 
 pub fn Game.can_undo(self) -> Bool {
-  claim result == (@trail.mark + @abandoned.size > 0)
+  claim result == (@trail.mark > 0 or (@trail.turns == [] and @abandoned is not none))
 
-  @trail.mark > 0 or not @abandoned.is_empty()
+  @trail.mark > 0 or @abandoned is not none
 }
 
-// Goes back a mark, or from mark 0 takes back the last restart.
+// Goes back a mark, or on an empty trail takes back the restart that began it.
 pub fn Game.undo(edit self) {
   spec was = old @trail
 
@@ -160,14 +162,18 @@ pub fn Game.undo(edit self) {
   }
 
   claim if was.mark == 0 {
-    if (old @abandoned).is_empty() {
-      identical(self, old self)
+    if old @abandoned is some(trail) {
+      identical(@trail, trail) and @abandoned is none
     } else {
-      identical(@abandoned + [@trail], old @abandoned)
+      identical(self, old self)
     }
   }
 
-  if @trail.mark > 0 { @trail.mark -= 1 } else if @abandoned.pop() is some(trail) { @trail = trail }
+  if @trail.mark > 0 {
+    @trail.mark -= 1
+  } else if @abandoned.take() is some(trail) {
+    @trail = trail
+  }
 }
 
 // A restart can be undone, so a slip of the finger costs nothing.
@@ -176,16 +182,16 @@ pub fn Game.restart(edit self) {
   claim if old @trail.mark == 0 {
     identical(self, old self)
   } else {
-    @trail.turns == [] and identical(@abandoned, old @abandoned + [old @trail])
+    @trail.turns == [] and identical(@abandoned, some(old @trail))
   }
 
   if @trail.mark == 0 { return }
   fresh = Trail(@trail.start)
-  @abandoned.push(replace(edit @trail, fresh))
+  @abandoned = replace(edit @trail, fresh)
 }
 
-// These two are never called. Their claims say what Undo puts back. After a turn, that's all but
-// the marks ahead, where the turn now comes next. After a restart, it's the whole game.
+// These two are never called. Their claims say what Undo puts back. After a turn, that's the trail
+// up to the present mark, where the turn now comes next. After a restart, it's the whole game.
 pub fn undoes_a_turn(game: Game, turn: Turn) -> ProofOnly<Bool> {
   claim result
 
@@ -195,7 +201,6 @@ pub fn undoes_a_turn(game: Game, turn: Turn) -> ProofOnly<Bool> {
   proof_only(
     later.trail.made() == game.trail.made()
       and identical(later.trail.kitchen(), game.trail.kitchen())
-      and identical(later.abandoned, game.abandoned)
       and later.trail.next_turn() == turn
   )
 }

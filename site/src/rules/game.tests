@@ -94,7 +94,7 @@ test "a game agrees with a plain list of what has been pressed" (
         game.undo()
         if behind.pop() is some(turn) {
           ahead.insert(0, turn)
-        } else if past.pop() is some(both) {
+        } else if ahead.is_empty() and past.pop() is some(both) {
           (behind, ahead) = both
         }
       }
@@ -111,6 +111,6 @@ test "a game agrees with a plain list of what has been pressed" (
     for turn in behind { _ = kitchen.turn(turn) }
     expect game.trail.turns == behind + ahead and game.trail.mark == behind.size
     expect game.trail.kitchen() == kitchen
-    expect game.can_undo() == (behind.size + past.size > 0)
+    expect game.can_undo() == (behind.size > 0 or (ahead.is_empty() and past.size > 0))
   }
 }

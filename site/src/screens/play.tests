@@ -241,12 +241,11 @@ test "a key that's pressed after the end doesn't swing the kitchen" {
   always(() => room_transform(tab) == "rotate(270.0)", () => wait(1s))
 }
 
-test "the Undo button takes back a restart at once, even while a turn is being rewound" {
+test "the Undo button takes back a restart at once, even if that cut a rewinding short" {
   tab = open_quietly("/kitchens/feet-first")
-  play(tab, "RL")
-  tab.click("Restart")
-  play(tab, "R")
+  play(tab, "RLL")
   tab.click("Undo")
+  tab.click("Restart")
   tab.click("Undo")
   expect scores(tab)[0] == "2 par 3" and place_of(tab, "cat") == "translate(50.0 150.0)"
 }
