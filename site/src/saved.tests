@@ -2,7 +2,7 @@ import random
 import test_tabs { BrowserTab, css }
 import ./rules/levels
 import ./scene/words
-import ./screens/helpers { mark, open_quietly, play, room_transform, scores, trail_of }
+import ./screens/helpers { built, mark, open_quietly, play, room_transform, scores, trail_of }
 
 with test_tabs
 
@@ -303,6 +303,47 @@ test "a game that wasn't saved gives way to another tab's later move" {
   for key in keys.words() { second.press(key) }
   go_to(first, stepping_stone)
   expect turns_of(first) == turns
+}
+
+test "after a refused turn, an undo still spares another tab's homemade game" {
+  first = open(homemade)
+  second = open(other_homemade)
+  first.set_storage_full(true)
+  play(first, "LL")
+  first.set_storage_full(false)
+  play(second, "R")
+  first.click("Undo")
+  second.reload()
+  expect turns_of(second) == 1
+}
+
+test "a workshop's kitchen that wasn't saved gives way to another tab's later one" {
+  first = open("/workshop")
+  second = open("/workshop")
+  first.set_storage_full(true)
+  first.click("Row 1, column 1: empty")
+  first.set_storage_full(false)
+  second.click("Row 1, column 2: empty")
+  second.click("Row 1, column 3: empty")
+  expect built(first) == "oXXoo-ooooo-ocooX-oXooo-oooBo"
+  first.click("Row 2, column 5: empty")
+  for tab in [first, second] {
+    expect built(tab) == "oXXoo-ooooX-ocooX-oXooo-oooBo"
+    tab.reload()
+    expect built(tab) == "oXXoo-ooooX-ocooX-oXooo-oooBo"
+  }
+}
+
+test "a switch that wasn't saved gives way to another tab's later choice" {
+  first = open(feet_first)
+  second = open(feet_first)
+  first.set_storage_full(true)
+  first.click("Warn me of dead ends")
+  first.set_storage_full(false)
+  for is_on in [false, true] {
+    second.click("Warn me of dead ends")
+    expect first.is_checked("Warn me of dead ends") == is_on
+  }
 }
 
 // A test can't see a style's animation, so this looks for the class that cuts them short.

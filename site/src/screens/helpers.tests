@@ -58,3 +58,32 @@ pub fn twist(tab: BrowserTab, height: F64, distance: F64) {
     tab.point_at(table, side * (0.5 + distance * part), side * height)
   }
 }
+
+table letter_for(name: Str) -> Text {
+  "empty"          => "o"
+  "counter"        => "X"
+  "cat"            => "c"
+  "toast"          => "t"
+  "utensil"        => "u"
+  "basket"         => "B"
+  "plate"          => "P"
+  "hovering pair"  => "h"
+  "cat in basket"  => "Z"
+  "toast on plate" => "S"
+  else             => "?"
+}
+
+// The workshop's kitchen as it would be written in a link, read from the names of its squares.
+pub fn built(tab: BrowserTab) -> Text {
+  size = tab.value("Size").to_int() else panic("the size isn't a number")
+  rows = List.filled_by(size, y => {
+    List
+      .filled_by(size, x => {
+        place = "Row {y + 1}, column {x + 1}: "
+        letter_for(tab.name_of(css("[aria-label^='{place}']")).replace(place, ""))
+      })
+      .join("")
+  })
+
+  rows.join("-")
+}

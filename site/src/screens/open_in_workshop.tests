@@ -3,7 +3,7 @@ import json
 import test_tabs { BrowserTab, css, wait }
 import ../rules/draft { Draft }
 import ../rules/spot { Spot }
-import ./helpers { mark, open_quietly, play, scores, trail_of }
+import ./helpers { built, mark, open_quietly, play, scores, trail_of }
 
 with test_tabs
 
@@ -22,35 +22,6 @@ fn open(address: Str) -> BrowserTab {
 fn go_to(tab: BrowserTab, address: Str) {
   tab.click("All kitchens")
   tab.click(css("li a[href='{address}']"))
-}
-
-table letter_for(name: Str) -> Text {
-  "empty"          => "o"
-  "counter"        => "X"
-  "cat"            => "c"
-  "toast"          => "t"
-  "utensil"        => "u"
-  "basket"         => "B"
-  "plate"          => "P"
-  "hovering pair"  => "h"
-  "cat in basket"  => "Z"
-  "toast on plate" => "S"
-  else             => "?"
-}
-
-// The workshop's kitchen as it would be written in a link, read from the names of its squares.
-fn built(tab: BrowserTab) -> Text {
-  size = tab.value("Size").to_int() else panic("the size isn't a number")
-  rows = List.filled_by(size, y => {
-    List
-      .filled_by(size, x => {
-        place = "Row {y + 1}, column {x + 1}: "
-        letter_for(tab.name_of(css("[aria-label^='{place}']")).replace(place, ""))
-      })
-      .join("")
-  })
-
-  rows.join("-")
 }
 
 fn picture_of(tab: BrowserTab) -> Text? { tab.attribute(css(".stage svg.art"), "aria-label") }
