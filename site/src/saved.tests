@@ -2,7 +2,10 @@ import random
 import test_tabs { BrowserTab, css }
 import ./rules/levels
 import ./scene/words
-import ./screens/helpers { built, mark, open_quietly, play, room_transform, scores, trail_of }
+import ./screens/helpers {
+  Shelf, built, mark, open_quietly, play, room_transform, scores, trail_of,
+}
+import ./rules/spot { Turn }
 
 with test_tabs
 
@@ -431,5 +434,56 @@ test "two tabs that play and wander at random always reopen the last move's game
       expect turns_of(tabs[index]) == trail.mark
       expect narration(tabs[index]) == words.describe(trail.kitchen().grid, trail.kitchen().floor)
     }
+  }
+}
+
+test "two tabs that play homemade kitchens at random keep the right game, whichever saves are refused" {
+  set_time_limit(120s)
+  var dice = random.new(u64(each(0..4)))
+  places: List<Text> = [homemade, each(homemade, other_homemade)]
+  tabs = [open(places[0]), open(places[1])]
+  var games = places.map(address => Game(start_at(address)))
+
+  // The kept game's address, turns and mark.
+  var shelf = Shelf<(Text, List<Turn>, Int)> { stored: ("", [], 0) }
+  for _ in 0..60 {
+    which = dice.below(2)
+    (tab, address, before) = (tabs[which], places[which], copy games[which].trail)
+    step = ["left", "left", "z", "r", "room", "away", "reload"][dice.below(7)]
+    match step {
+      "left" => _ = games[which].turn(:left)
+      "z" => games[which].undo()
+      "r" => games[which].restart()
+      "room" => {
+        shelf.is_full = not shelf.is_full
+        tab.set_storage_full(shelf.is_full)
+        continue
+      }
+      "away" => {
+        tab.click("Workshop")
+        tab.back()
+      }
+      else => {
+        tab.reload()
+        shelf.refused[which] = none
+      }
+    }
+
+    (kept_at, turns, present) = shelf.seen_by(which)
+    if step is "away" | "reload" {
+      games[which] = if kept_at == address {
+        Game.resume(before.start, turns[..present], turns[present..])
+      } else {
+        Game(before.start)
+      }
+    } else {
+      tab.press(step)
+      trail = games[which].trail
+      if trail != before and (step == "left" or kept_at == address) {
+        shelf.save(which, (address, trail.turns, trail.mark))
+      }
+    }
+
+    expect turns_of(tab) == games[which].trail.mark
   }
 }

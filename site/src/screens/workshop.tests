@@ -1,9 +1,10 @@
 import json
+import random
 import test_tabs { BrowserTab, css, open_tab, wait }
 import ../rules/draft
 import ../rules/spot { RoomSize, Spot }
 import ../scene/words
-import ./helpers { open_quietly, play, scores }
+import ./helpers { Shelf, open_quietly, play, scores }
 
 with test_tabs
 
@@ -237,4 +238,48 @@ test "whatever is pressed, a kitchen that another tab saved unheard is at most o
   if tab.is_enabled("Undo") { tab.click("Undo") }
   tab.reload()
   expect is_showing(tab, theirs)
+}
+
+test "two tabs that build at random show the latest kitchen, whichever saves are refused" {
+  set_time_limit(120s)
+  var dice = random.new(u64(each(0..6)))
+  tabs = [open_workshop(), open_workshop()]
+  tabs[0].click("Clear")
+  tabs[0].reload()
+  var shelf = Shelf { stored: Draft(5) }
+  var earlier: List<List<Draft>> = [[], []]
+  for _ in 0..60 {
+    which = dice.below(2)
+    (tab, was, stored) = (tabs[which], shelf.seen_by(which), copy shelf.stored)
+    match ["tap", "tap", "undo", "room", "reload"][dice.below(5)] {
+      "tap" => {
+        square = u8(dice.below(3))
+        run_errand(tab, :tap(square), was.size)
+        var next = copy was
+        next.paint(spot_of(square, was.size), :counter)
+        earlier[which].push(was)
+        shelf.save(which, next)
+      }
+      "undo" => {
+        next = earlier[which].pop() else continue
+        tab.click("Undo")
+        shelf.save(which, next)
+      }
+      "room" => {
+        shelf.is_full = not shelf.is_full
+        tab.set_storage_full(shelf.is_full)
+      }
+      else => {
+        tab.reload()
+        shelf.refused[which] = none
+        earlier[which] = []
+      }
+    }
+
+    if shelf.stored != stored { earlier[1 - which] = [] }
+    for index, shown in tabs {
+      expect is_showing(shown, shelf.seen_by(index))
+      expect shown.is_disabled("Undo") == earlier[index].is_empty()
+    }
+  }
 }
