@@ -28,7 +28,7 @@ Where it's silent, the game decides:
 - A basket takes any one cat for good, and a plate any one slice. Everything else rests on top of them, so toast can't stick to a cat that's in its basket.
 - Par is the fewest turns that win. Par earns three stars, up to four turns more earns two, and any other win earns one. Hints, warnings and moving along the trail cost nothing, Undo has no limit, and every kitchen is open from the start.
 - The solver takes two positions as the same when they differ only in which cat, slice or utensil is which, and tries up to 4,000. In play, each piece keeps its own look.
-- The browser keeps your best scores, your games in progress, the switches for sound and warnings, and your workshop's kitchen. It doesn't keep scores for homemade kitchens. If it refuses to save, the page says so, and keeps them until it's closed or reloaded.
+- The browser keeps your best scores, your games in progress, the switches for sound and warnings, and your workshop's kitchen. It doesn't keep scores for homemade kitchens. If it refuses to save, the page says so, and keeps them until it's closed or reloaded. A game, a switch or a workshop's kitchen that couldn't be saved gives way to another tab's later one.
 - Every tab's workshop has the same kitchen. Undo there goes back up to 1,000 changes, and outlasts a visit to another screen, but not a reload or a change from another tab.
 - A drag turns the kitchen only when it's let go. One that's interrupted swings back.
 
@@ -146,6 +146,7 @@ Three things are checked at run time: that a draft from the browser's storage ha
 | scene/ | Turns a move into a film, with a scene for each moment. A move is made at once, and its film only follows. |
 | art/ | The SVG drawings. |
 | screens/ | The pages and their controls. lookout.stet searches for dead ends in a worker, so a cross comes a moment after its turn. |
-| saved.stet, sound.stet | What the browser keeps, and the noises. |
+| saved.stet, keeper.stet | What the browser keeps, and what a tab holds when the browser refuses. |
+| sound.stet | The noises. |
 
 It uses Stet's look, icons, dialog, shortcuts, list_keys and toasts, with extra/undo in the workshop and extra/gestures. A game keeps its own trail, since extra/undo's steps are private and no claim could say what an undo brings back. Gestures has no turning, so turntable.stet works out the angle from its motions. Tooltips are left out, since the buttons that play the game all have words, and so are tabs, since the four meals fit on one page. The workshop's reminder about Undo isn't a toast, which on a phone would cover the verdict and Try it, and would stay after it had stopped being true. Nor is the trail a row of tabs, which would take ← and → from the kitchen, or a long list with `row_height`, which only runs downward.
