@@ -349,6 +349,25 @@ test "a switch that wasn't saved gives way to another tab's later choice" {
   }
 }
 
+test "a win after a refused one saves them both, and keeps another tab's" {
+  set_time_limit(120s)
+  first = open(feet_first)
+  first.set_storage_full(true)
+  play(first, "RLR")
+  first.click("Dismiss")
+  first.set_storage_full(false)
+  second = open("/kitchens/soft-landing")
+  play(second, "LLLRL")
+  go_to(first, "/kitchens/butter-side-down")
+  play(first, "RLR")
+  for tab in [first, second] {
+    tab.click("All kitchens")
+    expect tab.texts(css(".total")) == ["9 of 72 stars"]
+    tab.reload()
+    expect tab.texts(css(".total")) == ["9 of 72 stars"]
+  }
+}
+
 // A test can't see a style's animation, so this looks for the class that cuts them short.
 test "a reopened game has no entrance until its next move, and a new one still has" {
   tab = open(stepping_stone)
