@@ -506,3 +506,43 @@ test "two tabs that play homemade kitchens at random keep the right game, whiche
     expect turns_of(tab) == games[which].trail.mark
   }
 }
+
+// Each is a kitchen's place in the list, and a way to win it.
+const wins: List<(Int, Text)> = [
+  (0, "RLR"), (0, "RLLRR"), (0, "RLLRLRR"), (1, "RLR"), (2, "LRRRL"), (4, "LLLRL"),
+]
+
+// What the list should say of the first five kitchens, once these have been won.
+fn bests_after(won: [(Int, Text)]) -> List<Text> {
+  List.filled_by(5, index => {
+    par = levels.all[index].par
+    best = won.filter(win => win.0 == index).map(win => win.1.size).min()
+    if best is some(turns) { "Best {turns}, par {par}" } else { "Par {par}" }
+  })
+}
+
+fn bests_of(tab: BrowserTab) -> List<Text> { tab.texts(css("li small"))[..5] }
+
+test "two tabs that win at random lose no score, whichever saves are refused" {
+  set_time_limit(120s)
+  var dice = random.new(u64(each(0..8)))
+  tabs = [open("/"), open("/")]
+  var kept = List<(Int, Text)>(), refused: List<List<(Int, Text)>> = [[], []]
+  for _ in 0..6 {
+    (which, is_full) = (dice.below(2), dice.below(2) == 0)
+    (tab, win) = (tabs[which], wins[dice.below(wins.size)])
+    tab.set_storage_full(is_full)
+    tab.click(css("li a[href='/kitchens/{levels.all[win.0].id}']"))
+    for letter in win.1.chars {
+      tab.press(if letter == 'R' { "right" } else { "left" })
+    }
+
+    tab.click("All kitchens")
+    refused[which].push(win)
+    if not is_full { kept.append(replace(edit refused[which], [])) }
+    for index, shown in tabs { expect bests_of(shown) == bests_after(kept + refused[index]) }
+  }
+
+  tabs[0].reload()
+  expect bests_of(tabs[0]) == bests_after(kept)
+}
