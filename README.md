@@ -28,7 +28,7 @@ Where it's silent, the game decides:
 - A basket takes any one cat for good, and a plate any one slice. Everything else rests on top of them, so toast can't stick to a cat that's in its basket.
 - Par is the fewest turns that win. Par earns three stars, up to four turns more earns two, and any other win earns one. Hints, warnings and moving along the trail cost nothing, Undo has no limit, and every kitchen is open from the start.
 - The solver takes two positions as the same when they differ only in which cat, slice or utensil is which, and tries up to 4,000. In play, each piece keeps its own look.
-- The browser keeps your best scores, your games in progress, the switches for sound and warnings, and your workshop's kitchen. It doesn't keep scores for homemade kitchens. If it refuses to save, the page says so, and keeps them until it's closed or reloaded. A game, a switch or a workshop's kitchen that couldn't be saved gives way to another tab's later one.
+- The browser keeps your best scores, your games in progress, the switches for sound and warnings, and your workshop's kitchen. It doesn't keep scores for homemade kitchens. If it refuses to save, the page says so, and keeps them until it's closed or reloaded. A game, a switch or a workshop's kitchen that couldn't be saved gives way to another tab's later one. Scores are added together instead: once there's room, a tab's next win, even in a homemade kitchen, saves all of its best scores and keeps every other tab's. For each kitchen, the better score stands.
 - Every tab's workshop has the same kitchen. Undo there goes back up to 1,000 changes, and outlasts a visit to another screen, but not a reload or a change from another tab.
 - A drag turns the kitchen only when it's let go. One that's interrupted swings back.
 
@@ -95,7 +95,7 @@ A kitchen is *too tangled* if play can lead to more than 4,000 different unfinis
 - Undo never throws away a turn of the trail on screen. It goes back exactly one mark, however long the game, and at mark 0 of a trail that has turns it does nothing. Restart begins an empty trail, and Undo straight after it puts the whole game back as it was. At mark 0, Restart does nothing.
 - The text that a game is saved as gives back the same trail, the same present mark and the same kitchen at every mark. The trail is empty instead if the game was left at a win, if its turns go on after the game is over, or if they're another kitchen's.
 - Only a turn replaces another kitchen's kept game, and none of the 24 shares its place in storage with any other kitchen.
-- Recording a win never worsens that level's best score, changes another's, or costs a star.
+- Recording a win never worsens that level's best score, changes another's, or costs a star. Adding two sets of scores together gives each level the better of the two.
 
 **Dead ends**
 

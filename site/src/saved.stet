@@ -10,10 +10,24 @@ import ./rules/kitchen { Kitchen }
 import ./rules/progress { Progress }
 
 live progress_slot = storage.slot("progress", Progress())
+live scores = keeper("progress", Progress())
 
-pub live progress = @progress_slot.value
+// Scores don't give way to another tab's later ones, but are added to them.
+var unsaved_scores = Progress()
 
-pub fn record_win(id: Str, turns: Int) { @progress_slot.change(it => it.record(id, turns)) }
+pub live progress = @scores.value.merged(@unsaved_scores)
+
+pub fn record_win(id: Str, turns: Int) {
+  @unsaved_scores.record(id, turns)
+  save_scores()
+}
+
+pub fn save_scores() {
+  if @unsaved_scores == Progress() { return }
+  @scores.catch_up()
+  @scores.save(@progress_slot, @progress)
+  if not @progress_slot.has_failed { @unsaved_scores = Progress() }
+}
 
 pub helper kept_game(place: Place) {
   live key = place.storage_key()

@@ -1,5 +1,5 @@
 import random
-import test_tabs { BrowserTab, css }
+import test_tabs { BrowserTab, css, wait }
 import ./rules/levels
 import ./scene/words
 import ./screens/helpers {
@@ -366,6 +366,27 @@ test "a win after a refused one saves them both, and keeps another tab's" {
     tab.reload()
     expect tab.texts(css(".total")) == ["9 of 72 stars"]
   }
+}
+
+test "any win saves a refused score, and one of another tab's that hasn't been heard of stays" {
+  tab = open(feet_first)
+  tab.set_storage_full(true)
+  play(tab, "RLR")
+  tab.set_storage_full(false)
+  tab.store(:local, "progress", `{"best":{"feet-first":5,"soft-landing":5}}`, is_heard: false)
+  if each(true, false) {
+    tab.click("Play again")
+    play(tab, "RLLRR")
+  } else {
+    tab.click("Workshop")
+    wait(1s)
+    tab.click("Try it")
+    play(tab, "RL")
+  }
+
+  expect tab.is_visible("Spotless!")
+  tab.visit("/")
+  expect tab.texts(css(".total")) == ["6 of 72 stars"]
 }
 
 // A test can't see a style's animation, so this looks for the class that cuts them short.

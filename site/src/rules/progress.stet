@@ -28,6 +28,21 @@ pub fn Progress.record(edit self, id: Str, turns: Int) {
   if turns <= (@best.get(id) else turns) { @best[id] = turns }
 }
 
+// Has the better of the two scores for each level.
+pub fn Progress.merged(self, other: Progress) -> Progress {
+  claim every id: Text {
+    result.best_for(id) == match (@best_for(id), other.best_for(id)) {
+      (some(ours), some(theirs)) => some(min(ours, theirs))
+      (ours, none) => ours
+      (none, theirs) => theirs
+    }
+  }
+
+  var both = copy self
+  for id, turns in other.best { both.record(id, turns) }
+  both
+}
+
 pub fn stars_for(turns: Int, par: Int) -> Int {
   if turns <= par { most_stars } else if turns <= par + leeway { 2 } else { 1 }
 }

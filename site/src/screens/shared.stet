@@ -3,6 +3,7 @@ import ../rules/appraisal { appraise, remark }
 import ../rules/draft { grid_from_code, usual_spelling }
 import ../rules/grid { Grid }
 import ../rules/kitchen { Kitchen }
+import ../saved
 import ./frame { NotFound }
 import ./play { Play }
 
@@ -19,7 +20,13 @@ view Homemade(code: Text, grid: Grid) {
 
   if @appraisal.is_playable {
     <title>"A homemade kitchen · Cats, Toast and Gravity"</title>
-    <Play place={:homemade(code)} start={Kitchen(grid)} par={@appraisal.par()}>
+    // A win here has no score, but is a chance to save any that the browser refused.
+    <Play
+      place={:homemade(code)}
+      start={Kitchen(grid)}
+      par={@appraisal.par()}
+      on.win={saved.save_scores()}
+    >
       view heading() {
         <p class="eyebrow">"From the workshop"</p>
         <h1>"A Homemade Kitchen"</h1>
