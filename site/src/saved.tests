@@ -292,6 +292,17 @@ test "the complaint goes when a later move on that screen is saved" {
   }
 }
 
+test "a complaint that was dismissed comes back at the next refusal" {
+  tab = open(stepping_stone)
+  tab.set_storage_full(true)
+  for _ in 0..2 {
+    tab.press("left")
+    expect tab.is_visible(complaint)
+    tab.click("Dismiss")
+    expect not tab.is_visible(complaint)
+  }
+}
+
 test "a game that wasn't saved gives way to another tab's later move" {
   first = open(stepping_stone)
   play(first, "L")
