@@ -3,7 +3,8 @@ import test_tabs { BrowserTab, css, wait }
 import ./rules/levels
 import ./scene/words
 import ./screens/helpers {
-  Shelf, built, mark, open_quietly, play, room_transform, scores, trail_of,
+  Shelf, built, complaint, dismiss_complaint, mark, open_quietly, play, room_transform, scores,
+  trail_of,
 }
 import ./rules/spot { Turn }
 
@@ -252,8 +253,6 @@ test "a homemade kitchen has one game, however its address is spelled" {
   expect turns_of(tab) == 2
 }
 
-const complaint = "Your changes couldn't be saved on this device."
-
 test "games that the browser won't save are reported, and last until a reload" {
   set_time_limit(120s)
   tab = open(stepping_stone)
@@ -300,6 +299,17 @@ test "a complaint that was dismissed comes back at the next refusal" {
     expect tab.is_visible(complaint)
     tab.click("Dismiss")
     expect not tab.is_visible(complaint)
+  }
+}
+
+test "each refusal of a switch or of Open in workshop is reported" {
+  target = each("Sound", "Warn me of dead ends", "Open in workshop")
+  tab = test_tabs.open_tab(feet_first)
+  tab.set_storage_full(true)
+  for _ in 0..3 {
+    tab.click(target)
+    expect dismiss_complaint(tab)
+    if tab.address() != feet_first { tab.back() }
   }
 }
 
@@ -521,6 +531,7 @@ test "two tabs that play homemade kitchens at random keep the right game, whiche
     }
 
     (kept_at, turns, present) = shelf.seen_by(which)
+    var is_refused = false
     if step is "away" | "reload" {
       games[which] = if kept_at == address {
         Game.resume(before.start, turns[..present], turns[present..])
@@ -532,9 +543,11 @@ test "two tabs that play homemade kitchens at random keep the right game, whiche
       trail = games[which].trail
       if trail != before and (step == "left" or kept_at == address) {
         shelf.save(which, (address, trail.turns, trail.mark))
+        is_refused = shelf.refused[which] is not none
       }
     }
 
+    expect dismiss_complaint(tab) == is_refused
     expect turns_of(tab) == games[which].trail.mark
   }
 }
@@ -570,6 +583,9 @@ test "two tabs that win at random lose no score, whichever saves are refused" {
     }
 
     tab.click("All kitchens")
+
+    // The very same win again may leave nothing new to save, and so nothing to refuse.
+    expect dismiss_complaint(tab) == is_full or (is_full and kept.has(win))
     refused[which].push(win)
     if not is_full { kept.append(replace(edit refused[which], [])) }
     for index, shown in tabs { expect bests_of(shown) == bests_after(kept + refused[index]) }

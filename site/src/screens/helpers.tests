@@ -88,6 +88,15 @@ pub fn built(tab: BrowserTab) -> Text {
   rows.join("-")
 }
 
+pub const complaint = "Your changes couldn't be saved on this device."
+
+// Returns whether there was one.
+pub fn dismiss_complaint(tab: BrowserTab) -> Bool {
+  is_showing = tab.is_visible(complaint)
+  if is_showing { tab.click("Dismiss") }
+  is_showing
+}
+
 // A model of one thing that's kept by a browser with two tabs. A tab's refused value stands in that
 // tab, until it's reloaded or any tab saves another.
 pub data Shelf<T> { stored: T, refused: List<T?> = [none, none], is_full: Bool = false }

@@ -4,7 +4,7 @@ import test_tabs { BrowserTab, css, open_tab, wait }
 import ../rules/draft
 import ../rules/spot { RoomSize, Spot }
 import ../scene/words
-import ./helpers { Shelf, open_quietly, play, scores }
+import ./helpers { Shelf, complaint, dismiss_complaint, open_quietly, play, scores }
 
 with test_tabs
 
@@ -146,7 +146,7 @@ test "a kitchen that the browser won't save is still there after it has been tri
   tab = open_quietly("/workshop")
   tab.set_storage_full(true)
   tab.click("Row 1, column 1: empty")
-  expect tab.is_visible("Your changes couldn't be saved on this device.")
+  expect tab.is_visible(complaint)
   wait(1s)
   tab.click("Try it")
   tab.back()
@@ -268,6 +268,7 @@ test "two tabs that build at random show the latest kitchen, whichever saves are
       "room" => {
         shelf.is_full = not shelf.is_full
         tab.set_storage_full(shelf.is_full)
+        continue
       }
       else => {
         tab.reload()
@@ -276,6 +277,7 @@ test "two tabs that build at random show the latest kitchen, whichever saves are
       }
     }
 
+    expect dismiss_complaint(tab) == (shelf.refused[which] is not none)
     if shelf.stored != stored { earlier[1 - which] = [] }
     for index, shown in tabs {
       expect is_showing(shown, shelf.seen_by(index))
