@@ -28,7 +28,8 @@ Where it's silent, the game decides:
 - A basket takes any one cat for good, and a plate any one slice. Everything else rests on top of them, so toast can't stick to a cat that's in its basket.
 - Par is the fewest turns that win. Par earns three stars, up to four turns more earns two, and any other win earns one. Hints, warnings and moving along the trail cost nothing, Undo has no limit, and every kitchen is open from the start.
 - The solver takes two positions as the same when they differ only in which cat, slice or utensil is which, and tries up to 4,000. In play, each piece keeps its own look.
-- The browser keeps your best scores, your games in progress, the switches for sound and warnings, and your workshop's kitchen. It doesn't keep scores for homemade kitchens. If it refuses to save, the page says so, and keeps them until it's closed or reloaded. A game, a switch or a workshop's kitchen that couldn't be saved gives way to another tab's later one. Scores are added together instead: once there's room, a tab's next win, even in a homemade kitchen, saves all of its best scores and keeps every other tab's. For each kitchen, the better score stands.
+- The browser keeps your best scores, your games in progress, the switches for sound and warnings, and your workshop's kitchen. It doesn't keep scores for homemade kitchens. If it refuses to save, the page keeps them until it's closed or reloaded, and says so each time, even if the last notice was dismissed.
+- A refused save never stops a later one, and never costs what another tab has saved. A game, a switch or a workshop's kitchen that couldn't be saved gives way to another tab's later one. Scores are added together instead: once there's room, a tab's next win, even in a homemade kitchen, saves all of its best scores and keeps every other tab's. For each kitchen, the better score stands.
 - Every tab's workshop has the same kitchen. Undo there goes back up to 1,000 changes, and outlasts a visit to another screen, but not a reload or a change from another tab.
 - A drag turns the kitchen only when it's let go. One that's interrupted swings back.
 
@@ -149,4 +150,4 @@ Three things are checked at run time: that a draft from the browser's storage ha
 | saved.stet, keeper.stet | What the browser keeps, and what a tab holds when the browser refuses. |
 | sound.stet | The noises. |
 
-It uses Stet's look, icons, dialog, shortcuts, list_keys and toasts, with extra/undo in the workshop and extra/gestures. A game keeps its own trail, since extra/undo's steps are private and no claim could say what an undo brings back. Gestures has no turning, so turntable.stet works out the angle from its motions. Tooltips are left out, since the buttons that play the game all have words, and so are tabs, since the four meals fit on one page. The workshop's reminder about Undo isn't a toast, which on a phone would cover the verdict and Try it, and would stay after it had stopped being true. Nor is the trail a row of tabs, which would take ← and → from the kitchen, or a long list with `row_height`, which only runs downward.
+It uses Stet's look, icons, dialog, shortcuts, list_keys and toasts, with extra/undo in the workshop and extra/gestures. A game keeps its own trail, since extra/undo's steps are private and no claim could say what an undo brings back. Gestures has no turning, so turntable.stet works out the angle from its motions. Tooltips are left out, since the buttons that play the game all have words, and so are tabs, since the four meals fit on one page. The workshop's reminder about Undo isn't a toast, which on a phone would cover the verdict and Try it, and would stay after it had stopped being true. The notice of a refused save is drawn by hand: a slot's own doesn't come back once it's dismissed, and toasts would pile up, one for each move, and stay after a save had worked. The trail isn't a row of tabs, which would take ← and → from the kitchen, or a long list with `row_height`, which only runs downward.

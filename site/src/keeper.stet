@@ -1,5 +1,5 @@
 // Saving in a browser that may refuse, and that other tabs save in too. A slot alone won't do:
-// once its save has failed, it stops taking other tabs' values.
+// once its save has failed, it stops taking other tabs' values, and its notice isn't shown again.
 import json { Json }
 import storage
 
@@ -11,6 +11,13 @@ var unsaved = Map<Text, Unsaved>()
 
 live other_tabs = storage.watch("", on.outside_change: @unsaved.retain(is_latest))
 
+// The keys whose saves have been refused since the complaint was last dismissed.
+var refused_keys = Set<Text>()
+
+pub live has_complaint = not @refused_keys.is_empty()
+
+pub fn dismiss_complaint() { @refused_keys.clear() }
+
 // Whether no other tab has saved there since.
 fn is_latest(key: Text, held: Unsaved) -> Bool { Storage.get(:local, key) == held.stored }
 
@@ -21,6 +28,17 @@ fn latest<T: Json + Owned>(key: Text) -> T? {
   }
 
   json.try_decode<T>(try Storage.get(:local, key))
+}
+
+fn write<T: Json + Copy + Owned>(key: Text, slot: storage.slot<T>, value: T) {
+  slot.set(value)
+  if slot.has_failed {
+    @unsaved[key] = Unsaved { text: json.encode(value), stored: Storage.get(:local, key) }
+    @refused_keys.add(key)
+  } else {
+    _ = @unsaved.swap_remove(key)
+    _ = @refused_keys.swap_remove(key)
+  }
 }
 
 // Has the latest value under `key`. One that the browser refused stands in this tab, until the page
@@ -42,13 +60,8 @@ pub helper keeper<T: Json + Copy + Owned>(key: Text, default: T, on.outside_chan
   // `slot` is the one for `key`. It's the caller's, since Stet only checks that old saves still
   // open where a slot's key and type are written out.
   pub fn save(slot: storage.slot<T>, value: T) {
-    slot.set(value)
+    write(key, slot, value)
     @value = value
     @stored = Storage.get(:local, key)
-    if slot.has_failed {
-      @unsaved[key] = Unsaved { text: json.encode(value), stored: @stored }
-    } else {
-      _ = @unsaved.swap_remove(key)
-    }
   }
 }

@@ -9,7 +9,7 @@ import ./rules/kept { Kept, Place }
 import ./rules/kitchen { Kitchen }
 import ./rules/progress { Progress }
 
-live progress_slot = storage.slot("progress", Progress())
+live progress_slot = storage.slot("progress", Progress(), shows_notice: false)
 live scores = keeper("progress", Progress())
 
 // Scores don't give way to another tab's later ones, but are added to them.
@@ -31,7 +31,7 @@ pub fn save_scores() {
 
 pub helper kept_game(place: Place) {
   live key = place.storage_key()
-  live slot = storage.slot(@key, Kept(place))
+  live slot = storage.slot(@key, Kept(place), shows_notice: false)
   live game = keeper(@key, Kept(place))
 
   pub fn reopen(start: Kitchen) -> Game { @game.value.reopen(place, start) }
@@ -42,14 +42,14 @@ pub helper kept_game(place: Place) {
   }
 }
 
-live muted_slot = storage.slot("muted", false)
+live muted_slot = storage.slot("muted", false, shows_notice: false)
 live muted = keeper("muted", false)
 
 pub live is_muted = @muted.value
 
 pub fn toggle_sound() { @muted.save(@muted_slot, not @is_muted) }
 
-live warns_slot = storage.slot("warns", true)
+live warns_slot = storage.slot("warns", true, shows_notice: false)
 live warnings = keeper("warns", true)
 
 pub live warns = @warnings.value
@@ -61,7 +61,7 @@ var draft_history = undo.History<Draft>.new()
 // Whether the latest change put a game's kitchen there, so that one Undo would take it away.
 pub var is_fresh_from_game = false
 
-live draft_slot = storage.slot("draft", draft.example())
+live draft_slot = storage.slot("draft", draft.example(), shows_notice: false)
 live workshop = keeper("draft", draft.example(), on.outside_change: forget_building())
 
 pub live built = @workshop.value

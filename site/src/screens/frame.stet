@@ -2,6 +2,7 @@
 // passes in still hears keys while the focus is in the bar.
 import icons { Icon }
 import ../art/thing { Badge }
+import ../keeper
 import ../saved
 import ../sound
 import ./help { Help }
@@ -31,6 +32,12 @@ pub view Frame(children: view(), ...div) {
       </button>
     </header>
     children()
+    if keeper.has_complaint {
+      <div class="complaint">
+        <p role="alert">"Your changes couldn't be saved on this device."</p>
+        <button on.click={keeper.dismiss_complaint()}>"Dismiss"</button>
+      </div>
+    }
     if @shows_help { <Help on.close={@shows_help = false}/> }
   </div>
 }
