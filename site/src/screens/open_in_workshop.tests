@@ -10,6 +10,8 @@ with test_tabs
 const feet_first = "/kitchens/feet-first"
 const reminder = "Undo brings your own kitchen back."
 const example = "ooooo-ooooo-ocooX-oXooo-oooBo"
+const mine = "Xoooo-ooooo-ocooX-oXooo-oooBo"
+const opened = "oooo-oooo-ocoX-oXoB"
 
 // These tests don't watch the falls, and are much quicker with few frames.
 fn open(address: Str) -> BrowserTab {
@@ -22,6 +24,14 @@ fn open(address: Str) -> BrowserTab {
 fn go_to(tab: BrowserTab, address: Str) {
   tab.click("All kitchens")
   tab.click(css("li a[href='{address}']"))
+}
+
+fn build_mine_and_open_feet_first() -> BrowserTab {
+  tab = open("/workshop")
+  tab.click("Row 1, column 1: empty")
+  go_to(tab, feet_first)
+  tab.click("Open in workshop")
+  tab
 }
 
 fn picture_of(tab: BrowserTab) -> Text? { tab.attribute(css(".stage svg.art"), "aria-label") }
@@ -161,7 +171,6 @@ test "Workshop in the top bar only goes there" {
 test "one Undo brings back my own kitchen even if it's the very one that was opened" {
   tab = open("/workshop")
   tab.click("Row 1, column 1: empty")
-  mine = built(tab)
   wait(1s)
   tab.click("Try it")
   tab.click("Open in workshop")
@@ -191,7 +200,6 @@ test "a browser that won't save still opens the kitchen, and gives back mine and
   tab = open("/workshop")
   tab.set_storage_full(true)
   tab.click("Row 1, column 1: empty")
-  mine = built(tab)
   go_to(tab, feet_first)
   play(tab, "R")
   tab.click("Open in workshop")
@@ -216,6 +224,46 @@ test "the reminder stays for as long as it's true, and no longer" {
   }
 
   expect not tab.is_visible(reminder)
+}
+
+test "my own kitchen is still one Undo away after a reload" {
+  tab = build_mine_and_open_feet_first()
+  tab.reload()
+  expect built(tab) == opened and tab.is_visible(reminder)
+  tab.click("Undo")
+  expect built(tab) == mine and not tab.is_visible(reminder)
+  tab.reload()
+  expect built(tab) == mine and not tab.is_visible(reminder) and tab.is_disabled("Undo")
+}
+
+test "it's one Undo away in another tab too, with what was beyond its walls" {
+  first = open("/workshop")
+  first.type("Size", "8 × 8")
+  first.click("Row 8, column 8: empty")
+  first.type("Size", "5 × 5")
+  second = open("/homemade/{opened}")
+  second.click("Open in workshop")
+  second.close()
+  expect built(first) == opened and first.is_visible(reminder)
+  first.click("Undo")
+  expect built(first) == example
+  first.type("Size", "8 × 8")
+  expect first.is_visible("Row 8, column 8: counter")
+}
+
+test "after a change the opened kitchen is mine, and the one before lasts only until a reload" {
+  tab = build_mine_and_open_feet_first()
+  tab.click("Row 1, column 1: empty")
+  expect not tab.is_visible(reminder)
+  if each(true, false) {
+    for kitchen in [opened, mine] {
+      tab.click("Undo")
+      expect built(tab) == kitchen and not tab.is_visible(reminder)
+    }
+  } else {
+    tab.reload()
+    expect built(tab) == "Xooo-oooo-ocoX-oXoB" and tab.is_disabled("Undo")
+  }
 }
 
 test "on a phone the reminder is in view, and no square moves when it goes" {
