@@ -88,6 +88,7 @@ pub fn built(tab: BrowserTab) -> Text {
   rows.join("-")
 }
 
+pub const reminder = "Undo brings your own kitchen back."
 pub const complaint = "Your changes couldn't be saved on this device."
 
 // Returns whether there was one.

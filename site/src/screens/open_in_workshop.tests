@@ -3,12 +3,11 @@ import json
 import test_tabs { BrowserTab, css, wait }
 import ../rules/draft { Draft }
 import ../rules/spot { Spot }
-import ./helpers { built, mark, open_quietly, play, scores, trail_of }
+import ./helpers { built, mark, open_quietly, play, reminder, scores, trail_of }
 
 with test_tabs
 
 const feet_first = "/kitchens/feet-first"
-const reminder = "Undo brings your own kitchen back."
 const example = "ooooo-ooooo-ocooX-oXooo-oooBo"
 const mine = "Xoooo-ooooo-ocooX-oXooo-oooBo"
 const opened = "oooo-oooo-ocoX-oXoB"

@@ -2,9 +2,10 @@ import json
 import random
 import test_tabs { BrowserTab, css, open_tab, wait }
 import ../rules/draft
+import ../rules/kitchen { Kitchen }
 import ../rules/spot { RoomSize, Spot }
 import ../scene/words
-import ./helpers { Shelf, complaint, dismiss_complaint, open_quietly, play, scores }
+import ./helpers { Shelf, complaint, dismiss_complaint, open_quietly, play, reminder, scores }
 
 with test_tabs
 
@@ -240,30 +241,50 @@ test "whatever is pressed, a kitchen that another tab saved unheard is at most o
   expect is_showing(tab, theirs)
 }
 
-test "two tabs that build at random show the latest kitchen, whichever saves are refused" {
+// Its Back button leads to a game in this kitchen.
+fn open_workshop_from(code: Str) -> BrowserTab {
+  tab = open_quietly("/homemade/{code}")
+  tab.set_frame_rate(10)
+  tab.click("Workshop")
+  tab
+}
+
+test "two tabs that build and open kitchens at random lose none, whichever saves are refused" {
   set_time_limit(120s)
   var dice = random.new(u64(each(0..6)))
-  tabs = [open_workshop(), open_workshop()]
+  codes: List<Text> = ["ooB-ooo-coo", "ooo-oBo-coo"]
+  tabs = [open_workshop_from(codes[0]), open_workshop_from(codes[1])]
   tabs[0].click("Clear")
   tabs[0].reload()
-  var shelf = Shelf { stored: Draft(5) }
+
+  // The workshop's kitchen, and the player's own if that one has only been opened.
+  var shelf = Shelf<(Draft, Draft?)> { stored: (Draft(5), none) }
   var earlier: List<List<Draft>> = [[], []]
   for _ in 0..60 {
     which = dice.below(2)
-    (tab, was, stored) = (tabs[which], shelf.seen_by(which), copy shelf.stored)
-    match ["tap", "tap", "undo", "room", "reload"][dice.below(5)] {
+    (tab, stored) = (tabs[which], copy shelf.stored)
+    (was, own) = shelf.seen_by(which)
+    match ["tap", "undo", "open", "room", "reload"][dice.below(5)] {
       "tap" => {
         square = u8(dice.below(3))
         run_errand(tab, :tap(square), was.size)
         var next = copy was
         next.paint(spot_of(square, was.size), :counter)
+        if own is some(kitchen) { earlier[which].push(kitchen) }
         earlier[which].push(was)
-        shelf.save(which, next)
+        shelf.save(which, (next, none))
       }
       "undo" => {
-        next = earlier[which].pop() else continue
+        next = own else (earlier[which].pop() else continue)
         tab.click("Undo")
-        shelf.save(which, next)
+        shelf.save(which, (next, none))
+      }
+      "open" => {
+        if own is not none { continue }
+        tab.back()
+        tab.click("Open in workshop")
+        grid = draft.grid_from_code(codes[which]) else panic("that isn't a code")
+        shelf.save(which, (draft.from_kitchen(Kitchen(grid)), was))
       }
       "room" => {
         shelf.is_full = not shelf.is_full
@@ -280,8 +301,9 @@ test "two tabs that build at random show the latest kitchen, whichever saves are
     expect dismiss_complaint(tab) == (shelf.refused[which] is not none)
     if shelf.stored != stored { earlier[1 - which] = [] }
     for index, shown in tabs {
-      expect is_showing(shown, shelf.seen_by(index))
-      expect shown.is_disabled("Undo") == earlier[index].is_empty()
+      (latest, set_aside) = shelf.seen_by(index)
+      expect is_showing(shown, latest) and shown.is_visible(reminder) == (set_aside is not none)
+      expect shown.is_disabled("Undo") == (set_aside is none and earlier[index].is_empty())
     }
   }
 }
