@@ -30,7 +30,7 @@ Where it's silent, the game decides:
 - The solver takes two positions as the same when they differ only in which cat, slice or utensil is which, and tries up to 4,000. In play, each piece keeps its own look.
 - The browser keeps your best scores, your games in progress, the switches for sound and warnings, and your workshop's kitchen. It doesn't keep scores for homemade kitchens. If it refuses to save, the page keeps them until it's closed or reloaded, and says so each time, even if the last notice was dismissed.
 - A refused save never stops a later one, and never costs what another tab has saved. A game, a switch or a workshop's kitchen that couldn't be saved gives way to another tab's later one. Scores are added together instead: once there's room, a tab's next win, even in a homemade kitchen, saves all of its best scores and keeps every other tab's. For each kitchen, the better score stands.
-- Every tab's workshop has the same kitchen. Undo there goes back up to 1,000 changes, and outlasts a visit to another screen, but not a reload or a change from another tab.
+- Every tab's workshop has the same kitchen. Undo there goes back up to 1,000 changes, and outlasts a visit to another screen, but not a reload or a change from another tab. Only the Undo of Open in workshop, below, lasts longer.
 - A drag turns the kitchen only when it's let go. One that's interrupted swings back.
 
 The trail:
@@ -63,7 +63,9 @@ Open in workshop:
 - A hovering pair, a cat in its basket and a slice on its plate come along as they are, and so they do in a link, as `h`, `Z` and `S`. The workshop still has six things to paint, and none makes one of these. Painting over one replaces all of it.
 - So a homemade kitchen can start with a pair. SPEC.md says that a pair forms only by a landing, and the game takes that to be about play: opening a kitchen forms no pair and parts none. A link that's typed by hand can start with one too.
 - A link doesn't say which cat or utensil is which, so their looks may change in the workshop.
-- It's one change, even if the workshop held that very kitchen, so one Undo always brings back just what was there. The workshop says so for as long as that's true: until its next change or Undo, a reload, or a change from another tab.
+- It's one change, even if the workshop held that very kitchen, so one Undo always brings back just what was there.
+- That Undo, and the workshop's reminder of it, outlast a reload or a closed tab, and work in every tab, until the workshop's next change or Undo in any tab. After a change, the opened kitchen counts as yours. The one before it is then an ordinary step of Undo in the tab that made the change, so a reload, or a change from another tab, loses it.
+- The opened kitchen and your own are saved together or not at all. If the browser refuses, a reload leaves the workshop as it was last saved.
 - It isn't a move, and changes no kept game or score. The browser's Back button reopens the game as any kept game reopens, so one that was won starts again.
 
 Sound:

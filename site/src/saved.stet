@@ -8,6 +8,7 @@ import ./rules/game { Game, Move, Trail }
 import ./rules/kept { Kept, Place }
 import ./rules/kitchen { Kitchen }
 import ./rules/progress { Progress }
+import ./rules/workbench { Workbench }
 
 live progress_slot = storage.slot("progress", Progress(), shows_notice: false)
 live scores = keeper("progress", Progress())
@@ -56,42 +57,40 @@ pub live warns = @warnings.value
 
 pub fn set_warnings(is_on: Bool) { @warnings.save(@warns_slot, is_on) }
 
+// This tab's changes. Opening a game's kitchen joins them only once that kitchen is changed.
 var draft_history = undo.History<Draft>.new()
 
-// Whether the latest change put a game's kitchen there, so that one Undo would take it away.
-pub var is_fresh_from_game = false
+live draft_slot = storage.slot("draft", Workbench(draft.example()), shows_notice: false)
+live bench = keeper("draft", Workbench(draft.example()), on.outside_change: @draft_history.clear())
 
-live draft_slot = storage.slot("draft", draft.example(), shows_notice: false)
-live workshop = keeper("draft", draft.example(), on.outside_change: forget_building())
-
-pub live built = @workshop.value
-pub live can_undo_building = @draft_history.can_undo()
-
-fn forget_building() {
-  @draft_history.clear()
-  @is_fresh_from_game = false
-}
+pub live built = @bench.value.shown()
+pub live is_fresh_from_game = @bench.value.set_aside is not none
+pub live can_undo_building = @is_fresh_from_game or @draft_history.can_undo()
 
 // These three first catch up with any save of another tab's, which they would otherwise write over.
 pub fn build(make_change: fn(edit Draft)) {
-  @workshop.catch_up()
+  @bench.catch_up()
   var changed = copy @built
-  @draft_history.change(edit changed, make_change)
-  @workshop.save(@draft_slot, changed)
-  @is_fresh_from_game = false
+  make_change(edit changed)
+  var next = copy @bench.value
+  if changed != @built {
+    if next.set_aside is some(own) { @draft_history.record(own) }
+    @draft_history.record(@built)
+    next = Workbench(changed)
+  }
+
+  @bench.save(@draft_slot, next)
 }
 
-// It's a step even if the workshop has this very kitchen, or Undo would take back an earlier one.
 pub fn build_from_game(kitchen: Kitchen) {
-  @workshop.catch_up()
-  @draft_history.record(@built)
-  @workshop.save(@draft_slot, draft.from_kitchen(kitchen))
-  @is_fresh_from_game = true
+  @bench.catch_up()
+  @bench.save(@draft_slot, @bench.value.opened(kitchen))
 }
 
 pub fn undo_building() {
-  @workshop.catch_up()
-  var earlier = copy @built
-  if @draft_history.undo(edit earlier) { @workshop.save(@draft_slot, earlier) }
-  @is_fresh_from_game = false
+  @bench.catch_up()
+  var earlier = copy @bench.value.set_aside else @built
+  if @is_fresh_from_game or @draft_history.undo(edit earlier) {
+    @bench.save(@draft_slot, Workbench(earlier))
+  }
 }

@@ -71,7 +71,7 @@ test "while a turn is being shown, it's the kitchen that the turn leaves, and th
   expect built(tab) == "ooXB-oooo-oooX-ooco"
   expect remark_of(tab) == "There's no way to win this kitchen."
   tab.reload()
-  expect built(tab) == "ooXB-oooo-oooX-ooco" and not tab.is_visible(reminder)
+  expect built(tab) == "ooXB-oooo-oooX-ooco" and tab.is_visible(reminder)
 }
 
 test "it's the kitchen at the present mark, and Back reopens the game with its marks ahead" {
