@@ -250,6 +250,23 @@ test "it's one Undo away in another tab too, with what was beyond its walls" {
   expect first.is_visible("Row 8, column 8: counter")
 }
 
+test "one Undo brings back my own kitchen after a second opening too" {
+  (reloads, turns, kitchen) = each(
+    (false, "R", "oooo-Xooo-ocoo-BXoo"),
+    (true, "R", "oooo-Xooo-ocoo-BXoo"),
+    (false, "", opened),
+  )
+
+  tab = build_mine_and_open_feet_first()
+  tab.back()
+  if reloads { tab.reload() }
+  play(tab, turns)
+  tab.click("Open in workshop")
+  expect built(tab) == kitchen and tab.is_visible(reminder)
+  tab.click("Undo")
+  expect built(tab) == mine and not tab.is_visible(reminder)
+}
+
 test "after a change the opened kitchen is mine, and the one before lasts only until a reload" {
   tab = build_mine_and_open_feet_first()
   tab.click("Row 1, column 1: empty")
