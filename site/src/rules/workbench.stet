@@ -23,6 +23,9 @@ pub fn Workbench.opened(self, kitchen: Kitchen) -> Workbench {
   claim result.shown() == draft.from_kitchen(kitchen)
   claim if @set_aside is none { result.set_aside == @shown() }
 
+  // However many are opened, none takes the place of the player's own.
+  claim @set_aside is none or result.set_aside == @set_aside
+
   Workbench { draft: Flat(draft.from_kitchen(kitchen)), set_aside: @shown() }
 }
 

@@ -280,11 +280,10 @@ test "two tabs that build and open kitchens at random lose none, whichever saves
         shelf.save(which, (next, none))
       }
       "open" => {
-        if own is not none { continue }
         tab.back()
         tab.click("Open in workshop")
         grid = draft.grid_from_code(codes[which]) else panic("that isn't a code")
-        shelf.save(which, (draft.from_kitchen(Kitchen(grid)), was))
+        shelf.save(which, (draft.from_kitchen(Kitchen(grid)), own else was))
       }
       "room" => {
         shelf.is_full = not shelf.is_full
