@@ -63,7 +63,7 @@ Open in workshop:
 - A hovering pair, a cat in its basket and a slice on its plate come along as they are, and so they do in a link, as `h`, `Z` and `S`. The workshop still has six things to paint, and none makes one of these. Painting over one replaces all of it.
 - So a homemade kitchen can start with a pair. SPEC.md says that a pair forms only by a landing, and the game takes that to be about play: opening a kitchen forms no pair and parts none. A link that's typed by hand can start with one too.
 - A link doesn't say which cat or utensil is which, so their looks may change in the workshop.
-- It's one change, even if the workshop held that very kitchen, so one Undo always brings back just what was there.
+- It's one change, even if the workshop held that very kitchen, so one Undo always brings back just what was there. Opening more kitchens, with no change of yours between, adds no more steps: one Undo still brings back your own.
 - That Undo, and the workshop's reminder of it, outlast a reload or a closed tab, and work in every tab, until the workshop's next change or Undo in any tab. After a change, the opened kitchen counts as yours. The one before it is then an ordinary step of Undo in the tab that made the change, so a reload, or a change from another tab, loses it.
 - The opened kitchen and your own are saved together or not at all. If the browser refuses, a reload leaves the workshop as it was last saved.
 - It isn't a move, and changes no kept game or score. The browser's Back button reopens the game as any kept game reopens, so one that was won starts again.

@@ -89,7 +89,7 @@ pub fn build_from_game(kitchen: Kitchen) {
 
 pub fn undo_building() {
   @bench.catch_up()
-  var earlier = copy @bench.value.set_aside else @built
+  var earlier = @bench.value.own()
   if @is_fresh_from_game or @draft_history.undo(edit earlier) {
     @bench.save(@draft_slot, Workbench(earlier))
   }

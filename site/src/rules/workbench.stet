@@ -18,6 +18,12 @@ pub fn Workbench.new(take own: Draft) -> Workbench {
 
 pub fn Workbench.shown(self) -> read Draft { @draft.value }
 
+pub fn Workbench.own(self) -> Draft {
+  claim if @set_aside is some(own) { result == own } else { result == @shown() }
+
+  @set_aside else @shown()
+}
+
 // It sets a kitchen aside even if that's the very one, or Undo would take back an earlier change.
 pub fn Workbench.opened(self, kitchen: Kitchen) -> Workbench {
   claim result.shown() == draft.from_kitchen(kitchen)
@@ -26,7 +32,7 @@ pub fn Workbench.opened(self, kitchen: Kitchen) -> Workbench {
   // However many are opened, none takes the place of the player's own.
   claim @set_aside is none or result.set_aside == @set_aside
 
-  Workbench { draft: Flat(draft.from_kitchen(kitchen)), set_aside: @shown() }
+  Workbench { draft: Flat(draft.from_kitchen(kitchen)), set_aside: @own() }
 }
 
 test "it reads back as it was saved, and so does a draft that was saved alone" (bench: Workbench) {
