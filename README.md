@@ -116,14 +116,16 @@ A kitchen is *too tangled* if play can lead to more than 4,000 different unfinis
 - The code in a workshop's link can always be read back, and gives a room of the same size with the same thing in every square. No two of its pieces are taken for the same one. Painting a square changes no other.
 - The workshop's copy of a game's kitchen is the same size and the same way up, with the same thing in every square and nothing beyond its walls. That includes pairs, full baskets and full plates.
 - That copy's link gives the same kitchen: nothing drops, sticks or is parted before the first turn. If the game was won or buttered, so is the copy, and it can't be tried.
+- Opening a kitchen sets the player's own aside exactly, even what's beyond its walls, and opening more never replaces it. That it's saved, and that Undo brings it back, are only tested.
 
 **The picture**
 
 - The stages of a fall that the animation is made from never lose a piece, and end with the kitchen that the turn leaves.
 - The list of things to draw has everything in the room, and nothing else. That claim is in scene/scene.stet. Where each is drawn, and how it moves, are only tested.
 
-**Sound**
+**Saving and sound**
 
+- The compiler checks that no screen saves anything except by one function, in keeper.stet. That claim is in app.stet. That this function reports each refusal is only tested.
 - No noise is sent to the speaker while Sound is off, and each one that's asked for is sent once while it's on. That claim is in sound.stet, and the compiler checks that no screen has another way to the speaker.
 
 ## What's only tested
@@ -132,12 +134,15 @@ A kitchen is *too tangled* if play can lead to more than 4,000 different unfinis
 - Each level's par, which is written by hand and is behind "Nobody could do it in fewer". All 24 are compared with the solver, and with the slow version's own search, which has no limit on turns. No level has enough positions for the solver to give up, though a homemade kitchen can.
 - That no dead end in the 24 kitchens is missed. Both turns from every position in them are compared with the slow version's search.
 - That a kitchen from a game plays on just as the game would have. Generated ones are compared with the slow version, and each level's par is checked at every mark of its best route.
-- That Open in workshop takes the kitchen at the present mark, changes no kept game or score, and is taken back by one Undo, even with another tab at work or a browser that won't save.
+- That Open in workshop takes the kitchen at the present mark, changes no kept game or score, and is taken back by one Undo, even after a reload, with another tab at work or a browser that won't save.
+- That a refused save is reported, stops no later one and costs nothing that another tab saved. Two tabs build, play and win at random while storage fills and empties, and are compared with plain models.
 - That every kitchen with too few baskets or plates is refused for it, how many stars a win earns, and that no level's id changes.
 - Everything on the page: the drawing, the animation, the controls, the wording, saving, the workshop's Undo, and getting a code into an address and out again. That includes saving a game at every move, what happens between tabs, holding a game that the browser refused, searching the trail whenever it changes, when the warning is shown, and its switch.
 - Which noises a turn makes and when, that sound is started before the first frame, and that Undo, choosing a mark and reopening are silent. Those tests listen at a stand-in for the speaker. Others check that Chromium accepts the real tones, but nobody has listened to them.
 
-No test can see a style's animation, or when the real speaker starts. It was checked by hand, in Chromium, that a reopened game has no entrance, and that the speaker starts within a key press. So were these: ten turns a second on a trail of 1,000 cost about as much as on an empty one, even in a tangled kitchen; every mark of it is in the accessibility tree; and dead ends are still found if the worker can't be loaded. Nobody has tried it with a screen reader.
+No test can see a style's animation, or when the real speaker starts. It was checked by hand, in Chromium, that a reopened game has no entrance, and that the speaker starts within a key press. So were these: ten turns a second on a trail of 1,000 cost about as much as on an empty one, even in a tangled kitchen; every mark of it is in the accessibility tree; dead ends are still found if the worker can't be loaded; and your own kitchen is one Undo away after a double click on Open in workshop while the workshop is still loading, or after the reload that a dropped connection offers. Nobody has tried it with a screen reader.
+
+A browser has no lock on its storage, so if two tabs save the same thing within a few milliseconds, one of those saves may be lost.
 
 Three things are checked at run time: that a draft from the browser's storage has a legal size and all its tiles, that a kept game can be played out, and that a square that's painted is in the room.
 

@@ -34,8 +34,3 @@ pub fn Workbench.opened(self, kitchen: Kitchen) -> Workbench {
 
   Workbench { draft: Flat(draft.from_kitchen(kitchen)), set_aside: @own() }
 }
-
-test "it reads back as it was saved, and so does a draft that was saved alone" (bench: Workbench) {
-  expect json.try_decode<Workbench>(json.encode(bench)) == bench
-  expect json.try_decode<Workbench>(json.encode(bench.shown())) == Workbench(bench.shown())
-}
