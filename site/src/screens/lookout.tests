@@ -45,11 +45,14 @@ test "a dead end that's reached while a search is going on is still found" {
 
 test "an undone restart gets its own crosses back" {
   tab = open("/kitchens/feet-first")
-  play(tab, "RR")
-  tab.press("r")
   play(tab, "L")
   expect trail_of(tab) == "0 [Lx]"
-  for key in ["z", "z"] { tab.press(key) }
+  tab.press("r")
+  play(tab, "RR")
+  tab.press("r")
+  wait(1s)
+  expect trail_of(tab) == "[0]"
+  tab.press("z")
   wait(1s)
   expect trail_of(tab) == "0 R [Rx]"
 }
