@@ -96,6 +96,15 @@ test "the last move is kept as soon as it's made, whatever it was" {
   expect turns_of(tab) == turns
 }
 
+test "what a restart threw away isn't kept" {
+  tab = open(feet_first)
+  play(tab, "RL")
+  tab.click("Restart")
+  expect tab.is_enabled("Undo")
+  tab.reload()
+  expect trail_of(tab) == "[0]" and tab.is_disabled("Undo") and tab.is_disabled("Redo")
+}
+
 test "another tab doesn't change a game on screen, but the last move decides what's kept" {
   first = open(stepping_stone)
   second = open(stepping_stone)
@@ -300,6 +309,45 @@ test "a complaint that was dismissed comes back at the next refusal" {
     tab.click("Dismiss")
     expect not tab.is_visible(complaint)
   }
+}
+
+test "the complaint stays until everything that was refused has been saved" {
+  tab = open(feet_first)
+  tab.set_storage_full(true)
+  play(tab, "R")
+  tab.click("Warn me of dead ends")
+  tab.set_storage_full(false)
+  play(tab, "L")
+  expect tab.is_visible(complaint)
+  tab.click("Warn me of dead ends")
+  expect not tab.is_visible(complaint)
+  tab.reload()
+  expect turns_of(tab) == 2 and tab.is_checked("Warn me of dead ends")
+}
+
+test "the complaint is on every screen until it's dismissed" {
+  tab = open(feet_first)
+  tab.set_storage_full(true)
+  play(tab, "R")
+  for link in ["All kitchens", "Workshop"] {
+    tab.click(link)
+    expect tab.is_visible(complaint)
+  }
+
+  tab.click("Dismiss")
+  tab.back()
+  expect tab.address() == "/" and not tab.is_visible(complaint)
+}
+
+test "the complaint stays when what was refused gives way to another tab's save" {
+  first = open("/workshop")
+  second = open("/workshop")
+  first.set_storage_full(true)
+  first.click("Row 1, column 1: empty")
+  first.set_storage_full(false)
+  second.click("Row 1, column 2: empty")
+  expect built(first) == built(second)
+  expect first.is_visible(complaint) and not second.is_visible(complaint)
 }
 
 test "each refusal of a switch or of Open in workshop is reported" {

@@ -25,6 +25,18 @@ test "each card has its own kitchen's number, title and picture" {
   }
 }
 
+test "a win that's six turns over par earns one star, and one that's four over earns two" {
+  (turns, stars) = each(("RLLRLRLRR", 1), ("RLLRLRR", 2))
+  tab = open_quietly("/kitchens/feet-first")
+  tab.set_frame_rate(10)
+  play(tab, turns)
+  expect tab.is_visible("Done in {turns.size} turns. It can be done in 3.")
+  expect tab.attribute(css(".verdict .stars"), "aria-label") == "{stars} of 3 stars"
+  tab.click("All kitchens")
+  expect tab.texts(css("li small"))[0] == "Best {turns.size}, par 3"
+  expect tab.texts(css(".total")) == ["{stars} of 72 stars"]
+}
+
 test "the best win is kept after a reload, and a slower one doesn't replace it" {
   tab = open_quietly("/kitchens/feet-first")
   play(tab, "RLLRR")

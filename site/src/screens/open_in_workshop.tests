@@ -3,7 +3,7 @@ import json
 import test_tabs { BrowserTab, css, wait }
 import ../rules/draft { Draft }
 import ../rules/spot { Spot }
-import ./helpers { built, mark, open_quietly, play, reminder, scores, trail_of }
+import ./helpers { built, complaint, mark, open_quietly, play, reminder, scores, trail_of }
 
 with test_tabs
 
@@ -280,6 +280,42 @@ test "after a change the opened kitchen is mine, and the one before lasts only u
     tab.reload()
     expect built(tab) == "Xooo-oooo-ocoX-oXoB" and tab.is_disabled("Undo")
   }
+}
+
+test "Undo leads back through every opened kitchen that was changed" {
+  set_time_limit(120s)
+  tab = build_mine_and_open_feet_first()
+  tab.click("Row 1, column 1: empty")
+  go_to(tab, "/kitchens/soft-landing")
+  tab.click("Open in workshop")
+  expect built(tab) == "oooXo-ouooP-oXooo-XootX-oXoXo"
+  for kitchen in ["Xooo-oooo-ocoX-oXoB", opened, mine, example] {
+    tab.click("Undo")
+    expect built(tab) == kitchen
+  }
+
+  expect tab.is_disabled("Undo")
+}
+
+test "clearing an opened kitchen is a change like any other" {
+  tab = build_mine_and_open_feet_first()
+  tab.click("Clear")
+  expect built(tab) == "oooo-oooo-oooo-oooo" and not tab.is_visible(reminder)
+  for kitchen in [opened, mine] {
+    tab.click("Undo")
+    expect built(tab) == kitchen and not tab.is_visible(reminder)
+  }
+}
+
+test "an Undo that the browser refused can be made again after a reload" {
+  tab = build_mine_and_open_feet_first()
+  tab.set_storage_full(true)
+  tab.click("Undo")
+  expect built(tab) == mine and tab.is_visible(complaint) and not tab.is_visible(reminder)
+  tab.reload()
+  expect built(tab) == opened and tab.is_visible(reminder)
+  tab.click("Undo")
+  expect built(tab) == mine
 }
 
 test "on a phone the reminder is in view, and no square moves when it goes" {

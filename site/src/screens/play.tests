@@ -162,6 +162,15 @@ test "a hint names the next turn, and goes at a turn or a restart" {
   expect tab.count(css(".advice")) == 0
 }
 
+test "at mark 0, R still puts a hint away and cuts a rewinding short" {
+  tab = open_quietly("/kitchens/feet-first")
+  play(tab, "R")
+  for key in ["h", "z"] { tab.press(key) }
+  expect tab.count(css(".advice")) == 1 and room_transform(tab) == "rotate(90.0)"
+  tab.press("r")
+  expect tab.count(css(".advice")) == 0 and room_transform(tab) == "rotate(0.0)"
+}
+
 test "in a dead end, the hint counts down the turns to undo" {
   tab = open_quietly("/kitchens/table-for-two")
 

@@ -1,5 +1,5 @@
 import test_tabs { css }
-import ./helpers { open_quietly, play, scores }
+import ./helpers { open_quietly, play, scores, trail_of }
 
 with test_tabs
 
@@ -24,6 +24,16 @@ test "a kitchen that can't be won says so, and has no par" {
   tab = open_quietly("/homemade/ooo-oBo-coo")
   expect tab.has_text(css(".tip"), "There's no way to win this kitchen.")
   expect scores(tab) == ["0", "0 of 1"]
+}
+
+test "in a kitchen that can't be won, a hint blames its builder and advises nothing" {
+  tab = open_quietly("/homemade/ooo-oBo-coo")
+  play(tab, "LL")
+  tab.click("Hint")
+  expect tab.texts(css("main [role=status]"))
+    == ["This kitchen can't be won at all. Blame whoever built it."]
+  expect tab.count(css(".advised")) == 0 and trail_of(tab) == "0 L [L]"
+  expect not tab.has_text(css("main"), "Go back")
 }
 
 test "a link that's cut short, or whose kitchen is over before it starts, is explained" {
