@@ -3,41 +3,44 @@
 import json { Json }
 import storage
 
-// `text` is what the browser wouldn't save, and `stored` is what that would have replaced.
-data Unsaved { text: Text, stored: Text? }
+// `stored` is what the refused save would have replaced. `text` is what this tab holds in its
+// place, which is none once it has given way to another tab's save.
+data Refusal { text: Text?, stored: Text?, is_dismissed: Bool = false }
 
-// These are held here, by their keys, since a game's keeper goes with its screen.
-var unsaved = Map<Text, Unsaved>()
+// The keys whose latest save in this tab was refused. They're held here, since a game's keeper goes
+// with its screen.
+var refusals = Map<Text, Refusal>()
 
-live other_tabs = storage.watch("", on.outside_change: @unsaved.retain(is_latest))
+live other_tabs = storage.watch("", on.outside_change: give_way())
 
-// The keys whose saves have been refused since the complaint was last dismissed.
-var refused_keys = Set<Text>()
+pub live has_complaint = @refusals.any((_, refusal) => not refusal.is_dismissed)
 
-pub live has_complaint = not @refused_keys.is_empty()
+pub fn dismiss_complaint() {
+  for _, edit refusal in @refusals { refusal.is_dismissed = true }
+}
 
-pub fn dismiss_complaint() { @refused_keys.clear() }
-
-// Whether no other tab has saved there since.
-fn is_latest(key: Text, held: Unsaved) -> Bool { Storage.get(:local, key) == held.stored }
+fn give_way() {
+  for key, edit refusal in @refusals {
+    if Storage.get(:local, key) != refusal.stored { refusal.text = none }
+  }
+}
 
 // Returns none if there's nothing under `key` that can be read.
 fn latest<T: Json + Owned>(key: Text) -> T? {
-  if @unsaved.get(key) is some(held) and is_latest(key, held) {
-    return json.try_decode<T>(held.text)
+  stored = Storage.get(:local, key)
+  if @refusals.get(key) is some(refusal) and refusal.stored == stored and refusal.text is some(text) {
+    return json.try_decode<T>(text)
   }
 
-  json.try_decode<T>(try Storage.get(:local, key))
+  json.try_decode<T>(try stored)
 }
 
 fn write<T: Json + Copy + Owned>(key: Text, slot: storage.slot<T>, value: T) {
   slot.set(value)
   if slot.has_failed {
-    @unsaved[key] = Unsaved { text: json.encode(value), stored: Storage.get(:local, key) }
-    @refused_keys.add(key)
+    @refusals[key] = Refusal { text: json.encode(value), stored: Storage.get(:local, key) }
   } else {
-    _ = @unsaved.swap_remove(key)
-    _ = @refused_keys.swap_remove(key)
+    _ = @refusals.swap_remove(key)
   }
 }
 
@@ -47,21 +50,29 @@ pub helper keeper<T: Json + Copy + Owned>(key: Text, default: T, on.outside_chan
   pub var value: T = latest<T>(key) else default
   var stored = Storage.get(:local, key)
 
+  live slot = storage.slot(key, default, shows_notice: false)
   live watcher = storage.watch(key, on.outside_change: catch_up())
 
-  // A tab can miss another's save, so call this before saving anything that's made from `value`.
-  pub fn catch_up() {
+  pub live is_refused = @refusals.has(key)
+
+  fn catch_up() {
     if Storage.get(:local, key) == @stored { return }
     @stored = Storage.get(:local, key)
     @value = latest<T>(key) else default
     on.outside_change()
   }
 
-  // `slot` is the one for `key`. It's the caller's, since Stet only checks that old saves still
-  // open where a slot's key and type are written out.
-  pub fn save(slot: storage.slot<T>, value: T) {
-    write(key, slot, value)
+  // Saves this in place of whatever is there, which suits a switch.
+  pub fn set(value: T) {
+    write(key, @slot, value)
     @value = value
     @stored = Storage.get(:local, key)
+  }
+
+  // Saves what `next` makes of the latest value, unless that's none. It's the latest even if this
+  // tab hasn't yet heard of another's save.
+  pub fn change(next: fn(T) -> T?) {
+    catch_up()
+    if next(@value) is some(value) { set(value) }
   }
 }

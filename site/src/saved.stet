@@ -1,6 +1,5 @@
 // What the browser remembers between visits. It's held here and not in the screens, so that a value
 // that couldn't be saved still lasts until the page is closed.
-import storage
 import extra/undo
 import ./keeper { keeper }
 import ./rules/draft { Draft }
@@ -9,88 +8,79 @@ import ./rules/kept { Kept, Place }
 import ./rules/kitchen { Kitchen }
 import ./rules/progress { Progress }
 import ./rules/workbench { Workbench }
+import ./storage_keys
 
-live progress_slot = storage.slot("progress", Progress(), shows_notice: false)
-live scores = keeper("progress", Progress())
+live scores = keeper(storage_keys.scores, Progress())
 
 // Scores don't give way to another tab's later ones, but are added to them.
-var unsaved_scores = Progress()
+var wins_to_add = Progress()
 
-pub live progress = @scores.value.merged(@unsaved_scores)
+pub live progress = @scores.value.merged(@wins_to_add)
 
 pub fn record_win(id: Str, turns: Int) {
-  @unsaved_scores.record(id, turns)
+  @wins_to_add.record(id, turns)
   save_scores()
 }
 
 pub fn save_scores() {
-  if @unsaved_scores == Progress() { return }
-  @scores.catch_up()
-  @scores.save(@progress_slot, @progress)
-  if not @progress_slot.has_failed { @unsaved_scores = Progress() }
+  if @wins_to_add == Progress() { return }
+  @scores.change(latest => latest.merged(@wins_to_add))
+  if not @scores.is_refused { @wins_to_add = Progress() }
 }
 
 pub helper kept_game(place: Place) {
-  live key = place.storage_key()
-  live slot = storage.slot(@key, Kept(place), shows_notice: false)
-  live game = keeper(@key, Kept(place))
+  live game = keeper(place.storage_key(), Kept(place))
 
   pub fn reopen(start: Kitchen) -> Game { @game.value.reopen(place, start) }
 
-  pub fn keep(move: Move, trail: Trail) {
-    @game.catch_up()
-    if @game.value.after(move, place, trail) is some(kept) { @game.save(@slot, kept) }
-  }
+  pub fn keep(move: Move, trail: Trail) { @game.change(latest => latest.after(move, place, trail)) }
 }
 
-live muted_slot = storage.slot("muted", false, shows_notice: false)
-live muted = keeper("muted", false)
+live muted = keeper(storage_keys.muted, false)
 
 pub live is_muted = @muted.value
 
-pub fn toggle_sound() { @muted.save(@muted_slot, not @is_muted) }
+pub fn toggle_sound() { @muted.set(not @is_muted) }
 
-live warns_slot = storage.slot("warns", true, shows_notice: false)
-live warnings = keeper("warns", true)
+live warnings = keeper(storage_keys.warns, true)
 
 pub live warns = @warnings.value
 
-pub fn set_warnings(is_on: Bool) { @warnings.save(@warns_slot, is_on) }
+pub fn set_warnings(is_on: Bool) { @warnings.set(is_on) }
 
 // This tab's changes. Opening a game's kitchen joins them only once that kitchen is changed.
 var draft_history = undo.History<Draft>.new()
 
-live draft_slot = storage.slot("draft", Workbench(draft.example()), shows_notice: false)
-live bench = keeper("draft", Workbench(draft.example()), on.outside_change: @draft_history.clear())
+live bench = keeper(
+  storage_keys.workbench,
+  Workbench(draft.example()),
+  on.outside_change: @draft_history.clear(),
+)
 
 pub live built = @bench.value.shown()
 pub live is_fresh_from_game = @bench.value.set_aside is not none
 pub live can_undo_building = @is_fresh_from_game or @draft_history.can_undo()
 
-// These three first catch up with any save of another tab's, which they would otherwise write over.
 pub fn build(make_change: fn(edit Draft)) {
-  @bench.catch_up()
-  var changed = copy @built
-  make_change(edit changed)
-  var next = copy @bench.value
-  if changed != @built {
-    if next.set_aside is some(own) { @draft_history.record(own) }
-    @draft_history.record(@built)
-    next = Workbench(changed)
-  }
-
-  @bench.save(@draft_slot, next)
+  @bench.change(latest => {
+    var changed = copy latest.shown()
+    make_change(edit changed)
+    if changed == latest.shown() { return latest }
+    if latest.set_aside is some(own) { @draft_history.record(own) }
+    @draft_history.record(latest.shown())
+    Workbench(changed)
+  })
 }
 
-pub fn build_from_game(kitchen: Kitchen) {
-  @bench.catch_up()
-  @bench.save(@draft_slot, @bench.value.opened(kitchen))
-}
+pub fn build_from_game(kitchen: Kitchen) { @bench.change(latest => latest.opened(kitchen)) }
 
 pub fn undo_building() {
-  @bench.catch_up()
-  var earlier = @bench.value.own()
-  if @is_fresh_from_game or @draft_history.undo(edit earlier) {
-    @bench.save(@draft_slot, Workbench(earlier))
-  }
+  @bench.change(latest => {
+    var earlier = latest.own()
+    if latest.set_aside is not none or @draft_history.undo(edit earlier) {
+      Workbench(earlier)
+    } else {
+      none
+    }
+  })
 }

@@ -129,6 +129,37 @@ fn kept_text(id: Str, turns: Str, ahead: Str = "") -> Text {
   "\{\"place\":\{\"level\":\"{id}\"},\"turns\":[{turns}],\"ahead\":[{ahead}]}"
 }
 
+test "everything that an earlier release saved still opens" {
+  tab = open(feet_first)
+  tiles = `"cat","basket"` + `,"empty"`.repeat(62)
+  tab.store(:local, "progress", `{"best":{"feet-first":5}}`)
+  tab.store(:local, "muted", "true")
+  tab.store(:local, "warns", "false")
+  tab.store(
+    :local,
+    "draft",
+    `{"size":3,"tiles":[` + tiles + `],"set_aside":{"size":4,"tiles":[` + tiles + "]}}",
+  )
+  tab.store(:local, "game/feet-first", kept_text("feet-first", `"right"`, ahead: `"left"`))
+  tab.store(
+    :local,
+    "homemade-game",
+    `{"place":{"homemade":"ooB-ooo-coo"},"turns":["left"],"ahead":[]}`,
+  )
+
+  tab.reload()
+  expect trail_of(tab) == "0 [R] L" and not tab.is_checked("Warn me of dead ends")
+  expect tab.attribute("Sound", "aria-pressed") == "false"
+  tab.visit(homemade)
+  expect trail_of(tab) == "0 [L]"
+  tab.visit("/")
+  expect tab.texts(css(".total")) == ["2 of 72 stars"]
+  tab.visit("/workshop")
+  expect built(tab) == "cBo-ooo-ooo"
+  tab.click("Undo")
+  expect built(tab) == "cBoo-oooo-oooo-oooo"
+}
+
 test "a game that was kept before there were trails still opens" {
   tab = open(feet_first)
   tab.store(:local, "game/feet-first", `{"place":{"level":"feet-first"},"turns":["right","left"]}`)
