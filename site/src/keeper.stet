@@ -28,7 +28,9 @@ fn give_way() {
 // Returns none if there's nothing under `key` that can be read.
 fn latest<T: Json + Owned>(key: Text) -> T? {
   stored = Storage.get(:local, key)
-  if @refusals.get(key) is some(refusal) and refusal.stored == stored and refusal.text is some(text) {
+  if @refusals.get(key) is some(refusal)
+      and refusal.stored == stored
+      and refusal.text is some(text) {
     return json.try_decode<T>(text)
   }
 

@@ -7,6 +7,7 @@ import ./screens/helpers {
   trail_of,
 }
 import ./rules/spot { Turn }
+import ./rules/draft
 
 with test_tabs
 

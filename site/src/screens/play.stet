@@ -1,6 +1,7 @@
 // Playing one kitchen.
 import router
 import widgets/shortcuts
+import ../building
 import ../rules/game { Move }
 import ../rules/hint { hint_for }
 import ../rules/kept { Place }
@@ -125,7 +126,7 @@ pub view Play(
   }
 
   fn open_in_workshop() {
-    saved.build_from_game(@game.trail.kitchen())
+    building.open(@game.trail.kitchen())
     router.push("/workshop")
   }
 

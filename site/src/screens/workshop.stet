@@ -4,11 +4,11 @@ import icons { Icon }
 import router
 import widgets/toasts
 import ../art/thing { Badge }
+import ../building
 import ../rules/appraisal { Appraisal, appraise, remark }
 import ../rules/draft { Draft }
 import ../rules/plan { Tile }
 import ../rules/spot { Spot, largest_size }
-import ../saved
 import ./blueprint { Blueprint }
 import ./frame { Frame }
 
@@ -17,14 +17,14 @@ pub view Workshop() at "/workshop" {
 
   // Another tab may have made the room smaller since this one was drawn.
   fn paint(spot: Spot) {
-    saved.build(it => if spot.is_inside(it.size) { it.paint(spot, @brush) })
+    building.change(it => if spot.is_inside(it.size) { it.paint(spot, @brush) })
   }
 
   <title>"The workshop · Cats, Toast and Gravity"</title>
   <Frame>
     <main class="bench">
       <header class="heading">
-        if saved.is_fresh_from_game {
+        if building.is_fresh_from_game {
           <p class="eyebrow reminder" role="alert">"Undo brings your own kitchen back."</p>
         } else {
           <p class="eyebrow">"The workshop"</p>
@@ -35,26 +35,26 @@ pub view Workshop() at "/workshop" {
         </p>
       </header>
       <div class="stage">
-        <Blueprint grid={saved.built.grid()} on.choose={paint(value)}/>
+        <Blueprint grid={building.shown.grid()} on.choose={paint(value)}/>
       </div>
       <div class="controls">
         <Palette brush={edit @brush}/>
         <div class="tools">
           <select
             aria-label="Size"
-            value={saved.built.size}
-            on.change={saved.build(it => it.size = value)}
+            value={building.shown.size}
+            on.change={building.change(it => it.size = value)}
           >
             for size in 3..=largest_size { <option value={size}>"{size} × {size}"</option> }
           </select>
-          <button disabled={not saved.can_undo_building} on.click={saved.undo_building()}>
+          <button disabled={not building.can_undo} on.click={building.undo()}>
             <Icon name={icons.undo_2}/>"Undo"
           </button>
-          <button on.click={saved.build(it => it = Draft(it.size))}>
+          <button on.click={building.change(it => it = Draft(it.size))}>
             <Icon name={icons.eraser}/>"Clear"
           </button>
         </div>
-        <Inspection built={saved.built}/>
+        <Inspection built={building.shown}/>
       </div>
     </main>
     <toasts.ToastList/>
