@@ -1,6 +1,6 @@
 import test_tabs { css, open_tab, wait }
 import ./rules/levels
-import ./screens/helpers { open_quietly, play }
+import ./screens/helpers { open, open_quietly, play }
 
 with test_tabs
 
@@ -49,8 +49,7 @@ test "the kitchen and its buttons are all in view on a phone, either way up" {
 
 test "on a phone, a warning or a hint covers nothing, and moves nothing out of view" {
   set_time_limit(120s)
-  tab = open_quietly(each("/kitchens/butter-side-down", "/kitchens/table-for-two"))
-  tab.set_frame_rate(10)
+  tab = open(each("/kitchens/butter-side-down", "/kitchens/table-for-two"))
   tab.resize(390, 800)
   parts = css(".stage, .scoreboard, .trail, .turns, .tools, .aside, .extras")
   boxes = tab.bounding_boxes(parts)
@@ -67,8 +66,7 @@ test "on a phone, a warning or a hint covers nothing, and moves nothing out of v
 
 test "on a phone, an ending's panel leaves Turns in view" {
   set_time_limit(120s)
-  tab = open_quietly("/kitchens/butter-side-down")
-  tab.set_frame_rate(10)
+  tab = open("/kitchens/butter-side-down")
   play(tab, each("RLR", "RLLL"))
   for height in [800, 660] {
     tab.resize(390, height)
@@ -125,7 +123,6 @@ test "in a window of any shape, the kitchen is big enough to play, and clear of 
 
 test "nothing that's clicked or pressed at random breaks the page" {
   set_time_limit(120s)
-  tab = open_quietly(each("/kitchens/piggyback", "/workshop"))
-  tab.set_frame_rate(10)
+  tab = open(each("/kitchens/piggyback", "/workshop"))
   tab.run_random_steps(40)
 }

@@ -3,8 +3,8 @@ import test_tabs { BrowserTab, css, wait }
 import ./rules/levels
 import ./scene/words
 import ./screens/helpers {
-  Shelf, built, complaint, dismiss_complaint, mark, open_quietly, play, room_transform, scores,
-  trail_of,
+  Shelf, built, complaint, dismiss_complaint, go_to, mark, narration, open, play, room_transform,
+  trail_of, turns_of,
 }
 import ./rules/spot { Turn }
 import ./rules/draft
@@ -15,25 +15,6 @@ const stepping_stone = "/kitchens/stepping-stone"
 const feet_first = "/kitchens/feet-first"
 const homemade = "/homemade/ooB-ooo-coo"
 const other_homemade = "/homemade/ooo-oBo-coo"
-
-// These tests don't watch the falls, and are much quicker with few frames.
-fn open(address: Str) -> BrowserTab {
-  tab = open_quietly(address)
-  tab.set_frame_rate(10)
-  tab
-}
-
-fn turns_of(tab: BrowserTab) -> Int {
-  scores(tab)[0].cut(' ').0.to_int() else panic("the turns aren't a number")
-}
-
-fn narration(tab: BrowserTab) -> Text { tab.texts(css("main > [aria-live]"))[0] }
-
-// Goes there by the page's own links, so that it isn't reloaded.
-fn go_to(tab: BrowserTab, address: Str) {
-  tab.click("All kitchens")
-  tab.click(css("li a[href='{address}']"))
-}
 
 test "a game is picked up after a reload, and starts again once it has been won" {
   tab = open(stepping_stone)

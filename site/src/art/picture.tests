@@ -1,5 +1,5 @@
 import test_tabs { css, wait }
-import ../screens/helpers { open_quietly, play, room_transform }
+import ../screens/helpers { open, open_quietly, play, room_transform }
 
 with test_tabs
 
@@ -39,8 +39,7 @@ test "an undo is shown backward, from where the cat had landed" {
 }
 
 test "at rest, only the wall at the bottom is drawn as a floor" {
-  tab = open_quietly("/kitchens/feet-first")
-  tab.set_frame_rate(10)
+  tab = open("/kitchens/feet-first")
   floor = css("[data-floor]")
   for (turn, wall) in [
     ("", "south"), ("L", "west"), ("L", "north"), ("L", "east"), ("L", "south"),

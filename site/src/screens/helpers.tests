@@ -8,6 +8,19 @@ pub fn open_quietly(address: Str) -> BrowserTab {
   tab
 }
 
+// A test that doesn't watch the falls is much quicker with few frames.
+pub fn open(address: Str) -> BrowserTab {
+  tab = open_quietly(address)
+  tab.set_frame_rate(10)
+  tab
+}
+
+// Goes to one of the 24 kitchens by the page's own links, so that it isn't reloaded.
+pub fn go_to(tab: BrowserTab, address: Str) {
+  tab.click("All kitchens")
+  tab.click(css("li a[href='{address}']"))
+}
+
 // Plays turns such as "RLR" with the arrow keys, and waits for each to finish.
 pub fn play(tab: BrowserTab, turns: Str) {
   for letter in turns.chars {
@@ -17,6 +30,23 @@ pub fn play(tab: BrowserTab, turns: Str) {
 }
 
 pub fn scores(tab: BrowserTab) -> List<Text> { tab.texts(css(".scoreboard dd")) }
+
+pub fn turns_of(tab: BrowserTab) -> Int {
+  scores(tab)[0].cut(' ').0.to_int() else panic("the turns aren't a number")
+}
+
+fn only_text(tab: BrowserTab, selector: Str) -> Text {
+  [text] = tab.texts(css(selector)) else panic("there isn't exactly one {selector}")
+  text
+}
+
+// What a screen reader is told after a move.
+pub fn narration(tab: BrowserTab) -> Text { only_text(tab, "main > [aria-live]") }
+
+// The words that the drawing of a kitchen is labeled with.
+pub fn picture_of(tab: BrowserTab, within: Str = ".stage") -> Text {
+  tab.attribute(css("{within} svg.art"), "aria-label") else panic("the picture has no label")
+}
 
 // The trail as a screen reader has it, as in "0 R [L] Lx". The present mark is in brackets, and one
 // that's crossed out has an x.
@@ -86,6 +116,12 @@ pub fn built(tab: BrowserTab) -> Text {
   })
 
   rows.join("-")
+}
+
+// The workshop's verdict, once it has had time to reach one.
+pub fn remark_of(tab: BrowserTab) -> Text {
+  wait(1s)
+  only_text(tab, ".remark")
 }
 
 pub const reminder = "Undo brings your own kitchen back."

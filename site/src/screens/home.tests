@@ -1,6 +1,6 @@
 import test_tabs { BrowserTab, css, open_tab }
 import ../scene/words
-import ./helpers { open_quietly, play }
+import ./helpers { open, open_quietly, picture_of, play }
 
 with test_tabs
 
@@ -20,15 +20,13 @@ test "each card has its own kitchen's number, title and picture" {
   for index, level in levels.all {
     card = "li a[href='/kitchens/{level.id}']"
     expect tab.texts(css("{card} strong")) == ["{index + 1}. {level.title}"]
-    expect tab.attribute(css("{card} svg.art"), "aria-label")
-      == words.describe(level.kitchen().grid, :south)
+    expect picture_of(tab, within: card) == words.describe(level.kitchen().grid, :south)
   }
 }
 
 test "a win that's six turns over par earns one star, and one that's four over earns two" {
   (turns, stars) = each(("RLLRLRLRR", 1), ("RLLRLRR", 2))
-  tab = open_quietly("/kitchens/feet-first")
-  tab.set_frame_rate(10)
+  tab = open("/kitchens/feet-first")
   play(tab, turns)
   expect tab.is_visible("Done in {turns.size} turns. It can be done in 3.")
   expect tab.attribute(css(".verdict .stars"), "aria-label") == "{stars} of 3 stars"

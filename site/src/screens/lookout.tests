@@ -1,15 +1,9 @@
 import test_tabs { BrowserTab, css, wait }
-import ./helpers { mark, open_quietly, play, scores, trail_of, twist }
+import ./helpers { mark, open, play, scores, trail_of, twist }
 
 with test_tabs
 
 const switch = "Warn me of dead ends"
-
-fn open(address: Str) -> BrowserTab {
-  tab = open_quietly(address)
-  tab.set_frame_rate(10)
-  tab
-}
 
 test "marks are crossed out behind and ahead, until the other turn drops them" {
   tab = open("/kitchens/feet-first")

@@ -3,7 +3,9 @@ import json
 import test_tabs { BrowserTab, css, wait }
 import ../rules/draft { Draft }
 import ../rules/spot { Spot }
-import ./helpers { built, complaint, mark, open_quietly, play, reminder, scores, trail_of }
+import ./helpers {
+  built, complaint, go_to, mark, open, picture_of, play, remark_of, reminder, scores, trail_of,
+}
 
 with test_tabs
 
@@ -12,32 +14,12 @@ const example = "ooooo-ooooo-ocooX-oXooo-oooBo"
 const mine = "Xoooo-ooooo-ocooX-oXooo-oooBo"
 const opened = "oooo-oooo-ocoX-oXoB"
 
-// These tests don't watch the falls, and are much quicker with few frames.
-fn open(address: Str) -> BrowserTab {
-  tab = open_quietly(address)
-  tab.set_frame_rate(10)
-  tab
-}
-
-// Goes there by the page's own links, so that it isn't reloaded.
-fn go_to(tab: BrowserTab, address: Str) {
-  tab.click("All kitchens")
-  tab.click(css("li a[href='{address}']"))
-}
-
 fn build_mine_and_open_feet_first() -> BrowserTab {
   tab = open("/workshop")
   tab.click("Row 1, column 1: empty")
   go_to(tab, feet_first)
   tab.click("Open in workshop")
   tab
-}
-
-fn picture_of(tab: BrowserTab) -> Text? { tab.attribute(css(".stage svg.art"), "aria-label") }
-
-fn remark_of(tab: BrowserTab) -> Text {
-  wait(1s)
-  tab.texts(css(".remark"))[0]
 }
 
 test "a game's first kitchen opens in the workshop, and can be tried" {

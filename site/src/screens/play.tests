@@ -1,7 +1,9 @@
 import test_tabs { css, open_tab, role, wait }
 import ../rules/game { Game }
 import ../rules/levels
-import ./helpers { open_quietly, place_of, play, room_transform, scores }
+import ./helpers {
+  narration, open, open_quietly, picture_of, place_of, play, room_transform, scores,
+}
 
 with test_tabs
 
@@ -189,10 +191,9 @@ test "in a dead end, the hint counts down the turns to undo" {
 test "a screen reader is told where everything is after each turn" {
   tab = open_quietly("/kitchens/feet-first")
   play(tab, "R")
-  expect tab.texts(css("main > [aria-live]")) == [
-    "A kitchen of 4 by 4 squares. Row 2: counter at 1. Row 3: cat at 2. "
-      + "Row 4: basket at 1, counter at 2.",
-  ]
+  expect narration(tab)
+    == "A kitchen of 4 by 4 squares. Row 2: counter at 1. Row 3: cat at 2. "
+      + "Row 4: basket at 1, counter at 2."
 }
 
 test "keys still work after a click on a button that then can't be pressed" {
@@ -206,8 +207,7 @@ test "keys still work after a click on a button that then can't be pressed" {
 }
 
 test "the last kitchen can be won by its hints, and leads back to the list" {
-  tab = open_quietly("/kitchens/the-paradox")
-  tab.set_frame_rate(10)
+  tab = open("/kitchens/the-paradox")
   for _ in 0..22 {
     tab.click("Hint")
     tab.click(css(".advised"))
@@ -263,8 +263,7 @@ type Presses = List<Command> where it.size <= 8
 
 test "however fast the keys are pressed, the picture ends up showing the game" (presses: Presses) {
   set_time_limit(120s)
-  tab = open_quietly("/kitchens/perpetual-motion")
-  tab.set_frame_rate(10)
+  tab = open("/kitchens/perpetual-motion")
   var game = Game(levels.all[2].kitchen())
   for press in presses {
     match press {
@@ -288,8 +287,7 @@ test "however fast the keys are pressed, the picture ends up showing the game" (
 
   wait(6s)
   kitchen = game.trail.kitchen()
-  expect tab.attribute(css("main svg.art"), "aria-label")
-    == words.describe(kitchen.grid, kitchen.floor)
+  expect picture_of(tab) == words.describe(kitchen.grid, kitchen.floor)
   expect scores(tab)[0] == "{game.trail.mark} par 5"
   expect tab.is_visible("Butter on the floor!") == (kitchen.verdict() == :buttered)
 }

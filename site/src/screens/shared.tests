@@ -1,5 +1,5 @@
 import test_tabs { css }
-import ./helpers { open_quietly, play, scores, trail_of }
+import ./helpers { narration, open_quietly, play, scores, trail_of }
 
 with test_tabs
 
@@ -14,10 +14,9 @@ test "a kitchen in a link is played against its own par, and earns no saved star
 test "a link can start with a pair, a cat in its basket and a slice on its plate" {
   tab = open_quietly("/homemade/oooo-ohoo-Zooo-SoBP")
   expect scores(tab) == ["0", "1 of 2", "1 of 2"]
-  expect tab.texts(css("main > [aria-live]")) == [
-    "A kitchen of 4 by 4 squares. Row 2: hovering pair at 2. Row 3: cat in basket at 1. "
-      + "Row 4: toast on plate at 1, basket at 3, plate at 4.",
-  ]
+  expect narration(tab)
+    == "A kitchen of 4 by 4 squares. Row 2: hovering pair at 2. Row 3: cat in basket at 1. "
+      + "Row 4: toast on plate at 1, basket at 3, plate at 4."
 }
 
 test "a kitchen that can't be won says so, and has no par" {

@@ -1,16 +1,10 @@
 import test_tabs { BrowserTab, css, wait }
-import ./helpers { mark, open_quietly, place_of, play, room_transform, scores, trail_of }
+import ./helpers { mark, narration, open, place_of, play, room_transform, scores, trail_of }
 
 with test_tabs
 
-fn open(id: Str) -> BrowserTab {
-  tab = open_quietly("/kitchens/{id}")
-  tab.set_frame_rate(10)
-  tab
-}
-
 test "the next turn on the trail keeps the rest of it, and so does a reload" {
-  tab = open("stepping-stone")
+  tab = open("/kitchens/stepping-stone")
   expect trail_of(tab) == "[0]"
   play(tab, "LRRLL")
   tab.click(mark(1))
@@ -18,7 +12,7 @@ test "the next turn on the trail keeps the rest of it, and so does a reload" {
   play(tab, "R")
   expect trail_of(tab) == "0 L [R] R L L" and scores(tab)[0] == "2 par 7"
   tab.press("y")
-  told = tab.texts(css("main > [aria-live]"))[0]
+  told = narration(tab)
   expect scores(tab)[0] == "3 par 7" and told.contains("Row 2: hovering pair at 2.")
   expect told.contains("Row 5: counter at 1, utensil at 3,")
 
@@ -31,7 +25,7 @@ test "the next turn on the trail keeps the rest of it, and so does a reload" {
 }
 
 test "a win that was undone is kept ahead, but a game that's left at it isn't" {
-  tab = open("stepping-stone")
+  tab = open("/kitchens/stepping-stone")
   play(tab, "LRRLLRL")
   tab.click("Undo")
   tab.reload()
@@ -46,7 +40,7 @@ test "a win that was undone is kept ahead, but a game that's left at it isn't" {
 }
 
 test "a win is scored however its mark is reached" {
-  tab = open("feet-first")
+  tab = open("/kitchens/feet-first")
   play(tab, "RLR")
   tab.click(mark(2))
   tab.store(:local, "progress", none)
@@ -56,7 +50,7 @@ test "a win is scored however its mark is reached" {
 }
 
 test "Restart begins an empty trail, Undo brings the old one back, and at mark 0 R does nothing" {
-  tab = open("stepping-stone")
+  tab = open("/kitchens/stepping-stone")
   play(tab, "LRRL")
   for _ in 0..2 { tab.click("Undo") }
   tab.click("Restart")
@@ -69,7 +63,7 @@ test "Restart begins an empty trail, Undo brings the old one back, and at mark 0
 }
 
 test "one Undo too many after a restart leaves the new trail alone" {
-  tab = open("feet-first")
+  tab = open("/kitchens/feet-first")
   play(tab, "L")
   tab.click("Restart")
   play(tab, "RL")
@@ -81,7 +75,7 @@ test "one Undo too many after a restart leaves the new trail alone" {
 }
 
 test "of two restarts, Undo takes back only the last" {
-  tab = open("feet-first")
+  tab = open("/kitchens/feet-first")
   for turns in ["L", "RL"] {
     play(tab, turns)
     tab.click("Restart")
@@ -94,7 +88,7 @@ test "of two restarts, Undo takes back only the last" {
 }
 
 test "a mark is gone to at once, even during a fall" {
-  tab = open("feet-first")
+  tab = open("/kitchens/feet-first")
   play(tab, "RL")
   tab.press("left")
   wait(200ms)
@@ -106,14 +100,14 @@ test "a mark is gone to at once, even during a fall" {
 }
 
 test "a finger can choose a mark" {
-  tab = open("feet-first")
+  tab = open("/kitchens/feet-first")
   play(tab, "RL")
   tab.tap(mark(1))
   expect trail_of(tab) == "0 [R] L"
 }
 
 test "the keyboard can choose any mark, and left and right still turn the kitchen" {
-  tab = open("stepping-stone")
+  tab = open("/kitchens/stepping-stone")
   play(tab, "LRRLL")
   tab.press_in("Sound", "tab")
   for (key, number) in [("up", 4), ("home", 0), ("up", 0), ("end", 5), ("home", 0), ("down", 1)] {
@@ -130,7 +124,7 @@ test "the keyboard can choose any mark, and left and right still turn the kitche
 }
 
 test "keys still work once the mark that had the focus has gone" {
-  tab = open("stepping-stone")
+  tab = open("/kitchens/stepping-stone")
   play(tab, "LRR")
   tab.press_in(mark(3), "r")
   tab.press("left")
@@ -138,7 +132,7 @@ test "keys still work once the mark that had the focus has gone" {
 }
 
 test "a hint follows the game to another mark, and goes at a Redo" {
-  tab = open("feet-first")
+  tab = open("/kitchens/feet-first")
   play(tab, "RL")
   tab.click("Hint")
   tab.click(mark(1))
@@ -148,7 +142,7 @@ test "a hint follows the game to another mark, and goes at a Redo" {
 }
 
 test "How to play explains the trail, and names Redo's key" {
-  tab = open("feet-first")
+  tab = open("/kitchens/feet-first")
   tab.click("How to play")
   expect tab.is_visible("The trail keeps your turns.") and tab.has_text(css("dialog dl"), "Redo")
 }
@@ -160,7 +154,7 @@ fn is_in_row(tab: BrowserTab, number: Int) -> Bool {
 
 test "on a trail of 1,000 turns, the present mark stays in view and no key press is lost" {
   set_time_limit(120s)
-  tab = open("feet-first")
+  tab = open("/kitchens/feet-first")
   turns = List.filled(1000, `"left"`).join(",")
   tab.store(
     :local,

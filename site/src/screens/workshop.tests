@@ -5,26 +5,24 @@ import ../rules/draft
 import ../rules/kitchen { Kitchen }
 import ../rules/spot { RoomSize, Spot }
 import ../scene/words
-import ./helpers { Shelf, complaint, dismiss_complaint, open_quietly, play, reminder, scores }
+import ./helpers {
+  Shelf, complaint, dismiss_complaint, narration, open, open_quietly, picture_of, play, remark_of,
+  reminder, scores,
+}
 
 with test_tabs
-
-fn remark_of(tab: BrowserTab) -> List<Text> {
-  wait(1s)
-  tab.texts(css(".remark"))
-}
 
 test "a kitchen is built, judged at each step, played, and still there afterward" {
   tab = open_quietly("/workshop")
   tab.click("Clear")
   tab.type("Size", "3 × 3")
-  expect remark_of(tab) == ["It needs a cat or a slice of toast."] and tab.is_disabled("Try it")
+  expect remark_of(tab) == "It needs a cat or a slice of toast." and tab.is_disabled("Try it")
   tab.click("Cat")
   tab.click("Row 1, column 1: empty")
-  expect remark_of(tab) == ["Every cat needs a basket."] and tab.is_disabled("Copy link")
+  expect remark_of(tab) == "Every cat needs a basket." and tab.is_disabled("Copy link")
   tab.click("Basket")
   tab.click("Row 1, column 3: empty")
-  expect remark_of(tab) == ["It can be won in 2 turns."]
+  expect remark_of(tab) == "It can be won in 2 turns."
 
   tab.click("Try it")
   expect tab.address() == "/homemade/coB-ooo-ooo"
@@ -46,7 +44,7 @@ test "a small kitchen with four utensils is given a verdict" {
     tab.click("Row {row}, column {column}: empty")
   }
 
-  expect remark_of(tab) == ["There's no way to win this kitchen."]
+  expect remark_of(tab) == "There's no way to win this kitchen."
   tab.click("Try it")
   expect tab.address() == "/homemade/uooou-coooX-oooou-ooooX-ouoXB"
 }
@@ -71,7 +69,7 @@ test "a second tap takes a thing away, and Undo brings back even a cleared kitch
 
 test "a kitchen that has just changed can't be shared on its old verdict" {
   tab = open_quietly("/workshop")
-  expect remark_of(tab) == ["It can be won in 2 turns."] and tab.is_enabled("Copy link")
+  expect remark_of(tab) == "It can be won in 2 turns." and tab.is_enabled("Copy link")
   tab.click("Row 5, column 4: basket")
   expect tab.is_disabled("Copy link")
 }
@@ -100,10 +98,9 @@ test "a friend who opens the link sees every kind of thing where it was put" {
   link = tab.copied() else panic("nothing was copied")
   (_, some(code)) = link.cut_text("/homemade/") else panic("that isn't a kitchen's link")
   friend = open_tab("/homemade/{code}", browser: "friend")
-  expect friend.texts(css("main > [aria-live]")) == [
-    "A kitchen of 5 by 5 squares. Row 1: plate at 3. Row 2: toast at 5. "
-      + "Row 3: cat at 2, counter at 5. Row 4: counter at 2. Row 5: utensil at 1, basket at 4.",
-  ]
+  expect narration(friend)
+    == "A kitchen of 5 by 5 squares. Row 1: plate at 3. Row 2: toast at 5. "
+      + "Row 3: cat at 2, counter at 5. Row 4: counter at 2. Row 5: utensil at 1, basket at 4."
 }
 
 test "Undo doesn't wipe out what another tab has built" {
@@ -195,7 +192,7 @@ fn run_errand(tab: BrowserTab, errand: Errand, shown_size: RoomSize) {
 }
 
 fn is_showing(tab: BrowserTab, expected: Draft) -> Bool {
-  tab.attribute(css(".stage svg.art"), "aria-label") == words.describe(expected.grid(), :south)
+  picture_of(tab) == words.describe(expected.grid(), :south)
 }
 
 test "the workshop shows the latest kitchen, and Undo leads back through the earlier ones" (
@@ -243,8 +240,7 @@ test "whatever is pressed, a kitchen that another tab saved unheard is at most o
 
 // Its Back button leads to a game in this kitchen.
 fn open_workshop_from(code: Str) -> BrowserTab {
-  tab = open_quietly("/homemade/{code}")
-  tab.set_frame_rate(10)
+  tab = open("/homemade/{code}")
   tab.click("Workshop")
   tab
 }
