@@ -3,11 +3,13 @@ import test_tabs { BrowserTab, css, wait }
 import ./rules/levels
 import ./scene/words
 import ./screens/helpers {
-  Shelf, built, complaint, dismiss_complaint, go_to, mark, narration, open, play, room_transform,
-  trail_of, turns_of,
+  built, complaint, dismiss_complaint, go_to, mark, narration, open, play, room_transform, trail_of,
+  turns_of,
 }
 import ./rules/spot { Turn }
 import ./rules/draft
+import ./saving/shelf { Shelf }
+import ./screens/key_model { apply_key }
 
 with test_tabs
 
@@ -522,19 +524,18 @@ test "two tabs that play and wander at random always reopen the last move's game
     key = ["left", "left", "right", "right", "z", "y", "r", "mark", "away", "away"][dice.below(10)]
     number = dice.below(before.turns.size + 1)
     match key {
-      "left" => _ = sittings[which].game.turn(:left)
-      "right" => _ = sittings[which].game.turn(:right)
-      "z" => sittings[which].game.undo()
-      "y" => if before.next_turn() is some(turn) { _ = sittings[which].game.turn(turn) }
-      "mark" => _ = sittings[which].game.go_to(number)
-      "r" => sittings[which].game.restart()
-      else => sittings[which] = sit_at(addresses[dice.below(addresses.size)], left)
-    }
-
-    match key {
-      "away" => tab.visit(sittings[which].address)
-      "mark" => tab.click(mark(number))
-      else => tab.press(key)
+      "away" => {
+        sittings[which] = sit_at(addresses[dice.below(addresses.size)], left)
+        tab.visit(sittings[which].address)
+      }
+      "mark" => {
+        _ = sittings[which].game.go_to(number)
+        tab.click(mark(number))
+      }
+      else => {
+        apply_key(edit sittings[which].game, key)
+        tab.press(key)
+      }
     }
 
     turns = sittings[which].game.trail.turns.map(turn => if turn == :left { "L" } else { "R" })
@@ -573,9 +574,6 @@ test "two tabs that play homemade kitchens at random keep the right game, whiche
     (tab, address, before) = (tabs[which], places[which], copy games[which].trail)
     step = ["left", "left", "z", "r", "room", "away", "reload"][dice.below(7)]
     match step {
-      "left" => _ = games[which].turn(:left)
-      "z" => games[which].undo()
-      "r" => games[which].restart()
       "room" => {
         shelf.is_full = not shelf.is_full
         tab.set_storage_full(shelf.is_full)
@@ -585,9 +583,13 @@ test "two tabs that play homemade kitchens at random keep the right game, whiche
         tab.click("Workshop")
         tab.back()
       }
-      else => {
+      "reload" => {
         tab.reload()
         shelf.refused[which] = none
+      }
+      key => {
+        apply_key(edit games[which], key)
+        tab.press(key)
       }
     }
 
@@ -600,7 +602,6 @@ test "two tabs that play homemade kitchens at random keep the right game, whiche
         Game(before.start)
       }
     } else {
-      tab.press(step)
       trail = games[which].trail
       if trail != before and (step == "left" or kept_at == address) {
         shelf.save(which, (address, trail.turns, trail.mark))

@@ -4,6 +4,7 @@ import ../rules/levels
 import ./helpers {
   narration, open, open_quietly, picture_of, place_of, play, room_transform, scores,
 }
+import ./key_model { apply_key }
 
 with test_tabs
 
@@ -266,22 +267,16 @@ test "however fast the keys are pressed, the picture ends up showing the game" (
   tab = open("/kitchens/perpetual-motion")
   var game = Game(levels.all[2].kitchen())
   for press in presses {
-    match press {
-      :turn(turn) => _ = game.turn(turn)
-      :undo => game.undo()
-      :redo => if game.trail.next_turn() is some(turn) { _ = game.turn(turn) }
-      :restart => game.restart()
-      :hint => {}
-    }
-
-    tab.press(match press {
+    key = match press {
       :turn(turn) => turn.name
       :undo => "z"
       :redo => "y"
       :restart => "r"
       :hint => "h"
-    })
+    }
 
+    apply_key(edit game, key)
+    tab.press(key)
     wait(100ms)
   }
 

@@ -4,9 +4,10 @@ import test_tabs { BrowserTab, css, open_tab, wait }
 import ../rules/draft
 import ../rules/kitchen { Kitchen }
 import ../rules/spot { RoomSize, Spot }
+import ../saving/shelf { Shelf }
 import ../scene/words
 import ./helpers {
-  Shelf, complaint, dismiss_complaint, narration, open, open_quietly, picture_of, play, remark_of,
+  complaint, dismiss_complaint, narration, open, open_quietly, picture_of, play, remark_of,
   reminder, scores,
 }
 
