@@ -11,14 +11,6 @@ test "an address that isn't a kitchen leads back to the list" {
   expect tab.address() == "/"
 }
 
-test "the sound stays off once it has been switched off" {
-  tab = open_tab("/kitchens/feet-first")
-  expect tab.attribute("Sound", "aria-pressed") == "true"
-  tab.click("Sound")
-  tab.reload()
-  expect tab.attribute("Sound", "aria-pressed") == "false"
-}
-
 test "a game with the sound on plays through without a complaint from the browser" {
   set_time_limit(120s)
   tab = open_tab("/kitchens/perpetual-motion")

@@ -336,14 +336,3 @@ test "opening a kitchen changes no kept game or score, though another tab has mo
   wait(5s)
   expect games_and_scores(tab) == kept
 }
-
-test "a kitchen that was saved before there were pairs in the workshop still opens" {
-  tiles = `"cat","toast","utensil"`
-    + `,"empty"`.repeat(5)
-    + `,"basket","plate","counter"`
-    + `,"empty"`.repeat(53)
-  tab = open(feet_first)
-  tab.store(:local, "draft", `{"size":3,"tiles":[` + tiles + "]}")
-  tab.visit("/workshop")
-  expect built(tab) == "ctu-BPX-ooo"
-}

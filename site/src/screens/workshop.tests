@@ -7,7 +7,7 @@ import ../rules/spot { RoomSize, Spot }
 import ../saving/shelf { Shelf }
 import ../scene/words
 import ./helpers {
-  complaint, dismiss_complaint, narration, open, open_quietly, picture_of, play, remark_of,
+  built, complaint, dismiss_complaint, narration, open, open_quietly, picture_of, play, remark_of,
   reminder, scores,
 }
 
@@ -150,6 +150,23 @@ test "a kitchen that the browser won't save is still there after it has been tri
   tab.click("Try it")
   tab.back()
   expect tab.is_visible("Row 1, column 1: counter")
+}
+
+test "a workshop's kitchen that wasn't saved gives way to another tab's later one" {
+  first = open("/workshop")
+  second = open("/workshop")
+  first.set_storage_full(true)
+  first.click("Row 1, column 1: empty")
+  first.set_storage_full(false)
+  second.click("Row 1, column 2: empty")
+  second.click("Row 1, column 3: empty")
+  expect built(first) == "oXXoo-ooooo-ocooX-oXooo-oooBo"
+  first.click("Row 2, column 5: empty")
+  for tab in [first, second] {
+    expect built(tab) == "oXXoo-ooooX-ocooX-oXooo-oooBo"
+    tab.reload()
+    expect built(tab) == "oXXoo-ooooX-ocooX-oXooo-oooBo"
+  }
 }
 
 test "a kitchen that was cleared can be brought back after a look at another screen" {
