@@ -148,9 +148,11 @@ pub fn Game.can_undo(self) -> Bool {
   @trail.mark > 0 or @abandoned is not none
 }
 
-// Goes back a mark, or on an empty trail takes back the restart that began it.
-pub fn Game.undo(edit self) {
+// Goes back a mark, or on an empty trail takes back the restart that began it. Returns false if
+// there's neither to do.
+pub fn Game.undo(edit self) -> Bool {
   spec was = old @trail
+  claim result == (old self).can_undo()
 
   // It never throws away a turn of the trail on screen.
   claim was.turns == [] or @trail.turns == was.turns
@@ -169,15 +171,14 @@ pub fn Game.undo(edit self) {
     }
   }
 
-  if @trail.mark > 0 {
-    @trail.mark -= 1
-  } else if @abandoned.take() is some(trail) {
-    @trail = trail
-  }
+  if @trail.mark > 0 { @trail.mark -= 1 } else { @trail = @abandoned.take() else return false }
+
+  true
 }
 
-// A restart can be undone, so a slip of the finger costs nothing.
-pub fn Game.restart(edit self) {
+// A restart can be undone, so a slip of the finger costs nothing. Returns false at mark 0.
+pub fn Game.restart(edit self) -> Bool {
+  claim result == (old @trail.mark > 0)
   claim @trail.mark == 0 and identical(@trail.kitchen(), old @trail.start)
   claim if old @trail.mark == 0 {
     identical(self, old self)
@@ -185,9 +186,10 @@ pub fn Game.restart(edit self) {
     @trail.turns == [] and identical(@abandoned, some(old @trail))
   }
 
-  if @trail.mark == 0 { return }
+  if @trail.mark == 0 { return false }
   fresh = Trail(@trail.start)
   @abandoned = replace(edit @trail, fresh)
+  true
 }
 
 // These two are never called. Their claims say what Undo puts back. After a turn, that's the trail
@@ -197,7 +199,7 @@ pub fn undoes_a_turn(game: Game, turn: Turn) -> ProofOnly<Bool> {
 
   var later = copy game
   if not later.turn(turn) { return proof_only(identical(later, game)) }
-  later.undo()
+  _ = later.undo()
   proof_only(
     later.trail.made() == game.trail.made()
       and identical(later.trail.kitchen(), game.trail.kitchen())
@@ -209,8 +211,8 @@ pub fn undoes_a_restart(game: Game) -> ProofOnly<Bool> {
   claim result
 
   var later = copy game
-  later.restart()
-  if game.trail.mark > 0 { later.undo() }
+  _ = later.restart()
+  if game.trail.mark > 0 { _ = later.undo() }
   proof_only(identical(later, game))
 }
 

@@ -6,7 +6,7 @@ test "a buttered floor ends the game, until the turn is undone" {
   var game = game_of("t__ X__ __P")
   expect game.turn(:right)
   expect not game.turn(:left) and game.trail.made() == [:right]
-  game.undo()
+  expect game.undo()
   expect game.trail.kitchen().verdict() == :playing and not game.can_undo()
   expect picture(game.trail.kitchen().grid) == "t__ X__ __P"
 }
@@ -15,10 +15,9 @@ test "a restart is one step to undo, however often it's pressed" {
   var game = game_of("__B ___ _c_")
   _ = game.turn(:left)
   _ = game.turn(:left)
-  game.restart()
-  game.restart()
+  expect game.restart() and not game.restart()
   expect game.trail.turns == [] and picture(game.trail.kitchen().grid) == "__B ___ _c_"
-  game.undo()
+  expect game.undo()
   expect game.trail.made() == [:left, :left] and picture(game.trail.kitchen().grid) == "c_B ___ ___"
 }
 
@@ -26,7 +25,7 @@ test "every turn can be undone, however long the game has been" {
   var game = game_of("___ _B_ c__")
   for _ in 0..1100 { _ = game.turn(:left) }
   for left in reverse 0..1100 {
-    game.undo()
+    expect game.undo()
     expect game.trail.mark == left
   }
 }
@@ -34,7 +33,7 @@ test "every turn can be undone, however long the game has been" {
 test "a game resumes where its turns lead, even to butter, and all of them can be undone" {
   var game = Game.resume(Kitchen(grid_of("t__ X__ __P")), [:right], [])
   expect game.trail.made() == [:right] and game.trail.kitchen().verdict() == :buttered
-  game.undo()
+  expect game.undo()
   expect picture(game.trail.kitchen().grid) == "t__ X__ __P" and not game.can_undo()
 }
 
@@ -91,7 +90,7 @@ test "a game agrees with a plain list of what has been pressed" (
         if mark <= whole.size { (behind, ahead) = (whole[..mark], whole[mark..]) }
       }
       :undo => {
-        game.undo()
+        expect game.undo() == (behind.size > 0 or (ahead.is_empty() and past.size > 0))
         if behind.pop() is some(turn) {
           ahead.insert(0, turn)
         } else if ahead.is_empty() and past.pop() is some(both) {
@@ -99,7 +98,7 @@ test "a game agrees with a plain list of what has been pressed" (
         }
       }
       :restart => {
-        game.restart()
+        expect game.restart() == (behind.size > 0)
         if not behind.is_empty() {
           past.push((behind, ahead))
           (behind, ahead) = ([], [])

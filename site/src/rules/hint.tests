@@ -13,9 +13,9 @@ test "following the hints wins, however badly the game began" (choice: u8, blund
   for turn in blunders { _ = game.turn(turn) }
 
   if hint_for(game.trail) is some(:undo(turns)) {
-    for _ in 1..turns { game.undo() }
+    for _ in 1..turns { expect game.undo() }
     expect hint_for(game.trail) == :undo(1)
-    game.undo()
+    expect game.undo()
   }
 
   while hint_for(game.trail) is some(hint) {

@@ -6,9 +6,9 @@ pub fn apply_key(edit game: Game, key: Str) {
   match key {
     "left" => _ = game.turn(:left)
     "right" => _ = game.turn(:right)
-    "z" => game.undo()
+    "z" => _ = game.undo()
     "y" => if game.trail.next_turn() is some(turn) { _ = game.turn(turn) }
-    "r" => game.restart()
+    "r" => _ = game.restart()
     "h" => {}
     else => panic("{key} isn't one of the game's keys")
   }

@@ -93,9 +93,8 @@ pub view Play(
   }
 
   fn undo() {
-    if not @game.can_undo() { return }
     last_turn = @game.trail.made().last()
-    @game.undo()
+    if not @game.undo() { return }
     record(:undo)
 
     // With no turn to take back, it was a restart that was undone.
@@ -116,11 +115,7 @@ pub view Play(
 
   fn restart() {
     // With nothing to restart it isn't a move, and mustn't wipe out what another tab has kept.
-    if @game.trail.mark > 0 {
-      @game.restart()
-      record(:restart)
-    }
-
+    if @game.restart() { record(:restart) }
     @wants_hint = false
     @reel.cut()
   }
