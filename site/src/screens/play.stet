@@ -5,19 +5,16 @@ import ../building
 import ../rules/game { Move }
 import ../rules/hint { hint_for }
 import ../rules/kept { Place }
-import ../rules/kitchen { Kitchen, Verdict }
+import ../rules/kitchen { Kitchen }
 import ../rules/spot { Turn }
 import ../saved
-import ../scene/film
-import ../scene/projector { projector }
-import ../scene/scene
 import ../scene/words
-import ../sound
 import ./buttons { Buttons, Notice }
 import ./frame { Frame }
 import ./keys { Command, commands }
 import ./lookout { lookout }
 import ./panels { Buttered, Scoreboard, Won }
+import ./show { show }
 import ./trail { Marks }
 import ./turntable { Release, Turntable }
 
@@ -35,39 +32,17 @@ pub view Play(
 
   // What's kept is read only here, so another tab's moves never change the game on screen.
   var game = @kept.reopen(start)
-  var last_move: Move? = none
+  var is_as_left = @game.trail.mark > 0
   var wants_hint = false
   var listener = shortcuts.Listener()
 
   live hint = if @wants_hint { hint_for(@game.trail) } else { none }
   live dead_ends = lookout(@game.trail)
-  live reel = projector(on.cue: sound.play(value))
-  live shown = @reel.scene else scene.still(@game.trail.kitchen())
+  live shown = show(@game.trail.kitchen())
   live narration = words.describe(@game.trail.kitchen().grid, @game.trail.kitchen().floor)
 
-  live is_as_left = @last_move is none and @game.trail.mark > 0
-
-  // The ending isn't given away before it has been seen.
-  live verdict = if @reel.is_running { Verdict.playing } else { @game.trail.kitchen().verdict() }
-
-  // Nor is a dead end. A buttered game has its own panel in place of the warning.
-  live may_warn = not @reel.has_turn_to_show and @game.trail.kitchen().verdict() == :playing
-
-  task sound_the_ending {
-    restart on @verdict
-
-    // Reopening a game, choosing a mark or undoing a restart can bring back an ending too, and
-    // that's silent.
-    if @last_move is not some(:turn | :redo) { return }
-    match @verdict {
-      :won => sound.play(:fanfare)
-      :buttered => sound.play(:splat)
-      :playing => {}
-    }
-  }
-
   fn record(move: Move) {
-    @last_move = move
+    @is_as_left = false
     @kept.keep(move, @game.trail)
     if @game.trail.kitchen().verdict() == :won { on.win(@game.trail.mark) }
   }
@@ -77,18 +52,14 @@ pub view Play(
     if not @game.turn(turn) { return }
     record(move)
     @wants_hint = false
-    sound.wake()
-    @reel.show(film.of_turn(before, turn, twist: twist))
+    @shown.turn(before, turn, twist)
   }
 
   fn release(grip: Release) {
-    // If an earlier move is still being shown, the room won't be where it was let go.
-    twist = if @reel.is_running { 0.0 } else { grip.degrees }
     if grip.turn is some(turn) {
-      make_turn(turn, twist: twist)
-    } else if not @reel.is_running {
-      sound.wake()
-      @reel.show(film.of_recoil(@game.trail.kitchen(), twist))
+      make_turn(turn, twist: grip.degrees)
+    } else {
+      @shown.swing_back(grip.degrees)
     }
   }
 
@@ -98,17 +69,13 @@ pub view Play(
     record(:undo)
 
     // With no turn to take back, it was a restart that was undone.
-    if last_turn is some(turn) {
-      @reel.show(film.of_undo(@game.trail.kitchen(), turn))
-    } else {
-      @reel.cut()
-    }
+    if last_turn is some(turn) { @shown.rewind(@game.trail.kitchen(), turn) } else { @shown.cut() }
   }
 
   fn go_to(mark: Int) {
     if not @game.go_to(mark) { return }
     record(:jump)
-    @reel.cut()
+    @shown.cut()
   }
 
   fn go_back(turns: Int) { go_to(@game.trail.mark - turns) }
@@ -117,7 +84,7 @@ pub view Play(
     // With nothing to restart it isn't a move, and mustn't wipe out what another tab has kept.
     if @game.restart() { record(:restart) }
     @wants_hint = false
-    @reel.cut()
+    @shown.cut()
   }
 
   fn open_in_workshop() {
@@ -145,8 +112,12 @@ pub view Play(
     <main class="bench playing">
       <header class="heading">heading()</header>
       <div class="stage" class.as-left={@is_as_left}>
-        <Turntable scene={@shown} is_locked={@verdict != :playing} on.release={release(value)}/>
-        match @verdict {
+        <Turntable
+          scene={@shown.picture}
+          is_locked={@shown.verdict != :playing}
+          on.release={release(value)}
+        />
+        match @shown.verdict {
           :won => <Won turns={@game.trail.mark} par={par} on.restart={restart()}>onward()</Won>
           :buttered => <Buttered
             way_back={@dead_ends.way_back}
@@ -157,17 +128,22 @@ pub view Play(
         }
       </div>
       <div class="controls">
-        <Scoreboard grid={@shown.grid} turns={@game.trail.mark} par={par}/>
+        <Scoreboard grid={@shown.picture.grid} turns={@game.trail.mark} par={par}/>
         <Marks
           turns={@game.trail.turns}
           present={@game.trail.mark}
           first_crossed={@dead_ends.first_crossed}
           on.choose={go_to(value)}
         />
-        <Buttons game={@game} is_over={@verdict != :playing} hint={@hint} on.command={obey(value)}/>
+        <Buttons
+          game={@game}
+          is_over={@shown.verdict != :playing}
+          hint={@hint}
+          on.command={obey(value)}
+        />
         <Notice
           hint={@hint}
-          way_back={if @may_warn { @dead_ends.way_back } else { none }}
+          way_back={if @shown.may_warn { @dead_ends.way_back } else { none }}
           on.go_back={go_back(value)}
         />
         <div class="extras">
