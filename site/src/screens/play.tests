@@ -5,6 +5,7 @@ import ./helpers {
   narration, open, open_quietly, picture_of, place_of, play, room_transform, scores,
 }
 import ./key_model { apply_key }
+import ./keys { Command }
 
 with test_tabs
 
