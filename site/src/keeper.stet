@@ -13,9 +13,9 @@ var refusals = Map<Text, Refusal>()
 
 live other_tabs = storage.watch("", on.outside_change: give_way())
 
-pub live has_complaint = @refusals.any((_, refusal) => not refusal.is_dismissed)
+pub live has_notice = @refusals.any((_, refusal) => not refusal.is_dismissed)
 
-pub fn dismiss_complaint() {
+pub fn dismiss_notice() {
   for _, edit refusal in @refusals { refusal.is_dismissed = true }
 }
 

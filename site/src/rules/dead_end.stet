@@ -59,7 +59,7 @@ pub fn DeadEnd.first_crossed(self, trail: Trail) -> Int? {
 
 // How many turns back the latest mark that isn't crossed out is, if the present one is. It's only
 // where there's a way back that the player is warned.
-pub fn DeadEnd.way_back(self, trail: Trail) -> Int? {
+pub fn DeadEnd.turns_back(self, trail: Trail) -> Int? {
   spec first = @first_crossed(trail)
   claim (result is not none) == (first is some(crossed) and crossed <= trail.mark)
   claim if result is some(turns) { 1 <= turns <= trail.mark and first == trail.mark - turns + 1 }

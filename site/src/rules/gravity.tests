@@ -16,14 +16,14 @@ test "things fall toward whichever wall is the floor" {
 }
 
 test "toast that falls with a cat sticks only once the cat has landed" {
-  expect settled("t___ c___ ____ ____", :south) == "____ ____ ____ &___"
+  expect settled("t___ c___ ____ ____", :south) == "____ ____ ____ h___"
 }
 
 test "a pair hovers where it formed, and holds up what lands on it" {
   var grid = grid_of("_t__ _c_c _X_X ____")
   _ = settle(edit grid, :south)
   _ = settle(edit grid, :west)
-  expect picture(grid) == "____ _&c_ _X_X ____"
+  expect picture(grid) == "____ _hc_ _X_X ____"
 }
 
 test "a utensil that rides down on toast parts the pair as soon as it forms" {

@@ -6,7 +6,7 @@ import ./square { Square }
 
 pub fn grid_of(text: Str) -> Grid { plan.read(text) else panic("that isn't a plan") }
 
-// The grid in a plan's letters, with & for a pair, and z and * for a full basket and plate.
+// The grid in a plan's letters.
 pub fn picture(grid: Grid) -> Text {
   rows = List.filled_by(grid.size, y => {
     List.filled_by(grid.size, x => letter(grid.at(Spot { x, y }))).join("")
@@ -19,11 +19,11 @@ table letter(square: Square) -> Text {
   :loose(:cat(_))     => "c"
   :loose(:toast(_))   => "t"
   :loose(:utensil(_)) => "u"
-  :pair(_, _)         => "&"
+  :pair(_, _)         => "h"
   :basket(none)       => "B"
-  :basket(some(_))    => "z"
+  :basket(some(_))    => "Z"
   :plate(none)        => "P"
-  :plate(some(_))     => "*"
+  :plate(some(_))     => "S"
   :counter or :wall   => "X"
   :empty              => "_"
 }

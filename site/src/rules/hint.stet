@@ -26,7 +26,7 @@ pub fn hint_for(trail: Trail) -> Hint? {
       Hint.turn(try turns.first(), turns.size)
     }
     :too_tangled => Hint.unsure
-    :impossible => way_back(trail)
+    :impossible => find_fatal_turn(trail)
   }
 }
 
@@ -53,7 +53,7 @@ spec fn is_lost_from(trail: Trail, made: Int) -> Bool {
 }
 
 // Once a kitchen can't be won it stays that way, so the fatal turn can be found by halving.
-fn way_back(trail: Trail) -> Hint {
+fn find_fatal_turn(trail: Trail) -> Hint {
   proved require not trail.kitchen().can_be_won()
   claim result.is_true_of(trail)
 
@@ -83,13 +83,15 @@ fn way_back(trail: Trail) -> Hint {
   if first_lost == 0 { :hopeless } else if is_sure { :undo(turns) } else { :undo_at_least(turns) }
 }
 
+// A hint in a dead end begins with these words, which lets the page show it in the warning's place.
+pub const dead_end_warning = "It can't be won from here."
+
 pub fn Hint.advice(self) -> Text {
   match self {
     :turn(turn, 1) => "Turn {turn.name}, and you're done."
     :turn(turn, to_go) => "Turn {turn.name}. You're {to_go} turns from done."
-    :undo(turns) => "It can't be won from here. Undo {turns.with_noun("turn", "turns")}."
-    :undo_at_least(turns) =>
-      "It can't be won from here. Undo at least {turns.with_noun("turn", "turns")}."
+    :undo(turns) => "{dead_end_warning} Undo {turns.with_noun("turn", "turns")}."
+    :undo_at_least(turns) => "{dead_end_warning} Undo at least {turns.with_noun("turn", "turns")}."
     :hopeless => "This kitchen can't be won at all. Blame whoever built it."
     :unsure => "This kitchen is too tangled for hints just now."
   }

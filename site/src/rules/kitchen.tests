@@ -34,7 +34,7 @@ test "a pair holds its square through a whole revolution" (turn: Turn) {
   var kitchen = after("_t__ _c__ _X__ ____", [])
   for _ in 0..4 {
     _ = kitchen.turn(turn)
-    expect picture(kitchen.grid) == "____ _&__ _X__ ____"
+    expect picture(kitchen.grid) == "____ _h__ _X__ ____"
   }
 }
 

@@ -1,34 +1,34 @@
 // When the page says that a save was refused.
 import test_tabs { open_tab }
-import ../screens/helpers { built, complaint, dismiss_complaint, open, play, turns_of }
+import ../screens/helpers { built, dismiss_notice, notice, open, play, turns_of }
 import ./kitchens { feet_first, stepping_stone }
 
 with test_tabs
 
-test "the complaint goes when a later move on that screen is saved" {
+test "the notice goes when a later move on that screen is saved" {
   tab = open(stepping_stone)
   for is_full in [true, false] {
     tab.set_storage_full(is_full)
     tab.press("left")
-    expect tab.is_visible(complaint) == is_full
+    expect tab.is_visible(notice) == is_full
   }
 }
 
-test "the complaint stays until everything that was refused has been saved" {
+test "the notice stays until everything that was refused has been saved" {
   tab = open(feet_first)
   tab.set_storage_full(true)
   play(tab, "R")
   tab.click("Warn me of dead ends")
   tab.set_storage_full(false)
   play(tab, "L")
-  expect tab.is_visible(complaint)
+  expect tab.is_visible(notice)
   tab.click("Warn me of dead ends")
-  expect not tab.is_visible(complaint)
+  expect not tab.is_visible(notice)
   tab.reload()
   expect turns_of(tab) == 2 and tab.is_checked("Warn me of dead ends")
 }
 
-test "the complaint stays when what was refused gives way to another tab's save" {
+test "the notice stays when what was refused gives way to another tab's save" {
   first = open("/workshop")
   second = open("/workshop")
   first.set_storage_full(true)
@@ -36,31 +36,31 @@ test "the complaint stays when what was refused gives way to another tab's save"
   first.set_storage_full(false)
   second.click("Row 1, column 2: empty")
   expect built(first) == built(second)
-  expect first.is_visible(complaint) and not second.is_visible(complaint)
+  expect first.is_visible(notice) and not second.is_visible(notice)
 }
 
-test "the complaint is on every screen until it's dismissed" {
+test "the notice is on every screen until it's dismissed" {
   tab = open(feet_first)
   tab.set_storage_full(true)
   play(tab, "R")
   for link in ["All kitchens", "Workshop"] {
     tab.click(link)
-    expect tab.is_visible(complaint)
+    expect tab.is_visible(notice)
   }
 
   tab.click("Dismiss")
   tab.back()
-  expect tab.address() == "/" and not tab.is_visible(complaint)
+  expect tab.address() == "/" and not tab.is_visible(notice)
 }
 
-test "a complaint that was dismissed comes back at the next refusal" {
+test "a notice that was dismissed comes back at the next refusal" {
   tab = open(stepping_stone)
   tab.set_storage_full(true)
   for _ in 0..2 {
     tab.press("left")
-    expect tab.is_visible(complaint)
+    expect tab.is_visible(notice)
     tab.click("Dismiss")
-    expect not tab.is_visible(complaint)
+    expect not tab.is_visible(notice)
   }
 }
 
@@ -70,7 +70,7 @@ test "each refusal of a switch or of Open in workshop is reported" {
   tab.set_storage_full(true)
   for _ in 0..3 {
     tab.click(target)
-    expect dismiss_complaint(tab)
+    expect dismiss_notice(tab)
     if tab.address() != feet_first { tab.back() }
   }
 }

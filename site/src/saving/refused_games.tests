@@ -3,7 +3,7 @@ import random
 import test_tabs
 import ../rules/game { Game }
 import ../rules/spot { Turn }
-import ../screens/helpers { complaint, dismiss_complaint, go_to, open, play, turns_of }
+import ../screens/helpers { dismiss_notice, go_to, notice, open, play, turns_of }
 import ../screens/key_model { apply_key }
 import ./kitchens { feet_first, homemade, other_homemade, start_at, stepping_stone }
 import ./shelf { Shelf }
@@ -15,9 +15,9 @@ test "games that the browser won't save are reported, and last until a reload" {
   tab = open(stepping_stone)
   play(tab, "L")
   tab.set_storage_full(true)
-  expect not tab.is_visible(complaint)
+  expect not tab.is_visible(notice)
   play(tab, "RR")
-  expect tab.is_visible(complaint)
+  expect tab.is_visible(notice)
   go_to(tab, feet_first)
   play(tab, "RL")
   go_to(tab, stepping_stone)
@@ -116,7 +116,7 @@ test "two tabs that play homemade kitchens at random keep the right game, whiche
       }
     }
 
-    expect dismiss_complaint(tab) == is_refused
+    expect dismiss_notice(tab) == is_refused
     expect turns_of(tab) == games[which].trail.mark
   }
 }

@@ -2,7 +2,7 @@
 import random
 import test_tabs { BrowserTab, css, wait }
 import ../rules/levels
-import ../screens/helpers { dismiss_complaint, go_to, open, play }
+import ../screens/helpers { dismiss_notice, go_to, open, play }
 import ./kitchens { feet_first }
 
 with test_tabs
@@ -80,7 +80,7 @@ test "two tabs that win at random lose no score, whichever saves are refused" {
     tab.click("All kitchens")
 
     // The very same win again may leave nothing new to save, and so nothing to refuse.
-    expect dismiss_complaint(tab) == is_full or (is_full and kept.has(win))
+    expect dismiss_notice(tab) == is_full or (is_full and kept.has(win))
     refused[which].push(win)
     if not is_full { kept.append(replace(edit refused[which], [])) }
     for index, shown in tabs { expect bests_of(shown) == bests_after(kept + refused[index]) }

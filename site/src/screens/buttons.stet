@@ -1,7 +1,7 @@
 import icons { Icon }
 import widgets/shortcuts
 import ../rules/game { Game }
-import ../rules/hint { Hint }
+import ../rules/hint { Hint, dead_end_warning }
 import ./keys { Command }
 import ./panels { GoBack }
 
@@ -43,16 +43,17 @@ pub view Buttons(game: Game, is_over: Bool, hint: Hint?, on.command: Command) {
   </div>
 }
 
-// What's said under the buttons. `way_back` is given if the player is to be warned of a dead end.
-pub view Notice(hint: Hint?, way_back: Int?, on.go_back: Int) {
+// What's said under the buttons: a warning, a hint or the keys. `turns_back` is given if the player
+// is to be warned of a dead end.
+pub view Guidance(hint: Hint?, turns_back: Int?, on.go_back: Int) {
   <div class="aside" role="status">
-    if way_back is some(turns) {
+    if turns_back is some(turns) {
       <div class="dead-end">
         // A hint here begins with the warning's own words.
         if hint is some(given) {
           <p class="advice">{given.advice()}</p>
         } else {
-          <p>"It can't be won from here."</p>
+          <p>{dead_end_warning}</p>
         }
         <GoBack turns={turns} on.click={on.go_back(turns)}/>
       </div>

@@ -24,7 +24,7 @@
 
 .logo :global(svg) { width: 2.5rem; flex: none; }
 
-.complaint {
+.notice {
   position: fixed;
   z-index: 10;
   inset: auto 0 0.25rem;
@@ -42,7 +42,7 @@
   line-height: 1.15;
 }
 
-.complaint button { flex: none; min-height: 2rem; }
+.notice button { flex: none; min-height: 2rem; }
 
 @media (max-width: 560px) {
   .label { position: absolute; width: 1px; overflow: hidden; clip-path: inset(50%); }

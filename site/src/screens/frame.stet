@@ -32,10 +32,10 @@ pub view Frame(children: view(), ...div) {
       </button>
     </header>
     children()
-    if keeper.has_complaint {
-      <div class="complaint">
+    if keeper.has_notice {
+      <div class="notice">
         <p role="alert">"Your changes couldn't be saved on this device."</p>
-        <button on.click={keeper.dismiss_complaint()}>"Dismiss"</button>
+        <button on.click={keeper.dismiss_notice()}>"Dismiss"</button>
       </div>
     }
     if @shows_help { <Help on.close={@shows_help = false}/> }

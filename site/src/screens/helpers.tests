@@ -125,11 +125,11 @@ pub fn remark_of(tab: BrowserTab) -> Text {
 }
 
 pub const reminder = "Undo brings your own kitchen back."
-pub const complaint = "Your changes couldn't be saved on this device."
+pub const notice = "Your changes couldn't be saved on this device."
 
 // Returns whether there was one.
-pub fn dismiss_complaint(tab: BrowserTab) -> Bool {
-  is_showing = tab.is_visible(complaint)
+pub fn dismiss_notice(tab: BrowserTab) -> Bool {
+  is_showing = tab.is_visible(notice)
   if is_showing { tab.click("Dismiss") }
   is_showing
 }

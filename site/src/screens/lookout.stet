@@ -9,7 +9,7 @@ pub helper lookout(trail: Trail) {
   var known: DeadEnd? = none
 
   pub live first_crossed = if saved.warns { @known?.first_crossed(trail) } else { none }
-  pub live way_back = if saved.warns { @known?.way_back(trail) } else { none }
+  pub live turns_back = if saved.warns { @known?.turns_back(trail) } else { none }
 
   // A search isn't restarted by a turn, or quick turning would never let one finish.
   task search {

@@ -4,7 +4,7 @@ import test_tabs { BrowserTab, css, wait }
 import ../rules/draft { Draft }
 import ../rules/spot { Spot }
 import ./helpers {
-  built, complaint, go_to, mark, open, picture_of, play, remark_of, reminder, scores, trail_of,
+  built, go_to, mark, notice, open, picture_of, play, remark_of, reminder, scores, trail_of,
 }
 
 with test_tabs
@@ -293,7 +293,7 @@ test "an Undo that the browser refused can be made again after a reload" {
   tab = build_mine_and_open_feet_first()
   tab.set_storage_full(true)
   tab.click("Undo")
-  expect built(tab) == mine and tab.is_visible(complaint) and not tab.is_visible(reminder)
+  expect built(tab) == mine and tab.is_visible(notice) and not tab.is_visible(reminder)
   tab.reload()
   expect built(tab) == opened and tab.is_visible(reminder)
   tab.click("Undo")

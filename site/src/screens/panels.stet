@@ -48,12 +48,12 @@ pub view Won(turns: Int, par: Int?, children: view(), on.restart) {
   </section>
 }
 
-pub view Buttered(way_back: Int?, on.undo, on.go_back: Int) {
+pub view Buttered(turns_back: Int?, on.undo, on.go_back: Int) {
   <section class="verdict" role="alert">
     <h2>"Butter on the floor!"</h2>
     <div class="choices">
       <button class="primary" autofocus on.click={on.undo()}>"Take it back"</button>
-      if way_back is some(turns) and turns > 1 {
+      if turns_back is some(turns) and turns > 1 {
         <GoBack turns={turns} on.click={on.go_back(turns)}/>
       }
     </div>

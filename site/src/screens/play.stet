@@ -6,7 +6,7 @@ import ../rules/kept { Place }
 import ../rules/kitchen { Kitchen }
 import ../saved
 import ../scene/words
-import ./buttons { Buttons, Notice }
+import ./buttons { Buttons, Guidance }
 import ./frame { Frame }
 import ./keys { commands }
 import ./lookout { lookout }
@@ -62,7 +62,7 @@ pub view Play(
         match @current.shown.verdict {
           :won => <Won turns={@mark} par={par} on.restart={@current.obey(:restart)}>onward()</Won>
           :buttered => <Buttered
-            way_back={@dead_ends.way_back}
+            turns_back={@dead_ends.turns_back}
             on.undo={@current.obey(:undo)}
             on.go_back={@current.go_back(value)}
           />
@@ -83,9 +83,9 @@ pub view Play(
           hint={@current.hint}
           on.command={@current.obey(value)}
         />
-        <Notice
+        <Guidance
           hint={@current.hint}
-          way_back={if @current.shown.may_warn { @dead_ends.way_back } else { none }}
+          turns_back={if @current.shown.may_warn { @dead_ends.turns_back } else { none }}
           on.go_back={@current.go_back(value)}
         />
         <div class="extras">

@@ -12,7 +12,8 @@ const marks_behind = 4
 // The browser skips a stretch that's out of view, so a long trail is as quick as a short one.
 const stretch_size = 50
 
-type Place = behind | present | ahead
+// Where a mark is, as seen from the present one.
+type Standing = behind | present | ahead
 
 pub view Marks(turns: [Turn], present: Int, first_crossed: Int?, on.choose: Int) {
   var chosen: Int? = none
@@ -63,7 +64,7 @@ pub view Marks(turns: [Turn], present: Int, first_crossed: Int?, on.choose: Int)
           <Mark
             number={number}
             turn={turns.get(number - 1)}
-            place={
+            standing={
               if number < present { :behind } else if number == present { :present } else { :ahead }
             }
             is_crossed={first_crossed is some(crossed) and number >= crossed}
@@ -77,16 +78,16 @@ pub view Marks(turns: [Turn], present: Int, first_crossed: Int?, on.choose: Int)
 }
 
 // Mark 0 has no turn.
-view Mark(number: Int, turn: Turn?, place: Place, is_crossed: Bool, ...button) {
+view Mark(number: Int, turn: Turn?, standing: Standing, is_crossed: Bool, ...button) {
   live remark = if is_crossed { ", crossed out" } else { "" }
 
   <button
     id="mark-{number}"
-    class="plain {place.name}"
+    class="plain {standing.name}"
     class.crossed={is_crossed}
     aria-label="Mark {number}, {turn?.name else "start"}{@remark}"
-    aria-current={if place == :present { "step" }}
-    tabindex={if place == :present { 0 } else { -1 }}
+    aria-current={if standing == :present { "step" }}
+    tabindex={if standing == :present { 0 } else { -1 }}
     ...
   >
     match turn {

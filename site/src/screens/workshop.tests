@@ -6,10 +6,7 @@ import ../rules/kitchen { Kitchen }
 import ../rules/spot { RoomSize, Spot }
 import ../saving/shelf { Shelf }
 import ../scene/words
-import ./helpers {
-  built, complaint, dismiss_complaint, narration, open, open_quietly, picture_of, play, remark_of,
-  reminder, scores,
-}
+import ./helpers { built, dismiss_notice, narration, notice, open, open_quietly, picture_of, play, remark_of, reminder, scores }
 
 with test_tabs
 
@@ -145,7 +142,7 @@ test "a kitchen that the browser won't save is still there after it has been tri
   tab = open_quietly("/workshop")
   tab.set_storage_full(true)
   tab.click("Row 1, column 1: empty")
-  expect tab.is_visible(complaint)
+  expect tab.is_visible(notice)
   wait(1s)
   tab.click("Try it")
   tab.back()
@@ -311,7 +308,7 @@ test "two tabs that build and open kitchens at random lose none, whichever saves
       }
     }
 
-    expect dismiss_complaint(tab) == (shelf.refused[which] is not none)
+    expect dismiss_notice(tab) == (shelf.refused[which] is not none)
     if shelf.stored != stored { earlier[1 - which] = [] }
     for index, shown in tabs {
       (latest, set_aside) = shelf.seen_by(index)
