@@ -5,6 +5,8 @@ import ./kitchen { Kitchen, Route }
 import ./solver { is_tangled }
 import ./spot { Turn }
 
+part dead_end_proof
+
 // Turns after which a kitchen can't be won. It says which they are, so that it can't be wrongly
 // applied to a trail that has changed since it was found.
 pub type DeadEnd { start: Kitchen, turns: List<Turn> }
@@ -70,32 +72,4 @@ pub fn DeadEnd.turns_back(self, trail: Trail) -> Int? {
   crossed = try @first_crossed(trail)
   prove identical(trail.kitchen(), trail.at(trail.mark))
   if crossed <= trail.mark { trail.mark - crossed + 1 } else { none }
-}
-
-// These two are never called. Their claims say that wherever the solver doesn't give up, every dead
-// end is crossed out, unless the kitchen never could be won, and then none is.
-pub fn misses_no_dead_end(trail: Trail, mark: Int) -> ProofOnly<Bool> {
-  require 0 <= mark <= trail.turns.size
-  claim if trail.start.can_be_won() and not trail.at(mark).can_be_won() {
-    result or any later in mark..=trail.turns.size { is_tangled(trail.at(later)) }
-  }
-
-  proof if not trail.at(mark).can_be_won() { lost_is_for_good(trail, mark, trail.turns.size) }
-  prove identical(trail.at(trail.turns.size), trail.start.after(trail.turns))
-  found = find(trail.start, trail.turns) else return proof_only(false)
-  prove if found.turns.size > 0 { has_hope(trail.at(found.turns.size - 1)) }
-  first = found.first_crossed(trail) else return proof_only(false)
-  proof_only(first <= mark)
-}
-
-pub fn spares_a_hopeless_kitchen(trail: Trail) -> ProofOnly<Bool> {
-  claim if not trail.start.can_be_won() {
-    result or any mark in 0..=trail.turns.size { is_tangled(trail.at(mark)) }
-  }
-
-  proof if not trail.start.can_be_won() { lost_is_for_good(trail, 0, trail.turns.size) }
-  found = find(trail.start, trail.turns) else return proof_only(true)
-  prove if found.turns.size > 0 { has_hope(trail.at(found.turns.size - 1)) }
-  first = found.first_crossed(trail)
-  proof_only(first is none)
 }

@@ -3,6 +3,8 @@ import ./kitchen { Kitchen, allows_fewer, is_unfinished_on_the_way, nothing_is_l
 import ./laws { has_same_pieces, keeps_fixtures }
 import ./spot { Turn }
 
+part game_proof
+
 // What a player can do to a game.
 pub type Move = turn | undo | redo | jump | restart
 
@@ -190,37 +192,4 @@ pub fn Game.restart(edit self) -> Bool {
   fresh = Trail(@trail.start)
   @abandoned = replace(edit @trail, fresh)
   true
-}
-
-// These two are never called. Their claims say what Undo puts back. After a turn, that's the trail
-// up to the present mark, where the turn now comes next. After a restart, it's the whole game.
-pub fn undoes_a_turn(game: Game, turn: Turn) -> ProofOnly<Bool> {
-  claim result
-
-  var later = copy game
-  if not later.turn(turn) { return proof_only(identical(later, game)) }
-  _ = later.undo()
-  proof_only(
-    later.trail.made() == game.trail.made()
-      and identical(later.trail.kitchen(), game.trail.kitchen())
-      and later.trail.next_turn() == turn
-  )
-}
-
-pub fn undoes_a_restart(game: Game) -> ProofOnly<Bool> {
-  claim result
-
-  var later = copy game
-  _ = later.restart()
-  if game.trail.mark > 0 { _ = later.undo() }
-  proof_only(identical(later, game))
-}
-
-// Nor is this. It says that a game's turns are all that has to be kept: unless it was left at a
-// win, the same trail comes back, at the same mark and with the same kitchen at every mark.
-pub fn resumes_exactly(game: Game) -> ProofOnly<Bool> {
-  claim if game.trail.kitchen().verdict() != :won { result }
-
-  resumed = Game.resume(game.trail.start, game.trail.made(), game.trail.ahead())
-  proof_only(identical(resumed.trail, game.trail))
 }

@@ -4,6 +4,8 @@ import ./game { Game, Move, Trail }
 import ./kitchen { Kitchen }
 import ./spot { Turn }
 
+part kept_proof
+
 // Which kitchen a game is in.
 pub type Place = level(id: Text) | homemade(code: Text)
 pub Place is Json
@@ -46,15 +48,4 @@ pub fn Kept.reopen(self, place: Place, start: Kitchen) -> Game {
   claim if place != @place { result.trail.turns == [] }
 
   if place == @place { Game.resume(start, @turns, @ahead) } else { Game(start) }
-}
-
-// This is never called. Its claim says that a game that's kept as text and read again is the same
-// game, unless it was left at a win.
-pub fn comes_back(was: Kept, move: Move, place: Place, game: Game) -> ProofOnly<Bool> {
-  claim if game.trail.kitchen().verdict() != :won { result }
-
-  kept = was.after(move, place, game.trail) else return proof_only(true)
-  read = json.try_decode<Kept>(json.encode(kept)) else return proof_only(false)
-  reopened = read.reopen(place, game.trail.start)
-  proof_only(identical(reopened.trail, game.trail))
 }

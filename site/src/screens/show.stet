@@ -32,8 +32,8 @@ pub helper show(kitchen: Kitchen) {
     }
   }
 
-  // `twist` is how far the room was dragged. If an earlier move is still being shown, the room won't
-  // be where it was let go.
+  // `twist` is how far the room was dragged. If an earlier move is still being shown, the room
+  // won't be where it was let go.
   pub fn turn(before: Kitchen, way: Turn, twist: F64) {
     @is_ending_heard = true
     sound.wake()

@@ -6,7 +6,10 @@ import ../rules/kitchen { Kitchen }
 import ../rules/spot { RoomSize, Spot }
 import ../saving/shelf { Shelf }
 import ../scene/words
-import ./helpers { built, dismiss_notice, narration, notice, open, open_quietly, picture_of, play, remark_of, reminder, scores }
+import ./helpers {
+  built, dismiss_notice, narration, notice, open, open_quietly, picture_of, play, remark_of,
+  reminder, scores,
+}
 
 with test_tabs
 
