@@ -67,14 +67,15 @@ test "going back keeps the later marks, and so does the next turn, but the other
 type Mark = Int where 0 <= it <= 6
 type Press = turn(Turn) | go_to(Mark) | undo | restart
 
-// The model has the turns behind and ahead, and both as they stood before each restart.
+// The model has the turns behind and ahead, and both as they stood before the last restart.
 test "a game agrees with a plain list of what has been pressed" (
   sketch: Sketch,
   presses: List<Press>,
 ) {
   start = Kitchen(sketch.grid())
   var game = Game(start), kitchen = copy start
-  var behind = List<Turn>(), ahead = List<Turn>(), past = List<(List<Turn>, List<Turn>)>()
+  var behind = List<Turn>(), ahead = List<Turn>()
+  var before_restart: (List<Turn>, List<Turn>)? = none
   for press in presses {
     match press {
       :turn(turn) => {
@@ -90,17 +91,17 @@ test "a game agrees with a plain list of what has been pressed" (
         if mark <= whole.size { (behind, ahead) = (whole[..mark], whole[mark..]) }
       }
       :undo => {
-        expect game.undo() == (behind.size > 0 or (ahead.is_empty() and past.size > 0))
+        expect game.undo() == (behind.size > 0 or (ahead.is_empty() and before_restart is not none))
         if behind.pop() is some(turn) {
           ahead.insert(0, turn)
-        } else if ahead.is_empty() and past.pop() is some(both) {
+        } else if ahead.is_empty() and before_restart.take() is some(both) {
           (behind, ahead) = both
         }
       }
       :restart => {
         expect game.restart() == (behind.size > 0)
         if not behind.is_empty() {
-          past.push((behind, ahead))
+          before_restart = (behind, ahead)
           (behind, ahead) = ([], [])
         }
       }
@@ -110,6 +111,6 @@ test "a game agrees with a plain list of what has been pressed" (
     for turn in behind { _ = kitchen.turn(turn) }
     expect game.trail.turns == behind + ahead and game.trail.mark == behind.size
     expect game.trail.kitchen() == kitchen
-    expect game.can_undo() == (behind.size > 0 or (ahead.is_empty() and past.size > 0))
+    expect game.can_undo() == (behind.size > 0 or (ahead.is_empty() and before_restart is not none))
   }
 }
