@@ -1,14 +1,12 @@
 // A kitchen that someone is building, and the code that carries one in a link.
 import json { Json }
 import ./gravity { is_settled }
-import ./grid { Grid }
+import ./grid { Grid, capacity, index_of, spot_of }
 import ./kitchen { Kitchen }
 import ./plan { Tile, tile_for, tile_of }
 import ./spot { RoomSize, Spot, largest_size, shown_at }
 
 part draft_proof
-
-const capacity = largest_size * largest_size
 
 // It keeps the tiles of the largest room, so making a room smaller by mistake loses nothing.
 pub type Draft { pub size: RoomSize, tiles: List<Tile> } where tiles.size == capacity
@@ -50,14 +48,15 @@ pub fn from_kitchen(kitchen: Kitchen) -> Draft {
 
   size = kitchen.grid.size
   tiles = List.filled_by(capacity, index => {
-    spot = shown_at(index % largest_size, index / largest_size, kitchen.floor, size)
+    seen = spot_of(index)
+    spot = shown_at(seen.x, seen.y, kitchen.floor, size)
     tile_for(kitchen.grid.at(spot)) else Tile.empty
   })
 
   Draft { size, tiles }
 }
 
-pub fn Draft.at(self, spot: Spot) -> Tile { @tiles[spot.y * largest_size + spot.x] }
+pub fn Draft.at(self, spot: Spot) -> Tile { @tiles[index_of(spot)] }
 
 // Painting a tile over one like it rubs it out.
 pub fn Draft.paint(edit self, spot: Spot, tile: Tile) {
@@ -68,7 +67,7 @@ pub fn Draft.paint(edit self, spot: Spot, tile: Tile) {
     if other != spot and other.is_inside(largest_size) { @at(other) == (old self).at(other) }
   }
 
-  @tiles[spot.y * largest_size + spot.x] = if @at(spot) == tile { :empty } else { tile }
+  @tiles[index_of(spot)] = if @at(spot) == tile { :empty } else { tile }
 }
 
 // The grid is the draft's size, and has the draft's tile in every square.

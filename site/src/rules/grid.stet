@@ -2,7 +2,7 @@
 import ./spot { RoomSize, Side, Spot, largest_size }
 import ./square { Piece, Square }
 
-const capacity = largest_size * largest_size
+pub const capacity = largest_size * largest_size
 
 pub const most_energy = capacity * 4 * largest_size
 
@@ -12,9 +12,10 @@ pub type Grid { pub readonly size: RoomSize, squares: List<Square> }
   claim @squares.size == capacity
   claim every index, square in @squares { (square == :wall) != spot_of(index).is_inside(@size) }
 
-fn spot_of(index: Int) -> Spot { Spot { x: index % largest_size, y: index / largest_size } }
+// A draft's tiles are saved in this order too, so it mustn't change.
+pub fn spot_of(index: Int) -> Spot { Spot { x: index % largest_size, y: index / largest_size } }
 
-fn index_of(spot: Spot) -> Int { spot.y * largest_size + spot.x }
+pub fn index_of(spot: Spot) -> Int { spot.y * largest_size + spot.x }
 
 pub fn Grid.new(size: RoomSize) -> Grid {
   claim result.size == size
