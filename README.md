@@ -1,82 +1,110 @@
 # Cats, Toast and Gravity
 
-A puzzle in a web page. Cats always land on their feet, and toast always lands butter side down, so a cat wearing toast can't land at all. Turn the kitchen until every cat is in a basket and every slice is on a plate, without buttering the floor.
+This is a puzzle that you play in a web page. Cats always land on their feet, and toast always lands butter side down, so a cat wearing toast can't land at all: the pair hovers, and other things can stand on it. You turn a kitchen by quarter turns, and everything loose falls. You win by getting every cat into a basket and every slice onto a plate, without buttering the floor.
 
-Turn it with the buttons, with ← and →, or by dragging it round. Z undoes, Y redoes, R restarts, and H gives a hint. A trail shows your turns, and crosses out those from which the game can't be won. There are 24 kitchens, and a workshop where you can build your own, see whether it can be won, and copy a link to it. "Open in workshop" takes the kitchen that you're playing there.
+There are 24 kitchens to win. There's also a workshop, where you can build your own, find out whether it can be won, and send a link to a friend.
 
-    stet run --watch    # serves it at http://127.0.0.1:8080
-    stet prove          # proves the claims
-    stet test           # runs the tests, some of them in Chromium
-    stet release        # writes the site to site/dist
+## Win your first kitchen
 
-It's written in Stet, whose pages are experimental, and has been tried only in Chromium. It needs Node 22.15 or later to build. Serve it at the top of a site, from a host that answers unknown paths with index.html, since each kitchen has its own address.
+You need Stet, the language that the game is written in, and Node 22.15 or later. Run this at the top of the project:
+
+    stet run
+
+1. Open http://127.0.0.1:8080 and press Play. This kitchen is Feet First, which has one cat and one basket.
+2. Press → to turn the kitchen to the right. The cat falls onto a counter.
+3. Press ←, and the cat falls to the floor.
+4. Press → again, and the cat drops into the basket.
+
+The page says "Spotless! Done in 3 turns. Nobody could do it in fewer.", and gives you three stars.
+
+You can also turn the kitchen with the buttons, or by dragging it round. On an English keyboard, Z undoes, Y redoes, R restarts, and H gives a hint. The trail above the buttons shows your turns, and crosses out those from which you can't win.
+
+## What you can rely on
+
+The game's rules are **proved**, for every kitchen, including any that you build:
+
+- No cat or slice is ever lost, and nothing loose is left in the air. Pairs form and part only as the rules say.
+- A hint to turn leads to a shortest win, and a par that the workshop gives is the fewest turns.
+- A turn from which you can still win is never crossed out.
+- Undo never throws away a turn of the trail, and a slower win never replaces a quicker one.
+- The code in a workshop's link gives back the kitchen that was built.
+
+The page is **only tested**. That means that a button calls the right rule, that the page draws and sounds the answer, and that the browser saves your games, scores and kitchen. Exactly where a piece lands, and the pars of the 24 kitchens, are only tested too, against a separate, slow version of the game.
+
+`stet prove` checks the proofs, and `stet test` runs the tests, some of them in Chromium. [What's proved](#whats-proved) and [What's only tested](#whats-only-tested) have the details.
+
+## Known faults and limits
+
+- After ↑ picks an earlier mark, Tab stops once more in the trail.
+- Letting go of a small drag after the game has ended plays the ending again.
+- Z doesn't undo on a Russian keyboard.
+- At 390 × 800, Try it and Copy link are half off the screen, and the notice of a refused save covers Open in workshop and the warnings' switch until it's dismissed.
+- A browser has no lock on its storage, so if two tabs save the same thing within a few milliseconds, one of those saves may be lost.
+- Stet's pages are experimental. The game has been tried only in Chromium, and never with a screen reader.
 
 ## The rules
 
-SPEC.md gives these:
+### Falling
+
+SPEC.md gives the first three rules. The game decides all the others.
 
 - A pair forms only when toast lands directly on a cat, and holds its square through every turn until a falling utensil strikes it.
 - No cat or slice ever disappears.
 - After each move, every unpaired object rests on something.
-
-Where it's silent, the game decides:
-
 - The floor is whichever outer wall is at the bottom, and only that one is checkered while the room is at rest. Toast that lies on it ends the game, until that turn is undone. Toast may lie on anything else, counters included.
 - Toast needs no run-up. If a turn leaves it right on top of a cat it sticks, and if it leaves it against the new floor, that's buttered.
-- A utensil does need one: it has to drop at least a square. One that's already touching a pair only rests on it.
-- When a pair is struck, the utensil bounces back a square, the cat leaps into the gap, and the toast keeps the pair's square. Then all three fall, toast first.
+- A utensil has to drop at least a square to strike a pair, and one that's already touching only rests on it. At a strike, the utensil bounces back a square, the cat leaps into the gap, and the toast keeps the pair's square. Then all three fall, toast first.
 - A basket takes any one cat for good, and a plate any one slice. Everything else rests on top of them, so toast can't stick to a cat that's in its basket.
-- Par is the fewest turns that win. Par earns three stars, up to four turns more earns two, and any other win earns one. Hints, warnings and moving along the trail cost nothing, Undo has no limit, and every kitchen is open from the start.
-- The solver takes two positions as the same when they differ only in which cat, slice or utensil is which, and tries up to 4,000. In play, each piece keeps its own look.
-- The browser keeps your best scores, your games in progress, the switches for sound and warnings, and your workshop's kitchen. It doesn't keep scores for homemade kitchens. If it refuses to save, the page keeps them until it's closed or reloaded, and says so each time, even if the last notice was dismissed.
-- A refused save never stops a later one, and never costs what another tab has saved. A game, a switch or a workshop's kitchen that couldn't be saved gives way to another tab's later one. Scores are added together instead: once there's room, a tab's next win, even in a homemade kitchen, saves all of its best scores and keeps every other tab's. For each kitchen, the better score stands.
-- Every tab's workshop has the same kitchen. Undo there goes back up to 1,000 changes, and outlasts a visit to another screen, but not a reload or a change from another tab. Only the Undo of Open in workshop, below, lasts longer.
+
+### Playing
+
+- Every kitchen is open from the start. Par is the fewest turns that win. Par earns three stars, up to four turns more earns two, and any other win earns one. Hints, warnings and moving along the trail cost nothing, and Undo has no limit.
 - A drag turns the kitchen only when it's let go. One that's interrupted swings back.
+- A hint goes at a turn, a Redo or a restart. It stays, and is worked out afresh, at an undo or another mark.
+- The solver, which finds the hints and the dead ends, tries up to 4,000 positions. It takes two as the same when they differ only in which cat, slice or utensil is which. In play, each piece keeps its own look.
 
-The trail:
+### The trail
 
-- It has mark 0 for the start, and a mark for each turn. Turns is the present mark's number. At any mark the kitchen is exactly what the turns up to there give, and moving along the trail never changes its turns.
-- Choosing a mark goes straight there, silently. Going back, by Undo too, leaves the later marks in place. Redo goes forward one, with that turn's fall and noises.
+- It has mark 0 for the start, and a mark for each turn. Turns is the present mark's number. At any mark the kitchen is exactly what the turns up to there give.
+- Choosing a mark goes straight there. Moving along the trail, by Undo too, never changes its turns. Redo goes forward one, with that turn's fall and noises.
 - Making the turn that's next on the trail keeps the rest, and the other turn drops it.
 - Reaching a won or buttered mark shows that ending, and a win is scored, however it's reached.
 - Restart begins an empty trail, and does nothing at mark 0. While the trail is still empty, Undo takes back the restart, which brings back the old trail whole, at the same mark. At mark 0 of a trail that has turns, Undo is disabled, and Z does nothing.
-- The trail is one stop for Tab. There ↑, ↓, Page Up, Page Down, Home and End pick a mark, and Enter or Space goes to it. ← and → turn the kitchen, as they do everywhere.
-- A hint goes at a turn, a Redo or a restart. It stays, and is worked out afresh, at an undo or another mark.
+- Tab enters the trail at the present mark, and is meant to leave it at the next press (see the known faults). There ↑, ↓, Page Up, Page Down, Home and End pick a mark, and Enter or Space goes to it. ← and → still turn the kitchen.
 
-Dead ends:
+### Dead ends
 
 - A mark, behind or ahead, is crossed out if it's buttered, or if the solver is sure that the game can't be won from it. Where the solver gives up, nothing is crossed out or said. So a mark that can still be won is never crossed out, and no dead end in the 24 kitchens is missed.
-- At a crossed-out mark, once its fall has been seen, the page says "It can't be won from here.", and offers to go back to the latest mark that isn't crossed out. A hint there begins with the same words, so they're shown once. The cross itself doesn't wait for the fall.
+- At a crossed-out mark, once its fall has been seen, the page warns "It can't be won from here.", and offers to go back to the latest mark that isn't crossed out. A hint there begins with the same words, so they're shown once. The cross itself doesn't wait for the fall.
 - A buttered game shows its own panel instead, which offers to go back only if that's more than one turn.
 - There are no warnings, crosses or Go back in a kitchen that's known to be unwinnable from its start, or with "Warn me of dead ends" off. It's on at first.
 
-A game in progress:
+### Saving
 
-- One is kept for each of the 24 kitchens, and one for the homemade kitchen in which a turn was last made. An undo, a Redo, a restart or going to a mark in another homemade kitchen doesn't take its place.
-- A kitchen reopens as it was left, silently and with no animation, with its whole trail and at the same mark. A turn counts once it's made, even if its animation was cut short. Hints aren't kept, and nor is what a restart threw away.
-- A buttered game reopens buttered. One that was left at a win, or restarted, reopens with an empty trail, and so does one that can't be read or played out, which costs no score.
-- Another tab's moves never change a game that's on screen. For each kitchen, the last move in any tab decides what's kept: a turn, an undo, a Redo, a restart or going to another mark. Opening a kitchen isn't a move, and nor is choosing the present mark, or a key that does nothing, such as R at mark 0.
+- The browser keeps your best scores in the 24 kitchens, a game in progress for each of them, one homemade game, the switches for sound and warnings, and your workshop's kitchen. Every tab shares these. It doesn't keep hints, what a restart threw away, or scores for homemade kitchens.
+- A kitchen reopens as it was left, even if that was buttered, with its whole trail, at the same mark and with no animation. A game that was left at a win, or restarted, reopens with an empty trail. So does one that can't be read or played out, which costs no score.
+- For each kitchen, the last move in any tab decides which game is kept, but never changes one that's on another tab's screen. A move is a turn, an undo, a Redo, a restart or going to another mark, and it counts even if its animation is cut short. Opening a kitchen isn't a move, and nor is choosing the present mark, or a key that does nothing, such as R at mark 0. Only a turn, and not a Redo or any other move, takes the place of another homemade kitchen's game.
+- If the browser refuses a save, the tab holds it until it's closed or reloaded. A notice says so at every refusal, even if the last was dismissed, and stays on every screen until it's dismissed or the tab has saved each thing that was refused.
+- A refused save never stops a later one, and never costs what another tab has saved. A refused game, switch or workshop's kitchen gives way to another tab's later one. Scores are added together instead: once there's room, a tab's next win, even in a homemade kitchen, saves all of its best scores and keeps every other tab's. For each kitchen, the better score stands.
 
-Open in workshop:
+### The workshop
 
-- Every game has the button, at any mark, even a crossed-out, buttered or won one. The workshop gets the kitchen at the present mark, at the same size and the same way up as on screen. If a turn is still being shown, it's the kitchen that the turn leaves. Squares outside the room are empty.
-- A hovering pair, a cat in its basket and a slice on its plate come along as they are, and so they do in a link, as `h`, `Z` and `S`. The workshop still has six things to paint, and none makes one of these. Painting over one replaces all of it.
-- So a homemade kitchen can start with a pair. SPEC.md says that a pair forms only by a landing, and the game takes that to be about play: opening a kitchen forms no pair and parts none. A link that's typed by hand can start with one too.
-- A link doesn't say which cat or utensil is which, so their looks may change in the workshop.
-- It's one change, even if the workshop held that very kitchen, so one Undo always brings back just what was there. Opening more kitchens, with no change of yours between, adds no more steps: one Undo still brings back your own.
-- That Undo, and the workshop's reminder of it, outlast a reload or a closed tab, and work in every tab, until the workshop's next change or Undo in any tab. After a change, the opened kitchen counts as yours. The one before it is then an ordinary step of Undo in the tab that made the change, so a reload, or a change from another tab, loses it.
-- The opened kitchen and your own are saved together or not at all. If the browser refuses, a reload leaves the workshop as it was last saved.
-- It isn't a move, and changes no kept game or score. The browser's Back button reopens the game as any kept game reopens, so one that was won starts again.
+- Every game has Open in workshop, at any mark, even a crossed-out, buttered or won one. The workshop gets the kitchen at the present mark, at the same size and the same way up as on screen, with nothing beyond its walls. If a turn is still being shown, it's the kitchen that the turn leaves.
+- Opening a kitchen there isn't a move, and changes no kept game or score. The browser's Back button reopens the game as any kept game reopens, so one that was won starts again.
+- A hovering pair, a cat in its basket and a slice on its plate come along as they are, and a link writes them as `h`, `Z` and `S`. None of the six things that you can paint makes one of these, and painting over one replaces all of it. A link doesn't say which cat or utensil is which, so their looks may change in the workshop.
+- So a homemade kitchen can start with a pair, even in a link that's typed by hand. The game takes SPEC.md's rule on forming pairs to be about play: opening a kitchen forms no pair and parts none.
+- Undo goes back through up to 1,000 of a tab's changes. They outlast a visit to another screen, but not a reload or a change from another tab.
+- Open in workshop sets your own kitchen aside, even if it's the very one that's opened, and however many more you open. One Undo brings it back exactly, in any tab, even after a reload or a closed tab, and the workshop reminds you of that. Both kitchens are saved together or not at all, so after a refusal, a reload leaves the workshop as it was last saved. This lasts until the next change or Undo in any tab. A change makes the opened kitchen yours, and the one that was set aside becomes an ordinary step of Undo in the tab that made the change.
 
-Sound:
+### Sound
 
-- With Sound off, no noise is started. One that has already begun fades out within a second. Undo and going to a mark are always silent.
+- With Sound off, no noise is started. One that has already begun fades out within a second. Undo, going to a mark and reopening a game are always silent.
 - Someone who asks for less motion hears all of a turn's noises as it's made, each kind once.
 - Sound is started within the key press, click or release that makes or redoes a turn, since a browser may refuse it later.
 
 ## What's proved
 
-These hold for every kitchen, including any that someone builds, as long as memory doesn't run out. They're about the game's rules, and not the page. That a button calls the right rule, that the page shows its answer, and that the browser really saves a game, a score or a kitchen are only tested.
+These hold for every kitchen, including any that someone builds, as long as memory doesn't run out. They're about the game's rules, and not the page.
 
 A kitchen is *too tangled* if play can lead to more than 4,000 different unfinished positions. The claims are in site/src/rules, unless a line says otherwise.
 
@@ -116,7 +144,7 @@ A kitchen is *too tangled* if play can lead to more than 4,000 different unfinis
 - The code in a workshop's link can always be read back, and gives a room of the same size with the same thing in every square. No two of its pieces are taken for the same one. Painting a square changes no other.
 - The workshop's copy of a game's kitchen is the same size and the same way up, with the same thing in every square and nothing beyond its walls. That includes pairs, full baskets and full plates.
 - That copy's link gives the same kitchen: nothing drops, sticks or is parted before the first turn. If the game was won or buttered, so is the copy, and it can't be tried.
-- Opening a kitchen sets the player's own aside exactly, even what's beyond its walls, and opening more never replaces it. That it's saved, and that Undo brings it back, are only tested.
+- Opening a kitchen sets the player's own aside exactly, even what's beyond its walls, and opening more never replaces it. Until the opened one is changed, the rule for Undo gives it back. That it's saved, and Undo's other steps, are only tested.
 
 **The picture**
 
@@ -126,6 +154,7 @@ A kitchen is *too tangled* if play can lead to more than 4,000 different unfinis
 **Saving and sound**
 
 - The compiler checks that no screen saves anything except by one function, in keeper.stet. That claim is in app.stet. That this function reports each refusal is only tested.
+- The compiler checks that old scores, games and kitchens still fit their types, and that no key in storage_keys.stet is renamed. The games' keys are only tested.
 - No noise is sent to the speaker while Sound is off, and each one that's asked for is sent once while it's on. That claim is in sound.stet, and the compiler checks that no screen has another way to the speaker.
 
 ## What's only tested
@@ -134,27 +163,40 @@ A kitchen is *too tangled* if play can lead to more than 4,000 different unfinis
 - Each level's par, which is written by hand and is behind "Nobody could do it in fewer". All 24 are compared with the solver, and with the slow version's own search, which has no limit on turns. No level has enough positions for the solver to give up, though a homemade kitchen can.
 - That no dead end in the 24 kitchens is missed. Both turns from every position in them are compared with the slow version's search.
 - That a kitchen from a game plays on just as the game would have. Generated ones are compared with the slow version, and each level's par is checked at every mark of its best route.
-- That Open in workshop takes the kitchen at the present mark, changes no kept game or score, and is taken back by one Undo, even after a reload, with another tab at work or a browser that won't save.
-- That a refused save is reported, stops no later one and costs nothing that another tab saved. Two tabs build, play and win at random while storage fills and empties, and are compared with plain models.
 - That every kitchen with too few baskets or plates is refused for it, how many stars a win earns, and that no level's id changes.
-- Everything on the page: the drawing, the animation, the controls, the wording, saving, the workshop's Undo, and getting a code into an address and out again. That includes saving a game at every move, what happens between tabs, holding a game that the browser refused, searching the trail whenever it changes, when the warning is shown, and its switch.
-- Which noises a turn makes and when, that sound is started before the first frame, and that Undo, choosing a mark and reopening are silent. Those tests listen at a stand-in for the speaker. Others check that Chromium accepts the real tones, but nobody has listened to them.
+- Everything on the page: the drawing, the animation, the controls, the wording, when dead ends are searched for and warned of, which kitchen Open in workshop takes, the workshop's Undo, and getting a code into an address and out again.
+- That the browser saves as the rules say. Two tabs build, play and win at random while storage fills and empties, and are compared with plain models.
+- Which noises are made, and when. Those tests listen at a stand-in for the speaker. Others check that Chromium accepts the real tones, but nobody has listened to them.
 
-No test can see a style's animation, or when the real speaker starts. It was checked by hand, in Chromium, that a reopened game has no entrance, and that the speaker starts within a key press. So were these: ten turns a second on a trail of 1,000 cost about as much as on an empty one, even in a tangled kitchen; every mark of it is in the accessibility tree; dead ends are still found if the worker can't be loaded; and your own kitchen is one Undo away after a double click on Open in workshop while the workshop is still loading, or after the reload that a dropped connection offers. Nobody has tried it with a screen reader.
+These were checked only by hand, in Chromium:
 
-A browser has no lock on its storage, so if two tabs save the same thing within a few milliseconds, one of those saves may be lost.
+- A reopened game has no entrance, and the speaker starts within a key press.
+- Ten turns a second on a trail of 1,000 cost about as much as on an empty one, even in a tangled kitchen, and every mark is in the accessibility tree.
+- Dead ends are still found if the worker can't be loaded.
+- Your own kitchen is one Undo away after a double click on Open in workshop while the workshop is loading, or after the reload that a dropped connection offers.
 
 Three things are checked at run time: that a draft from the browser's storage has a legal size and all its tiles, that a kept game can be played out, and that a square that's painted is in the room.
 
 ## The code
+
+`stet run --watch` rebuilds the page as you edit it. `stet release` writes the site to site/dist. Serve that at the top of a site, from a host that answers unknown paths with index.html, since each kitchen has its own address.
 
 | In site/src | What's there |
 |-|-|
 | rules/ | The game, with no vars or views. step.stet moves one piece one step, and gravity.stet repeats that. The files that end in _proof.stet are only for proofs. |
 | scene/ | Turns a move into a film, with a scene for each moment. A move is made at once, and its film only follows. |
 | art/ | The SVG drawings. |
-| screens/ | The pages and their controls. lookout.stet searches for dead ends in a worker, so a cross comes a moment after its turn. |
-| saved.stet, keeper.stet | What the browser keeps, and what a tab holds when the browser refuses. |
+| screens/ | The pages and their controls. play.stet lays out a game, session.stet makes its moves, and show.stet shows and sounds them. lookout.stet searches for dead ends in a worker, so a cross comes a moment after its turn. |
+| saved.stet, building.stet | What the browser keeps: scores, games and switches in the first, and the workshop's kitchen in the second. |
+| keeper.stet, storage_keys.stet | How each of those is saved, what a tab holds when the browser refuses, and the keys that mustn't change. |
+| saving/ | The tests of saving, by rule. Every page test gets its helpers from screens/helpers.tests. |
 | sound.stet | The noises. |
 
-It uses Stet's look, icons, dialog, shortcuts, list_keys and toasts, with extra/undo in the workshop and extra/gestures. A game keeps its own trail, since extra/undo's steps are private and no claim could say what an undo brings back. Gestures has no turning, so turntable.stet works out the angle from its motions. Tooltips are left out, since the buttons that play the game all have words, and so are tabs, since the four meals fit on one page. The workshop's reminder about Undo isn't a toast, which on a phone would cover the verdict and Try it, and would stay after it had stopped being true. The notice of a refused save is drawn by hand: a slot's own doesn't come back once it's dismissed, and toasts would pile up, one for each move, and stay after a save had worked. The trail isn't a row of tabs, which would take ← and → from the kitchen, or a long list with `row_height`, which only runs downward.
+It uses Stet's look, icons, dialog, shortcuts, list_keys and toasts, with extra/undo in the workshop and extra/gestures. These parts were left out:
+
+- A game keeps its own trail, since extra/undo's steps are private and no claim could say what an undo brings back.
+- Gestures has no turning, so turntable.stet works out the angle from its motions.
+- There are no tooltips, since the game's buttons all have words, and no tabs, since the four meals fit on one page.
+- The trail isn't a row of tabs, which would take ← and → from the kitchen, or a long list with `row_height`, which only runs downward.
+- The workshop's reminder isn't a toast, which on a phone would cover the verdict, and would stay after it had stopped being true.
+- The notice of a refused save is drawn by hand. A slot's own doesn't come back once it's dismissed, and toasts would pile up and stay after a save had worked.

@@ -4,6 +4,15 @@ import ./screens/helpers { open, open_quietly, play }
 
 with test_tabs
 
+test "the first kitchen is won as README.md says" {
+  tab = open("/")
+  tab.click("Play")
+  play(tab, "RLR")
+  expect tab.texts(css("h1")) == ["Feet First"] and tab.is_visible("Spotless!")
+  expect tab.is_visible("Done in 3 turns. Nobody could do it in fewer.")
+  expect tab.attribute(css(".verdict .stars"), "aria-label") == "3 of 3 stars"
+}
+
 test "an address that isn't a kitchen leads back to the list" {
   tab = open_tab(each("/kitchens/attic", "/attic"))
   expect tab.is_visible("There's no kitchen here")
